@@ -172,3 +172,58 @@ pub fn Band.meet(edit self, present: Group) -> Outcome {
 
   outcome
 }
+
+pub fn Peace.group(self) -> Group { Group.of([@one, @other, @go_between]) }
+
+spec fn is_reconciled(band: Band) -> Bool {
+  every a in 0..band_size {
+    every b in 0..band_size { band.trust[a][b] }
+  }
+}
+
+// An order of meetings that ends the feuds that are left. It starts with the enemies who are
+// closest in the chain, so that both of a pair trust everyone between them.
+pub fn Band.peace_order(self) -> List<Peace> {
+  claim terminates
+  claim never panics
+  claim is_reconciled(after_meetings(self, result))
+
+  var band = self, order = List<Peace>()
+  for gap in 2..band_size {
+    invariant band == after_meetings(self, order) and band.chain == @chain
+    invariant trust_reaches(band, gap, 0)
+
+    for at in 0..band_size - gap {
+      invariant band == after_meetings(self, order) and band.chain == @chain
+      invariant trust_reaches(band, gap, at)
+
+      peace = Peace { one: @chain[at], other: @chain[at + gap], go_between: @chain[at + 1] }
+      if band.trusts(peace.one, peace.other) { continue }
+      _ = band.meet(peace.group())
+      order.push(peace)
+    }
+  }
+
+  order
+}
+
+// There's trust between all who are less than `gap` apart in the chain, and between the first
+// `done` pairs who are exactly that far apart.
+spec fn trust_reaches(band: Band, gap: Int, done: Int) -> Bool {
+  every a in 0..band_size {
+    every b in a..band_size {
+      if b - a < gap or (b - a == gap and a < done) { band.trust[band.chain[a]][band.chain[b]] }
+    }
+  }
+}
+
+spec fn after_meetings(band: Band, order: [Peace]) -> Band {
+  last = order.last() else return band
+  after_meeting(after_meetings(band, order[..order.size - 1]), last.group())
+}
+
+fn after_meeting(band: Band, present: Group) -> Band {
+  var after = band
+  _ = after.meet(present)
+  after
+}

@@ -40,3 +40,15 @@ test "three of a new band's six feuds are locked, and any first peace unlocks on
     expect locked_feuds(after) < 3
   }
 }
+
+test "whatever meetings there have been, each feud that's left takes one more" (
+  seed: u32,
+  meetings: List<Group>,
+) {
+  var rng = random.new(seed)
+  var band = Band.generate(edit rng)
+  for present in meetings { _ = band.meet(present) }
+
+  for peace in band.peace_order() { expect band.meet(peace.group()) is :peace(_) }
+  expect band.feuds().is_empty()
+}
