@@ -126,7 +126,7 @@ pub fn Arena.generate(edit rng: Rng) -> Arena {
   arena.add_row(1, Hall.all.map(hall => Purpose.hall(hall)), min_hall_width, edit rng)
   arena.add_row(2, purposes[rooms_per_row..], min_room_width, edit rng)
   for room in 0..arena.rooms.size {
-    arena.add_side_door(room, edit rng)
+    arena.add_side_door(room)
     arena.add_hall_doors(room, edit rng)
   }
 
@@ -150,16 +150,13 @@ fn Arena.add_row(edit self, row: Int, purposes: [Purpose], min_width: Int, edit 
   }
 }
 
-// Joins a room to the one on its right, unless either is a dressing room.
-fn Arena.add_side_door(edit self, id: RoomId, edit rng: Rng) {
+// Joins a room to the one on its right, unless either is a dressing room. The door is in the middle
+// of the wall, since in a corner the manager could be beside two doors at once.
+fn Arena.add_side_door(edit self, id: RoomId) {
   room = @rooms[id]
   :floor(neighbor) = @tile(Spot { x: room.right() + 2, y: room.top }) else return
   if room.purpose is :dressing(_) or @rooms[neighbor].purpose is :dressing(_) { return }
-  @add_door(Door {
-    spot: Spot { x: room.right() + 1, y: room.top + 1 + rng.below(2) },
-    one: id,
-    other: neighbor,
-  })
+  @add_door(Door { spot: Spot { x: room.right() + 1, y: room.top + 1 }, one: id, other: neighbor })
 }
 
 // Joins a haunt to each hall that it touches, which makes ways round. A dressing room gets just one

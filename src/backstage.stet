@@ -1,0 +1,98 @@
+// The manager, and the things in the arena that the manager can change: the doors and the urn.
+import random { Rng }
+import ./arena { Arena, Direction, DoorId, RoomId, Spot }
+
+pub type DoorState =
+  | swinging  // Anyone can walk through it, but nobody can see through it.
+  | propped   // Anyone can walk or see through it.
+  | closed    // It's locked, and only the manager has the key.
+
+pub type Urn = carried | standing(Spot)
+
+// Why the manager can't do something.
+pub table Refusal | message: Str {
+  wall            | "There's a wall in the way."
+  urn_too_wide    | "The urn won't fit through a dressing room's door."
+  no_door         | "There's no door within reach."
+  no_urn          | "The urn isn't within reach."
+}
+
+// How many tiles away a door can be worked, or the urn picked up.
+const reach = 2
+
+pub type Backstage {
+  pub readonly arena: Frozen<Arena>,
+  pub readonly doors: List<DoorState>,
+  pub readonly manager: Spot,
+  pub readonly urn: Urn,
+}
+
+// The doors between halls start propped, and the manager starts in Catering, beside the urn.
+pub fn Backstage.generate(edit rng: Rng) -> Backstage {
+  plan = Arena.generate(edit rng)
+  doors = plan.doors.map(door => {
+    joins_halls = [door.one, door.other].all(room => plan.rooms[room].purpose is :hall(_))
+    if joins_halls { DoorState.propped } else { DoorState.swinging }
+  })
+
+  catering = plan.rooms[plan.room_for(:haunt(:catering))]
+  urn = Spot { x: catering.left + 1, y: catering.top }
+  Backstage { arena: Frozen.of(plan), doors, manager: urn.next(:right), urn: :standing(urn) }
+}
+
+pub fn Backstage.manager_room(self) -> RoomId { @arena.room_at(@manager) }
+
+pub fn Backstage.urn_room(self) -> RoomId {
+  if @urn is :standing(spot) { @arena.room_at(spot) } else { @manager_room() }
+}
+
+// Whether someone in `from` can see into `room`: it's their own, or is behind a propped door of it.
+pub fn Backstage.is_in_sight(self, from: RoomId, room: RoomId) -> Bool {
+  if from == room { return true }
+  for id, door in @arena.doors {
+    if @doors[id] is :propped and door.beyond(from) == some(room) { return true }
+  }
+
+  false
+}
+
+// The manager can pass a closed door, which stays closed.
+pub fn Backstage.walk(edit self, direction: Direction) {
+  step = @arena.step(@manager, direction) else fail Refusal.wall
+  if @urn is :carried and @arena.rooms[step.room].purpose is :dressing(_) {
+    fail Refusal.urn_too_wide
+  }
+
+  @manager = step.to
+}
+
+fn distance(a: Spot, b: Spot) -> Int { (a.x - b.x).abs() + (a.y - b.y).abs() }
+
+// The nearest door of the manager's room, if it's near enough.
+pub fn Backstage.door_in_reach(self) -> DoorId? {
+  room = @manager_room()
+  var nearest: DoorId? = none, least = reach + 1
+  for id, door in @arena.doors {
+    if door.beyond(room) is not none and distance(door.spot, @manager) < least {
+      (nearest, least) = (id, distance(door.spot, @manager))
+    }
+  }
+
+  nearest
+}
+
+// Puts the door in reach into that state, or lets it swing if it's in that state already.
+pub fn Backstage.toggle_door(edit self, state: DoorState) {
+  door = @door_in_reach() else fail Refusal.no_door
+  @doors[door] = if @doors[door] == state { :swinging } else { state }
+}
+
+// Picks the urn up, or puts it down where the manager stands.
+pub fn Backstage.toggle_urn(edit self) {
+  match @urn {
+    :carried => @urn = :standing(@manager)
+    :standing(spot) if @urn_room() == @manager_room() and distance(spot, @manager) <= reach =>
+      @urn = :carried
+    :standing(_) => fail Refusal.no_urn
+  }
+}

@@ -1,0 +1,71 @@
+fn backstage_for(seed: Int) -> Backstage {
+  var rng = random.new(seed)
+  Backstage.generate(edit rng)
+}
+
+// Puts the manager in the hall, facing a dressing room's door, and returns that door and the way
+// in.
+fn Backstage.stand_at_dressing_room(edit self) -> (DoorId, Direction) {
+  room = @arena.room_for(:dressing(0))
+  door = @arena.doors.find_where(each => each.one == room) else panic("it has a door")
+  is_above = @arena.rooms[room].top < @arena.doors[door].spot.y
+  @manager = @arena.doors[door].spot.next(if is_above { :down } else { :up })
+  (door, if is_above { :up } else { :down })
+}
+
+test "a door can be seen through only while it's propped" (seed: u32) {
+  var backstage = backstage_for(seed)
+  (door, _) = backstage.stand_at_dressing_room()
+  (hall, room) = (backstage.manager_room(), backstage.arena.doors[door].one)
+  expect backstage.doors[door] is :swinging and not backstage.is_in_sight(hall, room)
+
+  backstage.toggle_door(:propped)
+  expect backstage.is_in_sight(hall, room) and backstage.is_in_sight(room, hall)
+
+  backstage.toggle_door(:closed)
+  expect backstage.doors[door] is :closed and not backstage.is_in_sight(hall, room)
+
+  backstage.toggle_door(:closed)
+  expect backstage.doors[door] is :swinging
+}
+
+test "the manager passes a closed door, and leaves it closed" (seed: u32) {
+  var backstage = backstage_for(seed)
+  (door, way_in) = backstage.stand_at_dressing_room()
+  backstage.toggle_door(:closed)
+  backstage.walk(way_in)
+  expect backstage.manager_room() == backstage.arena.doors[door].one
+  expect backstage.doors[door] is :closed
+}
+
+test "the urn goes where it's carried, but not into a dressing room" (seed: u32) {
+  var backstage = backstage_for(seed)
+  backstage.toggle_urn()
+  (_, way_in) = backstage.stand_at_dressing_room()
+  hall = backstage.manager_room()
+  expect backstage.urn_room() == hall
+  expect backstage.walk(way_in) fails :urn_too_wide
+
+  backstage.toggle_urn()
+  backstage.walk(way_in)
+  expect backstage.urn_room() == hall
+  expect backstage.toggle_urn() fails :no_urn
+}
+
+test "a wall stops the manager, and a far door is out of reach" {
+  var backstage = backstage_for(1)
+  backstage.manager = Spot { x: 1, y: 1 }
+  expect backstage.walk(:left) fails :wall
+  expect backstage.toggle_door(:closed) fails :no_door
+}
+
+test "the door in reach is the one that the manager is beside" (seed: u32) {
+  var backstage = backstage_for(seed)
+  for id, door in copy backstage.arena.doors {
+    for direction in Direction.all {
+      if backstage.arena.tile(door.spot.next(direction)) is not :floor(_) { continue }
+      backstage.manager = door.spot.next(direction)
+      expect backstage.door_in_reach() == id
+    }
+  }
+}
