@@ -77,11 +77,12 @@ pub data Step { to: Spot, room: RoomId, door: DoorId? }
 
 pub type Arena { pub readonly rooms: List<Room>, pub readonly doors: List<Door>, tiles: List<Tile> }
 
+pub fn Spot.is_on_plan(self) -> Bool { 0 <= @x < arena_width and 0 <= @y < arena_height }
+
 pub fn Spot.index(self) -> Int { @y * arena_width + @x }
 
 pub fn Arena.tile(self, spot: Spot) -> Tile {
-  is_inside = 0 <= spot.x < arena_width and 0 <= spot.y < arena_height
-  if is_inside { @tiles[spot.index()] } else { :wall }
+  if spot.is_on_plan() { @tiles[spot.index()] } else { :wall }
 }
 
 pub fn Arena.room_at(self, spot: Spot) -> RoomId {

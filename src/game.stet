@@ -3,6 +3,7 @@ import random
 import ./arena { Direction }
 import ./backstage { Backstage }
 import ./band { Band }
+import ./cast { Cast }
 
 pub const evening = 2h
 
@@ -14,12 +15,17 @@ pub type Action = walk(Direction) | prop_door | close_door | move_urn | wait
 pub type Game {
   pub readonly backstage: Backstage,
   pub readonly band: Band,
+  pub readonly cast: Cast,
   pub readonly time_left: Duration = evening,
 }
 
 pub fn Game.new(seed: Int) -> Game {
   var rng = random.new(seed)
-  Game { backstage: Backstage.generate(edit rng), band: Band.generate(edit rng) }
+  Game {
+    backstage: Backstage.generate(edit rng),
+    band: Band.generate(edit rng),
+    cast: Cast.generate(edit rng),
+  }
 }
 
 pub fn Game.is_over(self) -> Bool { @time_left <= 0s }
