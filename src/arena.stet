@@ -112,7 +112,34 @@ pub fn Arena.step(self, from: Spot, direction: Direction) -> Step? {
   }
 }
 
+// An arena has a way round each door between halls, so that there are routes to choose from.
 pub fn Arena.generate(edit rng: Rng) -> Arena {
+  loop {
+    arena = Arena.draft(edit rng)
+    if arena.doors.all(door => not arena.joins_halls(door) or arena.has_way_round(door)) {
+      return arena
+    }
+  }
+}
+
+pub fn Arena.joins_halls(self, door: Door) -> Bool {
+  @rooms[door.one].purpose is :hall(_) and @rooms[door.other].purpose is :hall(_)
+}
+
+fn Arena.has_way_round(self, avoided: Door) -> Bool {
+  var reached: List<RoomId> = [avoided.one], at = 0
+  while at < reached.size {
+    for door in @doors {
+      if door != avoided and door.beyond(reached[at]) is some(room) { reached.push_unique(room) }
+    }
+
+    at += 1
+  }
+
+  reached.has(avoided.other)
+}
+
+fn Arena.draft(edit rng: Rng) -> Arena {
   var purposes = Haunt.all.map(haunt => Purpose.haunt(haunt))
   for member in 0..band_size { purposes.push(:dressing(member)) }
   rng.shuffle(edit purposes)

@@ -30,9 +30,10 @@ pub type Backstage {
 // The doors between halls start propped, and the manager starts in Catering, beside the urn.
 pub fn Backstage.generate(edit rng: Rng) -> Backstage {
   plan = Arena.generate(edit rng)
-  doors = plan.doors.map(door => {
-    joins_halls = [door.one, door.other].all(room => plan.rooms[room].purpose is :hall(_))
-    if joins_halls { DoorState.propped } else { DoorState.swinging }
+  doors = plan.doors.map(door => if plan.joins_halls(door) {
+    DoorState.propped
+  } else {
+    DoorState.swinging
   })
 
   catering = plan.rooms[plan.room_for(:haunt(:catering))]
