@@ -85,7 +85,7 @@ pub fn Backstage.door_in_reach(self) -> DoorId? {
 // Puts the door in reach into that state, or lets it swing if it's in that state already.
 pub fn Backstage.toggle_door(edit self, state: DoorState) {
   door = @door_in_reach() else fail Refusal.no_door
-  @doors[door] = if @doors[door] == state { :swinging } else { state }
+  @set_door(door, if @doors[door] == state { :swinging } else { state })
 }
 
 // Picks the urn up, or puts it down where the manager stands.
@@ -97,3 +97,5 @@ pub fn Backstage.toggle_urn(edit self) {
     :standing(_) => fail Refusal.no_urn
   }
 }
+
+pub fn Backstage.set_door(edit self, door: DoorId, state: DoorState) { @doors[door] = state }

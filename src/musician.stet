@@ -1,0 +1,125 @@
+// What one musician wants, what they know, and which way they go.
+import ./arena { DoorId, RoomId, Spot, Step }
+import ./backstage { Backstage }
+import ./band { Member }
+import ./habits { Habit, Routine, Want }
+import ./route { Obstacles }
+
+// The time that a musician takes over one step.
+pub const pace = 6s
+
+// Where one of a musician's enemies really is, whether or not that can be seen.
+pub data Enemy { member: Member, room: RoomId }
+
+// Something that a musician can be seen to do.
+pub type Deed = sets_off(Want) | avoids(Member) | finds_door_closed
+
+pub type Musician {
+  pub readonly member: Member,
+  pub readonly routine: Routine,
+  // The position in `routine` of what they want now.
+  pub readonly turn: Size = 0,
+  pub readonly stay_left: Duration,
+  pub readonly spot: Spot,
+  pub readonly room: RoomId,
+  // The steps that are left to `goal`, or none if they know of no way there.
+  pub readonly route: List<Step>? = some([]),
+  goal: Spot,
+  // The doors that were closed when they last saw them, and the rooms where they can see an enemy.
+  obstacles: Obstacles = Obstacles {},
+}
+
+pub fn Musician.new(member: Member, routine: Routine, backstage: Backstage) -> Musician {
+  room = backstage.arena.room_for(:dressing(member))
+  spot = backstage.arena.rooms[room].seat(member)
+  Musician { member, routine, stay_left: routine[0].stay, spot, room, goal: spot }
+}
+
+pub fn Musician.want(self) -> Want { @routine[@turn].want }
+
+// Everyone can smell the coffee, and so knows where the urn is.
+pub fn Musician.wanted_room(self, backstage: Backstage) -> RoomId {
+  match @want() {
+    :own_room => backstage.arena.room_for(:dressing(@member))
+    :coffee => backstage.urn_room()
+    :haunt(haunt) => backstage.arena.room_for(:haunt(haunt))
+  }
+}
+
+// Coffee isn't poured while the urn is being carried.
+pub fn Musician.is_content(self, backstage: Backstage) -> Bool {
+  @room == @wanted_room(backstage) and not (@want() is :coffee and backstage.urn is :carried)
+}
+
+// Looks around, and takes one step toward what they want.
+pub fn Musician.act(edit self, backstage: Backstage, enemies: [Enemy]) -> List<Deed> {
+  var deeds = List<Deed>()
+  if @is_content(backstage) {
+    @stay_left -= pace
+    if @stay_left <= 0s {
+      @begin(@next_turn())
+      deeds.push(:sets_off(@want()))
+    }
+  }
+
+  if @choose_route(backstage, enemies) is some(deed) { deeds.push(deed) }
+  if edit @route is some(steps) and not steps.is_empty() {
+    step = steps.remove(0)
+    (@spot, @room) = (step.to, step.room)
+  }
+
+  deeds
+}
+
+fn Musician.next_turn(self) -> Size { (@turn + 1) % @routine.size }
+
+fn Musician.begin(edit self, turn: Size) { (@turn, @stay_left) = (turn, @routine[turn].stay) }
+
+// What they know after looking at the rooms that are in sight, and at those rooms' doors.
+fn Musician.look(self, backstage: Backstage, enemies: [Enemy]) -> Obstacles {
+  var seen = Obstacles {}
+  for id, door in backstage.arena.doors {
+    is_closed = backstage.doors[id] is :closed
+    was_closed = @obstacles.doors.has(id)
+    if not is_closed and not was_closed { continue }
+    is_in_sight = backstage.is_in_sight(@room, door.one) or backstage.is_in_sight(@room, door.other)
+    if (if is_in_sight { is_closed } else { was_closed }) { seen.doors.push(id) }
+  }
+
+  for enemy in enemies {
+    if backstage.is_in_sight(@room, enemy.room) { seen.rooms.push(enemy.room) }
+  }
+
+  seen
+}
+
+// They keep to a route when an enemy goes out of sight, or they would turn back at the first
+// corner. Returns what made them leave their route, if it was blocked.
+fn Musician.choose_route(edit self, backstage: Backstage, enemies: [Enemy]) -> Deed? {
+  seen = @look(backstage, enemies)
+  goal = backstage.arena.rooms[@wanted_room(backstage)].seat(@member)
+  blocked = if @route is some(steps) {
+    steps.first_where(step => not seen.allow(step))
+  } else {
+    none
+  }
+
+  setback = if goal == @goal and blocked is some(step) {
+    some(reason_against(step, seen, enemies))
+  } else {
+    none
+  }
+
+  has_news = if @route is none { seen != @obstacles } else { seen.doors != @obstacles.doors }
+  if goal != @goal or blocked is not none or has_news {
+    @route = route.shortest(backstage.arena, @spot, goal, seen)
+  }
+
+  (@goal, @obstacles) = (goal, seen)
+  setback
+}
+
+fn reason_against(step: Step, seen: Obstacles, enemies: [Enemy]) -> Deed {
+  enemy = enemies.first_where(each => each.room == step.room and seen.rooms.has(each.room))
+  if enemy is some(found) { :avoids(found.member) } else { :finds_door_closed }
+}
