@@ -12,5 +12,5 @@ pub fn App.new(seed: Int) -> App { App { game: Game.new(seed) } }
 pub fn App.act(edit self, action: Action) {
   if @game.is_over() { return }
   @warning = ""
-  @game.act(action) catch refusal { @warning = refusal.message }
+  _ = @game.act(action) catch refusal { @warning = refusal.message }
 }

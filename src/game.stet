@@ -1,38 +1,56 @@
 // One evening backstage. Time passes only when the manager does something.
 import random
-import ./arena { Direction }
+import ./arena { Direction, RoomId }
 import ./backstage { Backstage }
-import ./band { Band }
+import ./band { Band, Group, Member, Peace, band_size }
 import ./cast { Cast }
+import ./habits
+import ./musician { Deed, Enemy, Musician, pace }
 
 pub const evening = 2h
 
 // The time that the manager takes over one step.
 pub const tick = 3s
 
+pub const quarrel_time = 5m
+
 pub type Action = walk(Direction) | prop_door | close_door | move_urn | wait
+
+pub type Event = deed(Member, Deed) | peace(Peace, RoomId) | quarrel(Quarrel)
+
+// `one` and `other` start it.
+pub data Quarrel { one: Member, other: Member, present: Group, room: RoomId }
 
 pub type Game {
   pub readonly backstage: Backstage,
   pub readonly band: Band,
   pub readonly cast: Cast,
+  pub readonly musicians: List<Musician>,
   pub readonly time_left: Duration = evening,
 }
 
 pub fn Game.new(seed: Int) -> Game {
   var rng = random.new(seed)
+  backstage = Backstage.generate(edit rng)
+  routines = habits.generate(edit rng)
   Game {
-    backstage: Backstage.generate(edit rng),
+    musicians: List.filled_by(
+      band_size,
+      member => Musician.new(member, routines[member], backstage),
+    ),
+    backstage,
     band: Band.generate(edit rng),
     cast: Cast.generate(edit rng),
   }
 }
 
-pub fn Game.is_over(self) -> Bool { @time_left <= 0s }
+pub fn Game.is_won(self) -> Bool { @band.feuds().is_empty() }
 
-// Does what the manager asks, and lets the time for it pass. An action that's refused takes no
-// time.
-pub fn Game.act(edit self, action: Action) {
+pub fn Game.is_over(self) -> Bool { @time_left <= 0s or @is_won() }
+
+// Does what the manager asks, lets the time for it pass, and returns what happened meanwhile. An
+// action that's refused takes no time.
+pub fn Game.act(edit self, action: Action) -> List<Event> {
   require not @is_over()
 
   match action {
@@ -47,7 +65,66 @@ pub fn Game.act(edit self, action: Action) {
   @pass(if is_hauling { tick * 2 } else { tick })
 }
 
-fn Game.pass(edit self, time: Duration) {
-  until = @time_left - time
-  while @time_left > until and not @is_over() { @time_left -= tick }
+// Everyone stops for a meeting, so there's at most one, and it's the last of the events.
+fn Game.pass(edit self, time: Duration) -> List<Event> {
+  var events = List<Event>()
+  for _ in 0..time / tick {
+    @time_left -= tick
+    if @time_left.round_down(pace) == @time_left { @move_musicians(edit events) }
+    if @is_over() or events.any(event => event.is_meeting()) { break }
+  }
+
+  events
+}
+
+pub fn Event.is_meeting(self) -> Bool { self is :peace(_, _) | :quarrel(_) }
+
+// They move one at a time, so that two enemies can't slip past each other in a doorway.
+fn Game.move_musicians(edit self, edit events: List<Event>) {
+  for member in 0..band_size {
+    from = @musicians[member].room
+    enemies = @enemies_of(member)
+    for deed in @musicians[member].act(@backstage, enemies) { events.push(:deed(member, deed)) }
+    room = @musicians[member].room
+    if room != from and @hold_meeting(room) is some(meeting) { return events.push(meeting) }
+  }
+}
+
+fn Game.enemies_of(self, member: Member) -> List<Enemy> {
+  @musicians.filter_map(other => {
+    if @band.trusts(member, other.member) {
+      none
+    } else {
+      Enemy { member: other.member, room: other.room }
+    }
+  })
+}
+
+fn Game.present_in(self, room: RoomId) -> Group {
+  Group.of(@musicians.filter_map(each => if each.room == room { each.member } else { none }))
+}
+
+// Returns none if there are no enemies in the room.
+fn Game.hold_meeting(edit self, room: RoomId) -> Event? {
+  present = @present_in(room)
+  match @band.meet(present) {
+    :calm => none
+    :peace(peace) => :peace(peace, room)
+    :quarrel(one, other) => {
+      @break_up(present)
+      :quarrel(Quarrel { one, other, present, room })
+    }
+  }
+}
+
+// Everything else stops while the manager gets those with an enemy there back to their rooms.
+fn Game.break_up(edit self, present: Group) {
+  for (a, b) in @band.feuds() {
+    if present.has[a] and present.has[b] {
+      @musicians[a].storm_off(@backstage)
+      @musicians[b].storm_off(@backstage)
+    }
+  }
+
+  @time_left = max(@time_left - quarrel_time, 0s)
 }

@@ -1,10 +1,10 @@
 test "a step takes twice as long with the urn, and a refused action takes no time" {
   var game = Game.new(1)
-  game.act(:walk(:right))
+  _ = game.act(:walk(:right))
   expect game.time_left == evening - 3s
 
-  game.act(:move_urn)
-  game.act(:walk(:left))
+  _ = game.act(:move_urn)
+  _ = game.act(:walk(:left))
   expect game.time_left == evening - 12s
 
   before = copy game
@@ -14,6 +14,105 @@ test "a step takes twice as long with the urn, and a refused action takes no tim
 
 test "the show starts after two hours" {
   var game = Game.new(1)
-  while not game.is_over() { game.act(:wait) }
+  while not game.is_over() { _ = game.act(:wait) }
   expect game.time_left == 0s
+}
+
+// Waits for the next meeting, and returns it with the game as it was just before.
+fn Game.wait_for_meeting(edit self) -> (Event, Game)? {
+  while not @is_over() {
+    before = copy self
+    if @act(:wait).last() is some(event) and event.is_meeting() { return (event, before) }
+  }
+
+  none
+}
+
+test "left alone, the band quarrels, which costs five minutes and sends the pair to their rooms" {
+  var game = Game.new(1)
+  some((:quarrel(quarrel), before)) = game.wait_for_meeting() else panic("they didn't quarrel")
+  expect game.time_left == before.time_left - 3s - 5m and game.band == before.band
+  for member in [quarrel.one, quarrel.other] {
+    expect game.musicians[member].room == game.backstage.arena.room_for(:dressing(member))
+  }
+}
+
+// Plays at random. It mostly keeps going the same way, so as to get round the arena.
+fn random_action(edit rng: random.Rng, edit heading: Direction) -> Action {
+  if rng.below(5) == 0 { heading = Direction.all[rng.below(4)] }
+  match rng.below(20) {
+    0 | 1 => :prop_door
+    2 | 3 => :close_door
+    4 => :move_urn
+    else => :walk(heading)
+  }
+}
+
+fn check_nobody_is_with_an_enemy(game: Game) {
+  for each in game.musicians {
+    expect each.room == game.backstage.arena.room_at(each.spot)
+    if game.backstage.arena.rooms[each.room].purpose is :dressing(owner) {
+      expect owner == each.member
+    }
+
+    for other in game.musicians {
+      expect each.room != other.room or game.band.trusts(each.member, other.member)
+    }
+  }
+}
+
+fn check_only_a_peace_ends_a_feud(before: Game, after: Game, events: [Event]) {
+  ended = before.band.feuds().filter(feud => not after.band.feuds().has(feud))
+  expect after.band.feuds().size == before.band.feuds().size - ended.size
+  some(:peace(peace, room)) = events.last() else {
+    expect ended.is_empty()
+    return
+  }
+
+  expect ended == [(peace.one, peace.other)]
+  expect [peace.one, peace.other, peace.go_between].all(
+    member => after.musicians[member].room == room
+  )
+  expect before.band.trusts(peace.go_between, peace.one)
+    and before.band.trusts(peace.go_between, peace.other)
+}
+
+// Each musician has stayed put, taken one step that's allowed, or stormed off.
+fn check_steps(before: Game, after: Game, events: [Event]) {
+  plan = after.backstage.arena
+  for member, now in after.musicians {
+    was = before.musicians[member]
+    if now.spot == was.spot { continue }
+    if events.last() is some(:quarrel(quarrel)) and quarrel.present.has[member] { continue }
+    step = Direction.all
+        .filter_map(way => plan.step(was.spot, way))
+        .first_where(each => each.to == now.spot)
+      else panic("they jumped")
+    door = step.door else continue
+    expect after.backstage.doors[door] is not :closed
+
+    // Those who move later were still where they had been.
+    is_enemy_there = before.musicians.any(other => {
+      room = if other.member < member { after.musicians[other.member].room } else { other.room }
+      room == step.room and not before.band.trusts(member, other.member)
+    })
+
+    expect not (is_enemy_there and after.backstage.doors[door] is :propped)
+  }
+}
+
+test "the rules hold all evening, whatever the manager does" (seed: u32) {
+  var game = Game.new(seed), rng = random.new(seed), heading = Direction.left
+  while not game.is_over() {
+    before = copy game
+    events = game.act(random_action(edit rng, edit heading)) catch _ {
+      expect game == before
+      continue
+    }
+
+    expect 0s <= game.time_left < before.time_left
+    check_nobody_is_with_an_enemy(game)
+    check_only_a_peace_ends_a_feud(before, game, events)
+    check_steps(before, game, events)
+  }
 }

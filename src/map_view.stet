@@ -92,10 +92,16 @@ data Figure { spot: Spot, glyph: Text, style: Style }
 fn figures(game: Game) -> List<Figure> {
   manager = game.backstage.manager
   urn = if game.backstage.urn is :standing(spot) { spot } else { manager }
-  [
-    Figure { spot: manager, glyph: "@", style: palette.strong },
-    Figure { spot: urn, glyph: "u", style: palette.coffee },
-  ]
+  var all: List<Figure> = [Figure { spot: manager, glyph: "@", style: palette.strong }]
+  for each in game.musicians {
+    all.push(Figure {
+      spot: each.spot,
+      glyph: game.cast.initial(each.member),
+      style: palette.member(each.member),
+    })
+  }
+
+  all + [Figure { spot: urn, glyph: "u", style: palette.coffee }]
 }
 
 // Those who share a tile are drawn side by side, as far as there's room.

@@ -71,6 +71,14 @@ pub fn Musician.act(edit self, backstage: Backstage, enemies: [Enemy]) -> List<D
   deeds
 }
 
+// After a quarrel they go straight to their own room, and start their routine again.
+pub fn Musician.storm_off(edit self, backstage: Backstage) {
+  @begin(0)
+  @room = @wanted_room(backstage)
+  @spot = backstage.arena.rooms[@room].seat(@member)
+  (@goal, @route) = (@spot, some([]))
+}
+
 fn Musician.next_turn(self) -> Size { (@turn + 1) % @routine.size }
 
 fn Musician.begin(edit self, turn: Size) { (@turn, @stay_left) = (turn, @routine[turn].stay) }
