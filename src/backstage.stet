@@ -99,3 +99,10 @@ pub fn Backstage.toggle_urn(edit self) {
 }
 
 pub fn Backstage.set_door(edit self, door: DoorId, state: DoorState) { @doors[door] = state }
+
+// Lets any of these doors that's closed swing again.
+pub fn Backstage.unlock(edit self, doors: [DoorId]) {
+  for door in doors {
+    if @doors[door] is :closed { @set_door(door, :swinging) }
+  }
+}

@@ -84,7 +84,11 @@ fn Game.move_musicians(edit self, edit events: List<Event>) {
   for member in 0..band_size {
     from = @musicians[member].room
     enemies = @enemies_of(member)
-    for deed in @musicians[member].act(@backstage, enemies) { events.push(:deed(member, deed)) }
+    for deed in @musicians[member].act(@backstage, enemies) {
+      if deed is :calls_roadie(doors) { @backstage.unlock(doors) }
+      events.push(:deed(member, deed))
+    }
+
     room = @musicians[member].room
     if room != from and @hold_meeting(room) is some(meeting) { return events.push(meeting) }
   }

@@ -116,3 +116,15 @@ test "the rules hold all evening, whatever the manager does" (seed: u32) {
     check_steps(before, game, events)
   }
 }
+
+test "a musician who's shut in has the door opened after eight minutes" {
+  var game = Game.new(1)
+  for door in 0..game.backstage.doors.size { game.backstage.set_door(door, :closed) }
+  first = copy game.musicians.min_by(each => each.stay_left) else panic("there's a band")
+  var events = List<Event>()
+  while not events.any(event => event is :deed(_, :calls_roadie(_))) { events = game.act(:wait) }
+
+  expect evening - game.time_left == first.stay_left + 8m - pace
+  for _ in 0..1m / tick { _ = game.act(:wait) }
+  expect game.musicians[first.member].room != first.room
+}

@@ -8,11 +8,23 @@ import ./route { Obstacles }
 // The time that a musician takes over one step.
 pub const pace = 6s
 
+// How long they'll wait when they know of no way to what they want.
+pub const patience = 8m
+
+// How long after a coffee it takes for the sight of the urn to tempt them again.
+pub const coffee_lasts = 4m
+
 // Where one of a musician's enemies really is, whether or not that can be seen.
 pub data Enemy { member: Member, room: RoomId }
 
 // Something that a musician can be seen to do.
-pub type Deed = sets_off(Want) | avoids(Member) | finds_door_closed
+pub type Deed =
+  | sets_off(Want)
+  | spots_urn
+  | avoids(Member)
+  | finds_door_closed
+  | calls_roadie(List<DoorId>)  // They want these doors opened.
+  | gives_up(Want)
 
 pub type Musician {
   pub readonly member: Member,
@@ -24,6 +36,8 @@ pub type Musician {
   pub readonly room: RoomId,
   // The steps that are left to `goal`, or none if they know of no way there.
   pub readonly route: List<Step>? = some([]),
+  pub readonly patience_left: Duration = patience,
+  pub readonly sated_for: Duration = 0s,
   goal: Spot,
   // The doors that were closed when they last saw them, and the rooms where they can see an enemy.
   obstacles: Obstacles = Obstacles {},
@@ -62,8 +76,17 @@ pub fn Musician.act(edit self, backstage: Backstage, enemies: [Enemy]) -> List<D
     }
   }
 
+  @sated_for = max(@sated_for - pace, 0s)
+  if @temptation(backstage) is some(turn) {
+    @begin(turn)
+    deeds.push(:spots_urn)
+  }
+
   if @choose_route(backstage, enemies) is some(deed) { deeds.push(deed) }
-  if edit @route is some(steps) and not steps.is_empty() {
+  @patience_left = if @route is none { @patience_left - pace } else { patience }
+  if @patience_left <= 0s {
+    deeds.push(@lose_patience(backstage))
+  } else if edit @route is some(steps) and not steps.is_empty() {
     step = steps.remove(0)
     (@spot, @room) = (step.to, step.room)
   }
@@ -81,7 +104,32 @@ pub fn Musician.storm_off(edit self, backstage: Backstage) {
 
 fn Musician.next_turn(self) -> Size { (@turn + 1) % @routine.size }
 
-fn Musician.begin(edit self, turn: Size) { (@turn, @stay_left) = (turn, @routine[turn].stay) }
+fn Musician.begin(edit self, turn: Size) {
+  if @want() is :coffee { @sated_for = coffee_lasts }
+  (@turn, @stay_left, @patience_left) = (turn, @routine[turn].stay, patience)
+}
+
+// The sight of the urn makes a coffee drinker skip to that part of their routine.
+fn Musician.temptation(self, backstage: Backstage) -> Size? {
+  if @want() is :coffee or @sated_for > 0s { return none }
+  turn = try @routine.find_where(habit => habit.want is :coffee)
+  if backstage.is_in_sight(@room, backstage.urn_room()) { turn } else { none }
+}
+
+// If only doors are in the way, they have them opened. If an enemy is, they give up.
+fn Musician.lose_patience(edit self, backstage: Backstage) -> Deed {
+  enemies_only = Obstacles { rooms: @obstacles.rooms }
+  steps = route.shortest(backstage.arena, @spot, @goal, enemies_only) else {
+    wanted = @want()
+    @begin(@next_turn())
+    return :gives_up(wanted)
+  }
+
+  doors = steps.filter_map(step => step.door).filter(door => @obstacles.doors.has(door))
+  @obstacles.doors.retain(door => not doors.has(door))
+  (@route, @patience_left) = (steps, patience)
+  :calls_roadie(doors)
+}
 
 // What they know after looking at the rooms that are in sight, and at those rooms' doors.
 fn Musician.look(self, backstage: Backstage, enemies: [Enemy]) -> Obstacles {

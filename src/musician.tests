@@ -2,10 +2,11 @@ import random
 import ./arena { Direction }
 import ./backstage { DoorState }
 
+// It has no coffee, since the urn would tempt them off any route through Catering.
 const routine: Routine = [
   Habit { want: :own_room, stay: 1m },
   Habit { want: :haunt(:stage), stay: 2m },
-  Habit { want: :coffee, stay: 3m },
+  Habit { want: :haunt(:dock), stay: 3m },
 ]
 
 // One musician, and enemies who stand still. Every door starts swinging.
@@ -70,7 +71,8 @@ test "a musician goes round their routine" (seed: u32) {
   scene.run(1m - pace)
   expect scene.deeds.is_empty()
   scene.run(30m)
-  expect scene.deeds[..3] == [:sets_off(:haunt(:stage)), :sets_off(:coffee), :sets_off(:own_room)]
+  expect scene.deeds[..3]
+    == [:sets_off(:haunt(:stage)), :sets_off(:haunt(:dock)), :sets_off(:own_room)]
 }
 
 test "a stay is counted from when they arrive" (seed: u32) {
@@ -79,7 +81,7 @@ test "a stay is counted from when they arrive" (seed: u32) {
   scene.run(2m - pace)
   expect scene.musician.want() == :haunt(:stage) and scene.musician.room == scene.stage()
   scene.run(pace)
-  expect scene.musician.want() is :coffee
+  expect scene.musician.want() == :haunt(:dock)
 }
 
 test "a closed door keeps a musician in until it's opened" (seed: u32) {
@@ -131,4 +133,58 @@ test "an enemy behind a propped door is waited out" (seed: u32) {
   expect scene.musician.route is none and scene.deeds.has(:avoids(3))
   scene.enemies = []
   _ = scene.walk_to_stage()
+}
+
+test "someone who waits too long for an enemy to leave gives up" (seed: u32) {
+  var scene = Scene.new(seed)
+  scene.backstage.set_door(scene.own_door(), :propped)
+  scene.enemies = [Enemy { member: 3, room: scene.backstage.arena.doors[scene.own_door()].other }]
+  scene.run(1m + patience - pace * 2)
+  expect scene.musician.want() == :haunt(:stage)
+  scene.run(pace)
+  expect scene.deeds.last() == :gives_up(:haunt(:stage)) and scene.musician.want() == :haunt(:dock)
+}
+
+// The manager carries the urn to the hall outside the musician's door.
+fn Scene.bring_urn(edit self) {
+  plan = copy @backstage.arena
+  hall = plan.rooms[plan.doors[@own_door()].other]
+  @backstage.toggle_urn()
+  for step in route.shortest(plan, @backstage.manager, hall.seat(1), Obstacles {})
+      else panic("there's a way") {
+    way = Direction.all.first_where(each => plan.step(@backstage.manager, each) == step)
+      else panic("it's a step")
+    @backstage.walk(way)
+  }
+}
+
+test "the urn tempts through a propped door, and is followed until it's put down" (seed: u32) {
+  var scene = Scene.new(seed)
+  scene.musician.routine[2].want = :coffee
+  scene.bring_urn()
+  scene.run(30s)
+  expect scene.deeds.is_empty()
+
+  scene.backstage.set_door(scene.own_door(), :propped)
+  scene.run(20m)
+  expect scene.deeds == [:spots_urn] and scene.musician.room == scene.backstage.manager_room()
+
+  scene.backstage.toggle_urn()
+  scene.run(3m)
+  expect scene.deeds == [:spots_urn, :sets_off(:own_room)]
+
+  // It's still in sight of the dressing room, but they've only just had a cup.
+  scene.musician.stay_left = 1h
+  scene.run(coffee_lasts - pace * 2)
+  expect scene.musician.want() is :own_room
+  scene.run(pace)
+  expect scene.musician.want() is :coffee
+}
+
+test "someone who doesn't drink coffee ignores the urn" (seed: u32) {
+  var scene = Scene.new(seed)
+  scene.bring_urn()
+  scene.backstage.set_door(scene.own_door(), :propped)
+  scene.run(20m)
+  expect not scene.deeds.has(:spots_urn)
 }
