@@ -8,8 +8,8 @@
 - **Is the route chosen afresh at every step?** No. Someone who turned away from an enemy would turn
   back as soon as the enemy was out of sight. A route is the shortest when it's chosen, and is kept
   until it's blocked, the goal moves, or the musician learns that a door was closed or opened.
-- **Does "an order that works" include the clock?** It's taken to be about the relationships. That
-  the meetings can also be arranged in two hours is an aim of the design.
+- **Does "an order that works" include the arena and the clock?** It's taken to. An evening is offered
+  only if it can be won from its start with 45 minutes to spare, and isn't won by doing nothing.
 
 ## Rules that must always hold
 1. A feud ends only when the pair meet with someone they both trust, and a peace is never undone.

@@ -7,7 +7,7 @@ pub type App {
   pub readonly warning: Text = "",
 }
 
-pub fn App.new(seed: Int) -> App { App { game: Game.new(seed) } }
+pub fn App.new(take game: Game) -> App { App { game } }
 
 pub fn App.act(edit self, action: Action) {
   if @game.is_over() { return }

@@ -7,6 +7,7 @@ import screen_io { ScreenIo }
 import terminal
 import extra/term_ui as ui
 import ./app { App }
+import ./rehearsal
 import ./view
 
 // Reconcile five feuding musicians in the two hours before their show.
@@ -34,7 +35,8 @@ fn run_on_screen(edit app: App) -> ui.Ending {
 
 fn main() -> u8 {
   options = cli.read<Options>("dressing-rooms") catch e { return cli.report(e) }
-  var app = App.new(if options.seed is some(seed) { seed } else { Random.below(1_000_000) })
+  seed: Int = if options.seed is some(chosen) { chosen } else { Random.below(1_000_000) }
+  var app = App.new(rehearsal.fair_game(seed))
   ending = run_on_screen(edit app) catch e {
     return io.report(1, "dressing-rooms: can't use the terminal: {e}")
   }

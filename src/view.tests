@@ -3,7 +3,7 @@
 type Player { app: App, session: ui.Session }
 
 fn Player.new(seed: Int) -> Player {
-  var player = Player { app: App.new(seed), session: ui.Session.new((80, 24)) }
+  var player = Player { app: App.new(Game.new(seed)), session: ui.Session.new((80, 24)) }
   _ = player.screen()
   player
 }
