@@ -26,6 +26,8 @@ pub fn Spot.next(self, direction: Direction) -> Spot {
   Spot { x: @x + direction.dx, y: @y + direction.dy }
 }
 
+pub fn Spot.distance(self, other: Spot) -> Int { (@x - other.x).abs() + (@y - other.y).abs() }
+
 // The rooms where a musician may like to spend time.
 pub table Haunt | title: Str | pastime: Str {
   stage         | "Stage"    | "checks the monitors"

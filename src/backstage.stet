@@ -15,6 +15,7 @@ pub table Refusal | message: Str {
   urn_too_wide    | "The urn won't fit through a dressing room's door."
   no_door         | "There's no door within reach."
   no_urn          | "The urn isn't within reach."
+  nobody_here     | "There's nobody in this room to talk to."
 }
 
 // How many tiles away a door can be worked, or the urn picked up.
@@ -67,15 +68,13 @@ pub fn Backstage.walk(edit self, direction: Direction) {
   @manager = step.to
 }
 
-fn distance(a: Spot, b: Spot) -> Int { (a.x - b.x).abs() + (a.y - b.y).abs() }
-
 // The nearest door of the manager's room, if it's near enough.
 pub fn Backstage.door_in_reach(self) -> DoorId? {
   room = @manager_room()
   var nearest: DoorId? = none, least = reach + 1
   for id, door in @arena.doors {
-    if door.beyond(room) is not none and distance(door.spot, @manager) < least {
-      (nearest, least) = (id, distance(door.spot, @manager))
+    if door.beyond(room) is not none and @manager.distance(door.spot) < least {
+      (nearest, least) = (id, @manager.distance(door.spot))
     }
   }
 
@@ -92,7 +91,7 @@ pub fn Backstage.toggle_door(edit self, state: DoorState) {
 pub fn Backstage.toggle_urn(edit self) {
   match @urn {
     :carried => @urn = :standing(@manager)
-    :standing(spot) if @urn_room() == @manager_room() and distance(spot, @manager) <= reach =>
+    :standing(spot) if @urn_room() == @manager_room() and @manager.distance(spot) <= reach =>
       @urn = :carried
     :standing(_) => fail Refusal.no_urn
   }

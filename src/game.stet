@@ -1,22 +1,24 @@
 // One evening backstage. Time passes only when the manager does something.
 import random
 import ./arena { Direction, RoomId }
-import ./backstage { Backstage }
+import ./backstage { Backstage, Refusal }
 import ./band { Band, Group, Member, Peace, band_size }
 import ./cast { Cast }
 import ./habits
 import ./musician { Deed, Enemy, Musician, pace }
+import ./notebook { Notebook, Topic }
 
 pub const evening = 2h
 
 // The time that the manager takes over one step.
 pub const tick = 3s
 
+pub const chat_time = 30s
 pub const quarrel_time = 5m
 
-pub type Action = walk(Direction) | prop_door | close_door | move_urn | wait
+pub type Action = walk(Direction) | prop_door | close_door | move_urn | talk | wait
 
-pub type Event = deed(Member, Deed) | peace(Peace, RoomId) | quarrel(Quarrel)
+pub type Event = deed(Member, Deed) | chat(Member, Topic) | peace(Peace, RoomId) | quarrel(Quarrel)
 
 // `one` and `other` start it.
 pub data Quarrel { one: Member, other: Member, present: Group, room: RoomId }
@@ -26,6 +28,7 @@ pub type Game {
   pub readonly band: Band,
   pub readonly cast: Cast,
   pub readonly musicians: List<Musician>,
+  pub readonly notebook: Notebook = Notebook.new(),
   pub readonly time_left: Duration = evening,
 }
 
@@ -58,6 +61,7 @@ pub fn Game.act(edit self, action: Action) -> List<Event> {
     :prop_door => @backstage.toggle_door(:propped)
     :close_door => @backstage.toggle_door(:closed)
     :move_urn => @backstage.toggle_urn()
+    :talk => return @talk()
     :wait => {}
   }
 
@@ -65,12 +69,21 @@ pub fn Game.act(edit self, action: Action) -> List<Event> {
   @pass(if is_hauling { tick * 2 } else { tick })
 }
 
+// The nearest musician in the manager's room stands still for a chat, while the others carry on.
+fn Game.talk(edit self) -> List<Event> {
+  here = @musicians.filter(each => each.room == @backstage.manager_room())
+  nearest =
+    here.min_by(each => each.spot.distance(@backstage.manager)) else fail Refusal.nobody_here
+  chat = Event.chat(nearest.member, @notebook.chat_with(nearest.member))
+  [chat] + @pass(chat_time, held: nearest.member)
+}
+
 // Everyone stops for a meeting, so there's at most one, and it's the last of the events.
-fn Game.pass(edit self, time: Duration) -> List<Event> {
+fn Game.pass(edit self, time: Duration, held: Member? = none) -> List<Event> {
   var events = List<Event>()
   for _ in 0..time / tick {
     @time_left -= tick
-    if @time_left.round_down(pace) == @time_left { @move_musicians(edit events) }
+    if @time_left.round_down(pace) == @time_left { @move_musicians(held, edit events) }
     if @is_over() or events.any(event => event.is_meeting()) { break }
   }
 
@@ -80,12 +93,14 @@ fn Game.pass(edit self, time: Duration) -> List<Event> {
 pub fn Event.is_meeting(self) -> Bool { self is :peace(_, _) | :quarrel(_) }
 
 // They move one at a time, so that two enemies can't slip past each other in a doorway.
-fn Game.move_musicians(edit self, edit events: List<Event>) {
+fn Game.move_musicians(edit self, held: Member?, edit events: List<Event>) {
   for member in 0..band_size {
+    if held == member { continue }
     from = @musicians[member].room
     enemies = @enemies_of(member)
     for deed in @musicians[member].act(@backstage, enemies) {
       if deed is :calls_roadie(doors) { @backstage.unlock(doors) }
+      if deed is :avoids(enemy) { @notebook.note_bond(member, enemy) }
       events.push(:deed(member, deed))
     }
 
@@ -111,6 +126,7 @@ fn Game.present_in(self, room: RoomId) -> Group {
 // Returns none if there are no enemies in the room.
 fn Game.hold_meeting(edit self, room: RoomId) -> Event? {
   present = @present_in(room)
+  @notebook.note_company(present)
   match @band.meet(present) {
     :calm => none
     :peace(peace) => :peace(peace, room)

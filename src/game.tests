@@ -32,6 +32,7 @@ test "left alone, the band quarrels, which costs five minutes and sends the pair
   var game = Game.new(1)
   some((:quarrel(quarrel), before)) = game.wait_for_meeting() else panic("they didn't quarrel")
   expect game.time_left == before.time_left - 3s - 5m and game.band == before.band
+  expect game.notebook.bond(game.band, quarrel.one, quarrel.other) is :feud
   for member in [quarrel.one, quarrel.other] {
     expect game.musicians[member].room == game.backstage.arena.room_for(:dressing(member))
   }
@@ -44,6 +45,7 @@ fn random_action(edit rng: random.Rng, edit heading: Direction) -> Action {
     0 | 1 => :prop_door
     2 | 3 => :close_door
     4 => :move_urn
+    5 => :talk
     else => :walk(heading)
   }
 }
@@ -113,7 +115,9 @@ test "the rules hold all evening, whatever the manager does" (seed: u32) {
     expect 0s <= game.time_left < before.time_left
     check_nobody_is_with_an_enemy(game)
     check_only_a_peace_ends_a_feud(before, game, events)
-    check_steps(before, game, events)
+
+    // The others take several steps during a chat.
+    if events.first() is not some(:chat(_, _)) { check_steps(before, game, events) }
   }
 }
 
@@ -127,4 +131,19 @@ test "a musician who's shut in has the door opened after eight minutes" {
   expect evening - game.time_left == first.stay_left + 8m - pace
   for _ in 0..1m / tick { _ = game.act(:wait) }
   expect game.musicians[first.member].room != first.room
+}
+
+test "a chat takes half a minute, teaches the manager something, and holds the musician" {
+  var game = Game.new(1)
+  expect game.act(:talk) fails :nobody_here
+  while not game.musicians.any(each => each.room == game.backstage.manager_room()) {
+    _ = game.act(:wait)
+  }
+
+  before = copy game
+  guest = before.musicians.first_where(each => each.room == before.backstage.manager_room())
+    else panic("they came in")
+  expect game.act(:talk).first() == :chat(guest.member, :habits)
+  expect game.time_left == before.time_left - 30s and game.notebook.knows_habits(guest.member)
+  expect game.musicians[guest.member] == guest and game.musicians != before.musicians
 }
