@@ -11,6 +11,7 @@ pub fn draw(edit frame: Frame, game: Game) {
   draw_walls(edit frame, game.backstage.arena)
   for room in game.backstage.arena.rooms { draw_name(edit frame, game, room) }
   draw_doors(edit frame, game.backstage)
+  draw_routes(edit frame, game)
   draw_figures(edit frame, figures(game))
 }
 
@@ -83,6 +84,17 @@ fn draw_doors(edit frame: Frame, backstage: Backstage) {
     glyph = door_glyph(state, backstage.arena.tile(door.spot.next(:left)) is :floor(_))
     style = Style { ..door_style(state), reverse: in_reach == id }
     frame.put(door.spot.x * 2 - glyph.char_count() / 2, door.spot.y, glyph, style)
+  }
+}
+
+// The manager can tell which way someone is going once their habits are known.
+fn draw_routes(edit frame: Frame, game: Game) {
+  for each in game.musicians {
+    if not game.notebook.knows_habits(each.member) { continue }
+    for step in each.route else continue {
+      // Odd and even members use different columns, so that fewer routes hide each other.
+      frame.put(step.to.x * 2 + each.member % 2, step.to.y, "·", palette.member(each.member))
+    }
   }
 }
 

@@ -51,6 +51,8 @@ pub fn Musician.new(member: Member, routine: Routine, backstage: Backstage) -> M
 
 pub fn Musician.want(self) -> Want { @routine[@turn].want }
 
+pub fn Musician.drinks_coffee(self) -> Bool { @routine.any(habit => habit.want is :coffee) }
+
 // Everyone can smell the coffee, and so knows where the urn is.
 pub fn Musician.wanted_room(self, backstage: Backstage) -> RoomId {
   match @want() {
@@ -102,7 +104,7 @@ pub fn Musician.storm_off(edit self, backstage: Backstage) {
   (@goal, @route) = (@spot, some([]))
 }
 
-fn Musician.next_turn(self) -> Size { (@turn + 1) % @routine.size }
+pub fn Musician.next_turn(self) -> Size { (@turn + 1) % @routine.size }
 
 fn Musician.begin(edit self, turn: Size) {
   if @want() is :coffee { @sated_for = coffee_lasts }

@@ -1,11 +1,15 @@
 // What the screen shows, and what each key does.
 import extra/term_ui as ui
-import extra/tui { Key, Run }
+import extra/tui { Key, Run, Style }
 import ./app { App }
 import ./arena { arena_height }
+import ./cast { Cast, instruments }
 import ./game { Action, Game }
 import ./map_view { map_columns }
+import ./musician { Musician }
+import ./notebook { Bond }
 import ./palette
+import ./story
 
 const min_rows = 24
 
@@ -21,6 +25,7 @@ const action_keys: List<(Key, Action)> = [
   (:char('p'), :prop_door),
   (:char('c'), :close_door),
   (:char('u'), :move_urn),
+  (:char('t'), :talk),
   (:char('.'), :wait),
 ]
 
@@ -45,9 +50,17 @@ pub fn show(edit app: App) {
 fn arena_screen(edit app: App) {
   header(app.game)
   ui.canvas(height: :fixed(arena_height), (edit frame) => map_view.draw(edit frame, app.game))
-  ui.spacer()
+  for each in app.game.musicians { roster_line(app.game, each) }
+  log(app)
   if app.warning.is_empty() {
-    key_line([("arrows", "walk"), ("p", "prop"), ("c", "close"), ("u", "urn"), ("q", "quit")])
+    key_line([
+      ("arrows", "walk"),
+      ("p", "prop"),
+      ("c", "close"),
+      ("u", "urn"),
+      ("t", "talk"),
+      ("q", "quit"),
+    ])
   } else {
     ui.label(app.warning, style: palette.bad)
   }
@@ -69,6 +82,68 @@ fn header(game: Game) {
       style: if game.time_left < 15m { palette.bad } else { palette.strong },
     )
   })
+}
+
+table bond_mark(bond: Bond) -> (Str, Style) {
+  :unknown => ("?", palette.faint)
+  :trust   => ("♥", palette.good)
+  :feud    => ("×", palette.bad)
+}
+
+// Who they are, how they get on with each of the others, and what they're doing.
+fn roster_line(game: Game, who: Musician) {
+  var runs: List<Run> = [
+    Run { text: game.cast.names[who.member].pad_end(7), style: palette.member(who.member) },
+    Run { text: instruments[who.member].pad_end(7), style: palette.faint },
+  ]
+
+  for other in game.musicians {
+    if other.member == who.member {
+      runs.push(Run { text: "   " })
+      continue
+    }
+
+    bond = game.notebook.bond(game.band, who.member, other.member)
+    (mark, style) = bond_mark(bond)
+    runs.push(Run { text: mark, style })
+    runs.push(Run {
+      text: "{game.cast.initial(other.member)} ",
+      style: if bond is :unknown { style } else { palette.member(other.member) },
+    })
+  }
+
+  is_known = game.notebook.knows_habits(who.member)
+  runs.push(Run {
+    text: " {story.status(game, who)}",
+    style: if is_known { palette.plain } else { palette.faint },
+  })
+
+  ui.styled_text(runs, wraps: false)
+}
+
+// The latest lines that fit, with the newest at the bottom.
+fn log(app: App) {
+  ui.canvas((edit frame) => {
+    lines = app.log.last_items(frame.rows)
+    for at, line in lines {
+      style = if at == lines.size - 1 { palette.plain } else { palette.faint }
+      frame.put_row(0, frame.rows - lines.size + at, with_names(app.game.cast, line, style))
+    }
+  })
+}
+
+// Gives each musician's name its color.
+fn with_names(cast: Cast, text: Str, style: Style) -> List<Run> {
+  var runs = List<Run>()
+  for word in text.split(' ') {
+    member = cast.names.find_where(name => word.trim_chars("\"").starts_with(name))
+    runs.push(Run {
+      text: "{word} ",
+      style: if member is some(named) { palette.member(named) } else { style },
+    })
+  }
+
+  runs
 }
 
 fn clock(time: Duration) -> Text {

@@ -47,3 +47,10 @@ test "a terminal that's too small says so, and takes no moves" {
   _ = player.press("...")
   expect player.app.game.time_left == 2h
 }
+
+test "the roster hides the grudges until they're learned" {
+  var player = Player.new(1)
+  expect player.screen().count("?") == 20 and not player.screen().contains("×")
+  while not player.screen().contains("quarrelled") { _ = player.press(".") }
+  expect player.screen().count("×") >= 2
+}

@@ -1,0 +1,81 @@
+// Puts the game into words. It gives away only what the manager knows.
+import ./band { Member }
+import ./game { Event, Game }
+import ./habits { Want }
+import ./musician { Deed, Musician }
+import ./notebook { Topic }
+
+// One line about something that has just happened.
+pub fn tell(game: Game, event: Event) -> Text {
+  names = game.cast.names
+  match event {
+    :deed(member, deed) => "{names[member]} {tell_deed(game, member, deed)}."
+    :chat(member, topic) => "{names[member]}: \"{speech(game, member, topic)}\""
+    :peace(peace, _) =>
+      "{names[peace.one]} and {names[peace.other]} made peace, thanks to {names[peace.go_between]}."
+    :quarrel(quarrel) => "{names[quarrel.one]} and {names[quarrel.other]} quarrelled."
+  }
+}
+
+fn tell_deed(game: Game, member: Member, deed: Deed) -> Text {
+  match deed {
+    :sets_off(want) if game.notebook.knows_habits(member) => "sets off for {place(want)}"
+    :sets_off(_) => "is on the move"
+    :spots_urn => "spots the urn, and has to have a coffee"
+    :avoids(enemy) => "sees {game.cast.names[enemy]}, and won't go that way"
+    :finds_door_closed => "finds a door closed"
+    :calls_roadie(_) => "loses patience, and has a roadie clear the way"
+    :gives_up(want) => "is tired of waiting, and gives up on {place(want)}"
+  }
+}
+
+fn speech(game: Game, member: Member, topic: Topic) -> Text {
+  match topic {
+    :habits => {
+      who = game.musicians[member]
+      aside = if who.drinks_coffee() { "" } else { " I never touch coffee." }
+      "My room, then {place(who.routine[1].want)}, then {place(who.routine[2].want)}.{aside}"
+    }
+    :bandmate(other) if game.band.trusts(member, other) =>
+      "{game.cast.names[other]} is all right. We trust each other."
+    :bandmate(other) => "{game.cast.names[other]} {game.cast.grudge(member, other).charge}."
+    :old_times => "Did I ever tell you about the first tour? Well, I'll tell you again."
+  }
+}
+
+fn place(want: Want) -> Str {
+  match want {
+    :own_room => "their room"
+    :coffee => "coffee"
+    :haunt(haunt) => haunt.title
+  }
+}
+
+// Rounds up, so that it never says that no time is left while some is.
+fn minutes(time: Duration) -> Text { "{time.round_up(1m) / 1m}m" }
+
+// What a musician is doing now, and will do next.
+pub fn status(game: Game, who: Musician) -> Text {
+  if not game.notebook.knows_habits(who.member) { return "Talk to them to learn their habits" }
+  if who.route is none {
+    return "Can't get to {place(who.want())}; will wait {minutes(who.patience_left)}"
+  }
+
+  next = place(who.routine[who.next_turn()].want)
+  if not who.is_content(game.backstage) {
+    is_following = who.want() is :coffee and game.backstage.urn is :carried
+    return if is_following {
+      "Following the urn"
+    } else {
+      "Off to {place(who.want())}, then {next}"
+    }
+  }
+
+  pastime = match who.want() {
+    :own_room => "Resting"
+    :coffee => "Drinking coffee"
+    :haunt(haunt) => "At {haunt.title}"
+  }
+
+  "{pastime} for {minutes(who.stay_left)}, then {next}"
+}

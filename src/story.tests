@@ -1,0 +1,37 @@
+// Waits until a musician comes into the manager's room.
+fn with_guest() -> (Game, Member) {
+  var game = Game.new(1)
+  while not game.musicians.any(each => each.room == game.backstage.manager_room()) {
+    _ = game.act(:wait)
+  }
+
+  guest = game.musicians.find_where(each => each.room == game.backstage.manager_room())
+    else panic("they came in")
+  (game, guest)
+}
+
+test "where someone is going is told only once their habits are known" {
+  (stranger, guest) = with_guest()
+  expect tell(stranger, :deed(guest, :sets_off(:coffee))).ends_with(" is on the move.")
+  expect status(stranger, stranger.musicians[guest]) == "Talk to them to learn their habits"
+
+  var known = copy stranger
+  _ = known.act(:talk)
+  expect tell(known, :deed(guest, :sets_off(:coffee))).ends_with(" sets off for coffee.")
+  expect status(known, known.musicians[guest]) == "Off to Workshop, then coffee"
+}
+
+test "a musician speaks well of a friend, and accuses an enemy" {
+  game = Game.new(1)
+  names = game.cast.names
+  peace = game.band.peace_order()[0]
+  expect tell(game, :chat(peace.one, :bandmate(peace.go_between)))
+    == "{names[peace.one]}: \"{names[peace.go_between]} is all right. We trust each other.\""
+  expect tell(game, :chat(peace.one, :bandmate(peace.other)))
+    .contains("{names[peace.other]} {game.cast.grudge(peace.one, peace.other).charge}")
+}
+
+test "whatever is said fits on one line" (seed: u32, member: Member, topic: Topic) {
+  if topic == :bandmate(member) { return }
+  expect tell(Game.new(seed), :chat(member, topic)).char_count() <= 79
+}
