@@ -1,27 +1,59 @@
 // The state of the interface, and what the player can do to it.
+import random
 import ./game { Action, Game }
+import ./rehearsal
+import ./scenes { Scene }
 import ./story
 
+// The seeds that the program chooses are short enough to note down.
+pub const seed_count = 1_000_000
+
+pub type Page = arena | meeting(Scene) | showtime
+
 pub type App {
+  pub readonly seed: Int,
+  // The game as it began, for another try.
+  start: Game,
   pub readonly game: Game,
+  pub readonly page: Page = :arena,
   // What has happened, oldest first.
   pub readonly log: List<Text> = [],
   // Why the last action was refused, if it was.
   pub readonly warning: Text = "",
 }
 
-pub fn App.new(take game: Game) -> App { App { game } }
+pub fn App.new(seed: Int) -> App { App.of(seed, rehearsal.fair_game(seed)) }
+
+pub fn App.of(seed: Int, take game: Game) -> App { App { seed, start: copy game, game } }
+
+pub fn App.try_again(edit self) { self = App.of(@seed, @start) }
+
+pub fn App.next_band(edit self) {
+  var rng = random.new(@seed)
+  self = App.new(rng.below(seed_count))
+}
 
 pub fn App.act(edit self, action: Action) {
-  if @game.is_over() { return }
+  if @page is not :arena { return }
   @warning = ""
   events = @game.act(action) catch refusal {
     @warning = refusal.message
     return
   }
 
+  @close_page()
   for event in events {
     line = story.tell(@game, event)
     if @log.last() != line { @log.push(line) }
+    match event {
+      :peace(peace, room) => @page = :meeting(scenes.peace(@game, peace, room))
+      :quarrel(quarrel) => @page = :meeting(scenes.quarrel(@game, quarrel))
+      :deed(_, _) | :chat(_, _) => {}
+    }
   }
+}
+
+// Goes back to the arena, or on to the show if the game is over.
+pub fn App.close_page(edit self) {
+  @page = if @game.is_over() { :showtime } else { :arena }
 }

@@ -227,3 +227,18 @@ fn after_meeting(band: Band, present: Group) -> Band {
   _ = after.meet(present)
   after
 }
+
+// The most members who can share a room in calm.
+pub fn Band.largest_lineup(self) -> List<Member> {
+  var largest = List<Member>()
+  for choice in 0..1 << band_size {
+    var lineup = List<Member>()
+    for member in 0..band_size {
+      if ((choice >> member) & 1) == 1 { lineup.push(member) }
+    }
+
+    if lineup.size > largest.size and @judge(Group.of(lineup)) is :calm { largest = lineup }
+  }
+
+  largest
+}

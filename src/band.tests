@@ -52,3 +52,13 @@ test "whatever meetings there have been, each feud that's left takes one more" (
   for peace in band.peace_order() { expect band.meet(peace.group()) is :peace(_) }
   expect band.feuds().is_empty()
 }
+
+test "the largest lineup grows from a duo to the whole band" {
+  var band = in_line(), sizes: List<Int> = [band.largest_lineup().size]
+  for peace in band.peace_order() {
+    _ = band.meet(peace.group())
+    sizes.push(band.largest_lineup().size)
+  }
+
+  expect sizes == [2, 3, 3, 3, 4, 4, 5]
+}

@@ -29,6 +29,7 @@ pub type Game {
   pub readonly cast: Cast,
   pub readonly musicians: List<Musician>,
   pub readonly notebook: Notebook = Notebook.new(),
+  pub readonly quarrels: Int = 0,
   pub readonly time_left: Duration = evening,
 }
 
@@ -146,5 +147,6 @@ fn Game.break_up(edit self, present: Group) {
     }
   }
 
+  @quarrels += 1
   @time_left = max(@time_left - quarrel_time, 0s)
 }

@@ -6,8 +6,7 @@ import io
 import screen_io { ScreenIo }
 import terminal
 import extra/term_ui as ui
-import ./app { App }
-import ./rehearsal
+import ./app { App, seed_count }
 import ./view
 
 // Reconcile five feuding musicians in the two hours before their show.
@@ -35,8 +34,8 @@ fn run_on_screen(edit app: App) -> ui.Ending {
 
 fn main() -> u8 {
   options = cli.read<Options>("dressing-rooms") catch e { return cli.report(e) }
-  seed: Int = if options.seed is some(chosen) { chosen } else { Random.below(1_000_000) }
-  var app = App.new(rehearsal.fair_game(seed))
+  seed: Int = if options.seed is some(chosen) { chosen } else { Random.below(seed_count) }
+  var app = App.new(seed)
   ending = run_on_screen(edit app) catch e {
     return io.report(1, "dressing-rooms: can't use the terminal: {e}")
   }

@@ -15,6 +15,11 @@ pub fn draw(edit frame: Frame, game: Game) {
   draw_figures(edit frame, figures(game))
 }
 
+// Fills the top row of a room with a mark, to show where something has happened.
+pub fn mark_room(edit frame: Frame, room: Room, mark: Str, style: Style) {
+  frame.put(room.left * 2 - 1, room.top, " {mark}".repeat(room.width) + " ", style)
+}
+
 // A piece of wall, by the sides on which it goes on.
 table wall_glyph(up: Bool, down: Bool, left: Bool, right: Bool) -> Str {
   true  | true  | true  | true  => "┼─"

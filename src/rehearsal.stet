@@ -37,7 +37,7 @@ fn wins_itself(start: Game) -> Bool {
 }
 
 // Some actions, and the game that they lead to.
-data Attempt { end: Game, actions: List<Action> = [] }
+pub data Attempt { end: Game, actions: List<Action> = [] }
 
 fn Attempt.act(edit self, action: Action) -> List<Event> {
   @actions.push(action)
@@ -45,7 +45,7 @@ fn Attempt.act(edit self, action: Action) -> List<Event> {
 }
 
 // Makes the quickest peace that it can, again and again, until the game is over.
-fn play(start: Game) -> Attempt {
+pub fn play(start: Game) -> Attempt {
   var played = Attempt { end: start }
   while not played.end.is_over() {
     plans = orders(played.end).filter_map(order => gather(played.end, order))

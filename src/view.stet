@@ -9,6 +9,7 @@ import ./map_view { map_columns }
 import ./musician { Musician }
 import ./notebook { Bond }
 import ./palette
+import ./scenes { Scene }
 import ./story
 
 const min_rows = 24
@@ -40,15 +41,23 @@ pub fn show(edit app: App) {
     } else {
       ui.row(height: :fill, () => {
         ui.spacer()
-        ui.column(width: :fixed(map_columns), () => arena_screen(edit app))
+        ui.column(width: :fixed(map_columns), () => page(edit app))
         ui.spacer()
       })
     }
   })
 }
 
-fn arena_screen(edit app: App) {
+fn page(edit app: App) {
   header(app.game)
+  match copy app.page {
+    :arena => arena_page(edit app)
+    :meeting(scene) => meeting_page(edit app, scene)
+    :showtime => showtime_page(edit app)
+  }
+}
+
+fn arena_page(edit app: App) {
   ui.canvas(height: :fixed(arena_height), (edit frame) => map_view.draw(edit frame, app.game))
   for each in app.game.musicians { roster_line(app.game, each) }
   log(app)
@@ -70,6 +79,41 @@ fn arena_screen(edit app: App) {
   }
 
   if ui.is_pressed(:char('q')) { ui.quit() }
+}
+
+// Only Enter closes it, so that a key that's held down can't skip it.
+fn meeting_page(edit app: App, scene: Scene) {
+  ui.canvas(height: :fixed(arena_height), (edit frame) => {
+    map_view.draw(edit frame, app.game)
+    map_view.mark_room(
+      edit frame,
+      app.game.backstage.arena.rooms[scene.room],
+      if scene.is_happy { "♥" } else { "!" },
+      mood(scene),
+    )
+  })
+
+  scene_panel(app.game.cast, scene)
+  key_line([("Enter", "go on")])
+  if ui.is_pressed(:enter) { app.close_page() }
+}
+
+fn showtime_page(edit app: App) {
+  scene_panel(app.game.cast, scenes.showtime(app.game))
+  key_line([("r", "try seed {app.seed} again"), ("b", "another band"), ("q", "quit")])
+  if ui.is_pressed(:char('r')) { app.try_again() }
+  if ui.is_pressed(:char('b')) { app.next_band() }
+  if ui.is_pressed(:char('q')) { ui.quit() }
+}
+
+fn mood(scene: Scene) -> Style {
+  if scene.is_happy { palette.good } else { palette.bad }
+}
+
+fn scene_panel(cast: Cast, scene: Scene) {
+  ui.panel(scene.title, height: :fill, gap: 1, padding: (1, 0), border_style: mood(scene), () => {
+    for paragraph in scene.paragraphs { ui.styled_text(with_names(cast, paragraph, palette.plain)) }
+  })
 }
 
 fn header(game: Game) {

@@ -1,9 +1,10 @@
 // A Session runs the view with no terminal.
+import ./rehearsal
 
 type Player { app: App, session: ui.Session }
 
 fn Player.new(seed: Int) -> Player {
-  var player = Player { app: App.new(Game.new(seed)), session: ui.Session.new((80, 24)) }
+  var player = Player { app: App.of(seed, Game.new(seed)), session: ui.Session.new((80, 24)) }
   _ = player.screen()
   player
 }
@@ -51,6 +52,42 @@ test "a terminal that's too small says so, and takes no moves" {
 test "the roster hides the grudges until they're learned" {
   var player = Player.new(1)
   expect player.screen().count("?") == 20 and not player.screen().contains("×")
-  while not player.screen().contains("quarrelled") { _ = player.press(".") }
-  expect player.screen().count("×") >= 2
+  while not player.screen().contains("Quarrel") { _ = player.press(".") }
+  expect player.press("\r").count("×") >= 2
+}
+
+test "a quarrel stays on the screen, with the clock stopped, until Enter" {
+  var player = Player.new(1)
+  while not player.screen().contains("Quarrel") { _ = player.press(".") }
+  screen = player.screen()
+  expect screen.contains("nobody here whom they both trust") and screen.contains("! ! !")
+  expect player.press("..hh") == screen
+  expect player.press("\r").contains("quarrelled.")
+}
+
+test "the stand-in's keys win the game" {
+  var player = Player.new(1), peaces = 0
+  for action in rehearsal.play(player.app.game).actions {
+    (key, _) = action_keys.first_where(((_, bound)) => bound == action) else panic("it has a key")
+    player.session.send_event(:key(key, :plain))
+    if player.screen().contains("Peace: ") { peaces += 1 }
+    _ = player.press("\r")
+  }
+
+  expect peaces == 6 and player.screen().contains("Showtime: reunited")
+}
+
+test "at showtime, a manager who did nothing is shown what would have worked, and can try again" {
+  var player = Player.new(1)
+  while player.app.page is not :showtime {
+    player.app.act(:wait)
+    player.app.close_page()
+  }
+
+  expect player.screen().contains("Showtime in 0:00:00")
+  expect player.screen().count(", with ") == player.app.game.band.feuds().size
+
+  var other = copy player
+  expect player.press("r").contains("Showtime in 2:00:00") and player.app.game == Game.new(1)
+  expect other.press("b").contains("Showtime in 2:00:00") and other.app.seed != 1
 }
