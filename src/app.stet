@@ -8,7 +8,7 @@ import ./story
 // The seeds that the program chooses are short enough to note down.
 pub const seed_count = 1_000_000
 
-pub type Page = arena | meeting(Scene) | showtime
+pub type Page = arena | meeting(Scene) | showtime | help | notebook | leaving
 
 pub type App {
   pub readonly seed: Int,
@@ -52,6 +52,8 @@ pub fn App.act(edit self, action: Action) {
     }
   }
 }
+
+pub fn App.open_page(edit self, take page: Page) { @page = page }
 
 // Goes back to the arena, or on to the show if the game is over.
 pub fn App.close_page(edit self) {

@@ -29,14 +29,14 @@ pub fn Spot.next(self, direction: Direction) -> Spot {
 pub fn Spot.distance(self, other: Spot) -> Int { (@x - other.x).abs() + (@y - other.y).abs() }
 
 // The rooms where a musician may like to spend time.
-pub table Haunt | title: Str | pastime: Str {
-  stage         | "Stage"    | "checks the monitors"
-  catering      | "Catering" | "picks at the buffet"
-  wardrobe      | "Wardrobe" | "tries on the old outfits"
-  lounge        | "Lounge"   | "naps"
-  press         | "Press"    | "corrects the journalists"
-  workshop      | "Workshop" | "pesters the techs"
-  dock          | "Dock"     | "sneaks a cigarette"
+pub table Haunt | title: Str {
+  stage         | "Stage"
+  catering      | "Catering"
+  wardrobe      | "Wardrobe"
+  lounge        | "Lounge"
+  press         | "Press"
+  workshop      | "Workshop"
+  dock          | "Dock"
 }
 
 // From west to east.

@@ -36,6 +36,7 @@ fn main() -> u8 {
   options = cli.read<Options>("dressing-rooms") catch e { return cli.report(e) }
   seed: Int = if options.seed is some(chosen) { chosen } else { Random.below(seed_count) }
   var app = App.new(seed)
+  app.open_page(:help)
   ending = run_on_screen(edit app) catch e {
     return io.report(1, "dressing-rooms: can't use the terminal: {e}")
   }

@@ -1,6 +1,7 @@
 // The colors. Everything that they show is also shown by a letter or a shape.
-import extra/tui { Color, Style }
+import extra/tui { Color, Run, Style }
 import ./band { Member, band_size }
+import ./cast { Cast }
 
 const member_colors: [Color; band_size] = [
   :numbered(205),
@@ -20,3 +21,14 @@ pub const good = Style { color: :green, bold: true }
 pub const bad = Style { color: :red, bold: true }
 pub const coffee = Style { color: :yellow, bold: true }
 pub const swinging_door = Style { color: :numbered(137) }
+
+// Gives each musician's name its color.
+pub fn with_names(cast: Cast, text: Str, style: Style) -> List<Run> {
+  var runs = List<Run>()
+  for word in text.split(' ') {
+    named = cast.names.find_where(name => word.trim_chars("\"").starts_with(name))
+    runs.push(Run { text: "{word} ", style: if named is some(who) { member(who) } else { style } })
+  }
+
+  runs
+}

@@ -52,7 +52,7 @@ fn place(want: Want) -> Str {
 }
 
 // Rounds up, so that it never says that no time is left while some is.
-fn minutes(time: Duration) -> Text { "{time.round_up(1m) / 1m}m" }
+pub fn minutes(time: Duration) -> Text { "{time.round_up(1m) / 1m}m" }
 
 // What a musician is doing now, and will do next.
 pub fn status(game: Game, who: Musician) -> Text {

@@ -8,6 +8,7 @@ import ./game { Action, Game }
 import ./map_view { map_columns }
 import ./musician { Musician }
 import ./notebook { Bond }
+import ./pages
 import ./palette
 import ./scenes { Scene }
 import ./story
@@ -54,6 +55,15 @@ fn page(edit app: App) {
     :arena => arena_page(edit app)
     :meeting(scene) => meeting_page(edit app, scene)
     :showtime => showtime_page(edit app)
+    :help => {
+      pages.help()
+      reading_keys(edit app)
+    }
+    :notebook => {
+      pages.notebook(app.game)
+      reading_keys(edit app)
+    }
+    :leaving => leaving_page(edit app)
   }
 }
 
@@ -68,6 +78,8 @@ fn arena_page(edit app: App) {
       ("c", "close"),
       ("u", "urn"),
       ("t", "talk"),
+      ("n", "notes"),
+      ("?", "help"),
       ("q", "quit"),
     ])
   } else {
@@ -78,7 +90,29 @@ fn arena_page(edit app: App) {
     if ui.is_pressed(key) { app.act(action) }
   }
 
-  if ui.is_pressed(:char('q')) { ui.quit() }
+  if ui.is_pressed(:char('n')) { app.open_page(:notebook) }
+  if ui.is_pressed(:char('?')) { app.open_page(:help) }
+  if ui.is_pressed(:char('q')) { app.open_page(:leaving) }
+}
+
+// The keys for a page that's only there to be read.
+fn reading_keys(edit app: App) {
+  key_line([("Enter", "go backstage"), ("q", "quit")])
+  if ui.is_pressed(:enter) or ui.is_pressed(:escape) or ui.is_pressed(:char('n')) {
+    app.close_page()
+  }
+
+  if ui.is_pressed(:char('q')) { app.open_page(:leaving) }
+}
+
+fn leaving_page(edit app: App) {
+  ui.panel("Leave the band to it?", height: :fill, padding: (1, 0), () => {
+    ui.text("The evening isn't saved. To meet this band again, start with --seed {app.seed}.")
+  })
+
+  key_line([("y", "quit"), ("n", "stay")])
+  if ui.is_pressed(:char('y')) { ui.quit() }
+  if ui.is_pressed(:char('n')) or ui.is_pressed(:escape) { app.close_page() }
 }
 
 // Only Enter closes it, so that a key that's held down can't skip it.
@@ -112,7 +146,9 @@ fn mood(scene: Scene) -> Style {
 
 fn scene_panel(cast: Cast, scene: Scene) {
   ui.panel(scene.title, height: :fill, gap: 1, padding: (1, 0), border_style: mood(scene), () => {
-    for paragraph in scene.paragraphs { ui.styled_text(with_names(cast, paragraph, palette.plain)) }
+    for paragraph in scene.paragraphs {
+      ui.styled_text(palette.with_names(cast, paragraph, palette.plain))
+    }
   })
 }
 
@@ -171,23 +207,9 @@ fn log(app: App) {
     lines = app.log.last_items(frame.rows)
     for at, line in lines {
       style = if at == lines.size - 1 { palette.plain } else { palette.faint }
-      frame.put_row(0, frame.rows - lines.size + at, with_names(app.game.cast, line, style))
+      frame.put_row(0, frame.rows - lines.size + at, palette.with_names(app.game.cast, line, style))
     }
   })
-}
-
-// Gives each musician's name its color.
-fn with_names(cast: Cast, text: Str, style: Style) -> List<Run> {
-  var runs = List<Run>()
-  for word in text.split(' ') {
-    member = cast.names.find_where(name => word.trim_chars("\"").starts_with(name))
-    runs.push(Run {
-      text: "{word} ",
-      style: if member is some(named) { palette.member(named) } else { style },
-    })
-  }
-
-  runs
 }
 
 fn clock(time: Duration) -> Text {

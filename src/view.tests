@@ -51,7 +51,8 @@ test "a terminal that's too small says so, and takes no moves" {
 
 test "the roster hides the grudges until they're learned" {
   var player = Player.new(1)
-  expect player.screen().count("?") == 20 and not player.screen().contains("×")
+  screen = player.screen().replace("? help", "")
+  expect screen.count("?") == 20 and not screen.contains("×")
   while not player.screen().contains("Quarrel") { _ = player.press(".") }
   expect player.press("\r").count("×") >= 2
 }
@@ -90,4 +91,29 @@ test "at showtime, a manager who did nothing is shown what would have worked, an
   var other = copy player
   expect player.press("r").contains("Showtime in 2:00:00") and player.app.game == Game.new(1)
   expect other.press("b").contains("Showtime in 2:00:00") and other.app.seed != 1
+}
+
+test "the help fits on the smallest screen, and takes no time to read" {
+  var player = Player.new(1)
+  screen = player.press("?")
+  expect screen.contains("didn't invite.") and not screen.contains("…")
+  expect player.press("..\r").contains("Catering") and player.app.game.time_left == 2h
+}
+
+test "the notebook has only what's been learned" {
+  var player = Player.new(1)
+  screen = player.press("n")
+  expect screen.count("You haven't talked yet.") == 5 and screen.contains("6 feuds still to find")
+
+  _ = player.press("\r")
+  while not player.screen().contains("Quarrel") { _ = player.press(".") }
+  expect player.press("\rn").contains("You know of no go-between yet.")
+}
+
+test "quitting has to be confirmed" {
+  var player = Player.new(1)
+  expect player.press("q").contains("--seed 1") and player.press("n").contains("Catering")
+  expect not player.session.has_quit()
+  _ = player.press("qy")
+  expect player.session.has_quit()
 }
