@@ -16,6 +16,8 @@ pub type App {
   start: Game,
   pub readonly game: Game,
   pub readonly page: Page = :arena,
+  // While this is set, the clock runs by itself.
+  pub readonly is_watching: Bool = false,
   // What has happened, oldest first.
   pub readonly log: List<Text> = [],
   // Why the last action was refused, if it was.
@@ -35,7 +37,7 @@ pub fn App.next_band(edit self) {
 
 pub fn App.act(edit self, action: Action) {
   if @page is not :arena { return }
-  @warning = ""
+  (@warning, @is_watching) = ("", false)
   events = @game.act(action) catch refusal {
     @warning = refusal.message
     return
@@ -53,7 +55,16 @@ pub fn App.act(edit self, action: Action) {
   }
 }
 
-pub fn App.open_page(edit self, take page: Page) { @page = page }
+pub fn App.toggle_watching(edit self) { (@warning, @is_watching) = ("", not @is_watching) }
+
+// Waits for one tick, and goes on watching unless there's news.
+pub fn App.watch(edit self) {
+  told = @log.size
+  @act(:wait)
+  @is_watching = @page is :arena and @log.size == told
+}
+
+pub fn App.open_page(edit self, take page: Page) { (@page, @is_watching) = (page, false) }
 
 // Goes back to the arena, or on to the show if the game is over.
 pub fn App.close_page(edit self) {

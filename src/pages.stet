@@ -20,7 +20,12 @@ pub fn help() {
       "A feud ends when the pair are in a room with someone they both trust, and no other feud is in there. Otherwise they quarrel, and you lose {quarrel_time / 1m} minutes. Nobody walks in on an enemy they can see, so a meeting must be a surprise."
     )
     ui.column(() => {
-      help_line("arrows", "@", palette.strong, "Walk (or h j k l). Press . to wait a moment.")
+      help_line(
+        "arrows",
+        "@",
+        palette.strong,
+        "Walk (or h j k l). Space waits for news, and . for a moment.",
+      )
       help_line(
         "t",
         "",

@@ -15,6 +15,9 @@ import ./story
 
 const min_rows = 24
 
+// The real time that a tick takes while the clock runs by itself.
+const watching_tick = 50ms
+
 const action_keys: List<(Key, Action)> = [
   (:up, :walk(:up)),
   (:down, :walk(:down)),
@@ -71,13 +74,16 @@ fn arena_page(edit app: App) {
   ui.canvas(height: :fixed(arena_height), (edit frame) => map_view.draw(edit frame, app.game))
   for each in app.game.musicians { roster_line(app.game, each) }
   log(app)
-  if app.warning.is_empty() {
+  if app.is_watching {
+    key_line([("space", "stop the clock, which runs until something happens")])
+  } else if app.warning.is_empty() {
     key_line([
-      ("arrows", "walk"),
+      ("←↑↓→", "walk"),
       ("p", "prop"),
       ("c", "close"),
       ("u", "urn"),
       ("t", "talk"),
+      ("space", "wait"),
       ("n", "notes"),
       ("?", "help"),
       ("q", "quit"),
@@ -90,6 +96,8 @@ fn arena_page(edit app: App) {
     if ui.is_pressed(key) { app.act(action) }
   }
 
+  if ui.is_pressed(:char(' ')) { app.toggle_watching() }
+  if app.is_watching and ui.every("clock", watching_tick) { app.watch() }
   if ui.is_pressed(:char('n')) { app.open_page(:notebook) }
   if ui.is_pressed(:char('?')) { app.open_page(:help) }
   if ui.is_pressed(:char('q')) { app.open_page(:leaving) }

@@ -117,3 +117,51 @@ test "quitting has to be confirmed" {
   _ = player.press("qy")
   expect player.session.has_quit()
 }
+
+// Lets real time pass, with no keys.
+fn Player.sit(edit self, time: Duration) {
+  for _ in 0..time / watching_tick {
+    @session.advance(watching_tick)
+    _ = @screen()
+  }
+}
+
+test "the clock runs only after Space, and until Space or a move" {
+  var player = Player.new(1)
+  player.sit(1s)
+  _ = player.press(" ")
+  player.sit(1s)
+  expect player.app.game.time_left == 2h - 1m
+
+  _ = player.press(each(" ", "h", "n"))
+  stopped_at = player.app.game.time_left
+  player.sit(1s)
+  expect player.app.game.time_left == stopped_at
+}
+
+test "the clock stops by itself when something happens" {
+  var player = Player.new(1)
+  _ = player.press(" ")
+  player.sit(20s)
+  expect not player.app.is_watching and player.screen().contains("is on the move.")
+  expect player.app.game.time_left
+    == 2h - (Game.new(1).musicians.map(each => each.stay_left).min() else 0s)
+}
+
+test "any keys can be pressed, on a screen of any size" (
+  seed: u8,
+  choices: List<u8>,
+  columns: u8,
+  rows: u8,
+) {
+  var player = Player.new(seed)
+  for choice in choices {
+    events = player.session.active_events()
+    player.session.send_event(events[choice % events.size])
+    expect player.screen().lines().size <= 24
+    if player.session.has_quit() { return }
+  }
+
+  player.session.resize((Int(columns), Int(rows)))
+  _ = player.screen()
+}
