@@ -1,6 +1,6 @@
 // The manager, and the things in the arena that the manager can change: the doors and the urn.
 import random { Rng }
-import ./arena { Arena, Direction, DoorId, RoomId, Spot }
+import ./arena { Arena, Direction, DoorId, RoomId, Spot, Step }
 
 pub type DoorState =
   | swinging  // Anyone can walk through it, but nobody can see through it.
@@ -60,12 +60,22 @@ pub fn Backstage.is_in_sight(self, from: RoomId, room: RoomId) -> Bool {
 
 // The manager can pass a closed door, which stays closed.
 pub fn Backstage.walk(edit self, direction: Direction) {
-  step = @arena.step(@manager, direction) else fail Refusal.wall
+  step = @arena.step(@manager, direction) else @sidestep(direction) else fail Refusal.wall
   if @urn is :carried and @arena.rooms[step.room].purpose is :dressing(_) {
     fail Refusal.urn_too_wide
   }
 
   @manager = step.to
+}
+
+// A manager who misses a door by one tile steps sideways, to line up with it.
+fn Backstage.sidestep(self, direction: Direction) -> Step? {
+  for side in Direction.all {
+    step = @arena.step(@manager, side) else continue
+    if step.door is none and @arena.tile(step.to.next(direction)) is :doorway(_) { return step }
+  }
+
+  none
 }
 
 // The nearest door of the manager's room, if it's near enough.

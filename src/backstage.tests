@@ -69,3 +69,13 @@ test "the door in reach is the one that the manager is beside" (seed: u32) {
     }
   }
 }
+
+test "walking into the wall beside a door lines the manager up with it" (seed: u32) {
+  var backstage = backstage_for(seed)
+  hall = backstage.arena.rooms[backstage.arena.room_for(:hall(:tunnel))]
+  backstage.manager = Spot { x: hall.left, y: hall.top + each(0, 2) }
+  backstage.walk(:left)
+  expect backstage.manager == Spot { x: hall.left, y: hall.top + 1 }
+  backstage.walk(:left)
+  expect backstage.manager_room() == backstage.arena.room_for(:hall(:west_hall))
+}
