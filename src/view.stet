@@ -11,6 +11,7 @@ import ./notebook { Bond }
 import ./pages
 import ./palette
 import ./scenes { Scene }
+import ./stage_view
 import ./story
 
 const min_rows = 24
@@ -141,6 +142,7 @@ fn meeting_page(edit app: App, scene: Scene) {
 }
 
 fn showtime_page(edit app: App) {
+  ui.canvas(height: :fixed(stage_view.rows), (edit frame) => stage_view.draw(edit frame, app.game))
   scene_panel(app.game.cast, scenes.showtime(app.game))
   key_line([("r", "try seed {app.seed} again"), ("b", "another band"), ("q", "quit")])
   if ui.is_pressed(:char('r')) { app.try_again() }
@@ -205,6 +207,10 @@ fn roster_line(game: Game, who: Musician) {
     text: " {story.status(game, who)}",
     style: if is_known { palette.plain } else { palette.faint },
   })
+
+  if is_known and not who.drinks_coffee() {
+    runs.push(Run { text: " (no coffee)", style: palette.coffee })
+  }
 
   ui.styled_text(runs, wraps: false)
 }

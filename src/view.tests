@@ -76,10 +76,12 @@ test "the stand-in's keys win the game" {
   }
 
   expect peaces == 6 and player.screen().contains("Showtime: reunited")
+  expect player.screen().count("/|\\") == 5
 }
 
 test "at showtime, a manager who did nothing is shown what would have worked, and can try again" {
-  var player = Player.new(1)
+  seed = each(1, 2, 3)
+  var player = Player.new(seed)
   while player.app.page is not :showtime {
     player.app.act(:wait)
     player.app.close_page()
@@ -88,9 +90,11 @@ test "at showtime, a manager who did nothing is shown what would have worked, an
   expect player.screen().contains("Showtime in 0:00:00")
   expect player.screen().count(", with ") == player.app.game.band.feuds().size
 
+  expect player.screen().count("/|\\") == player.app.game.band.largest_lineup().size
+
   var other = copy player
-  expect player.press("r").contains("Showtime in 2:00:00") and player.app.game == Game.new(1)
-  expect other.press("b").contains("Showtime in 2:00:00") and other.app.seed != 1
+  expect player.press("r").contains("Showtime in 2:00:00") and player.app.game == Game.new(seed)
+  expect other.press("b").contains("Showtime in 2:00:00") and other.app.seed != seed
 }
 
 test "the help fits on the smallest screen, and takes no time to read" {
