@@ -1,6 +1,6 @@
 // The manager, and the things in the arena that the manager can change: the doors and the urn.
 import random { Rng }
-import ./arena { Arena, Direction, DoorId, RoomId, Spot, Step }
+import ./arena { Arena, Direction, Door, DoorId, RoomId, Spot, Step }
 
 pub type DoorState =
   | swinging  // Anyone can walk through it, but nobody can see through it.
@@ -50,12 +50,21 @@ pub fn Backstage.urn_room(self) -> RoomId {
 
 // Whether someone in `from` can see into `room`: it's their own, or is behind a propped door of it.
 pub fn Backstage.is_in_sight(self, from: RoomId, room: RoomId) -> Bool {
+  claim result
+    == (from == room or any id in 0..@arena.doors.size {
+      @doors.get(id) == some(:propped) and joins(@arena.doors[id], from, room)
+    })
+
   if from == room { return true }
   for id, door in @arena.doors {
     if @doors[id] is :propped and door.beyond(from) == some(room) { return true }
   }
 
   false
+}
+
+spec fn joins(door: Door, a: RoomId, b: RoomId) -> Bool {
+  (door.one == a and door.other == b) or (door.one == b and door.other == a)
 }
 
 // The manager can pass a closed door, which stays closed.

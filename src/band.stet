@@ -181,6 +181,12 @@ spec fn is_reconciled(band: Band) -> Bool {
   }
 }
 
+pub fn Band.is_at_peace(self) -> Bool {
+  claim result == is_reconciled(self)
+
+  @trust.all(row => row.all(trusts => trusts))
+}
+
 // An order of meetings that ends the feuds that are left. It starts with the enemies who are
 // closest in the chain, so that both of a pair trust everyone between them.
 pub fn Band.peace_order(self) -> List<Peace> {

@@ -48,7 +48,7 @@ pub fn Game.new(seed: Int) -> Game {
   }
 }
 
-pub fn Game.is_won(self) -> Bool { @band.feuds().is_empty() }
+pub fn Game.is_won(self) -> Bool { @band.is_at_peace() }
 
 pub fn Game.is_over(self) -> Bool { @time_left <= 0s or @is_won() }
 

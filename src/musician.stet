@@ -69,6 +69,11 @@ pub fn Musician.is_content(self, backstage: Backstage) -> Bool {
 
 // Looks around, and takes one step toward what they want.
 pub fn Musician.act(edit self, backstage: Backstage, enemies: [Enemy]) -> List<Deed> {
+  // They never walk in on an enemy whom they can see.
+  claim every enemy in enemies {
+    if @room != old @room and backstage.is_in_sight(old @room, enemy.room) { @room != enemy.room }
+  }
+
   var deeds = List<Deed>()
   if @is_content(backstage) {
     @stay_left -= pace
@@ -135,6 +140,10 @@ fn Musician.lose_patience(edit self, backstage: Backstage) -> Deed {
 
 // What they know after looking at the rooms that are in sight, and at those rooms' doors.
 fn Musician.look(self, backstage: Backstage, enemies: [Enemy]) -> Obstacles {
+  claim every enemy in enemies {
+    if backstage.is_in_sight(@room, enemy.room) { result.rooms.has(enemy.room) }
+  }
+
   var seen = Obstacles {}
   for id, door in backstage.arena.doors {
     is_closed = backstage.doors[id] is :closed
@@ -154,6 +163,15 @@ fn Musician.look(self, backstage: Backstage, enemies: [Enemy]) -> Obstacles {
 // They keep to a route when an enemy goes out of sight, or they would turn back at the first
 // corner. Returns what made them leave their route, if it was blocked.
 fn Musician.choose_route(edit self, backstage: Backstage, enemies: [Enemy]) -> Deed? {
+  claim @room == old @room
+  claim every enemy in enemies {
+    if backstage.is_in_sight(@room, enemy.room) { @obstacles.rooms.has(enemy.room) }
+  }
+
+  claim if @route is some(steps) {
+    every step in steps { @obstacles.allow(step) }
+  }
+
   seen = @look(backstage, enemies)
   goal = backstage.arena.rooms[@wanted_room(backstage)].seat(@member)
   blocked = if @route is some(steps) {

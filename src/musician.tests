@@ -188,3 +188,33 @@ test "someone who doesn't drink coffee ignores the urn" (seed: u32) {
   scene.run(20m)
   expect not scene.deeds.has(:spots_urn)
 }
+
+test "an enemy who's seen on the way is gone round, by the shortest way that's left" {
+  // The enemy is in each room along the route in turn, behind a propped door.
+  var detours = 0
+  for seed in 0..30 {
+    var start = Scene.new(seed)
+    start.run(1m)
+    for crossing in start.crossings() {
+      var scene = copy start
+      scene.enemies = [Enemy { member: 3, room: crossing.room }]
+      scene.backstage.set_door(crossing.door else panic("it's a crossing"), :propped)
+      var from = scene.musician.spot
+      while not scene.deeds.has(:avoids(3)) {
+        from = scene.musician.spot
+        scene.run(pace)
+        expect scene.musician.room != crossing.room
+      }
+
+      plan = scene.backstage.arena
+      best = route.shortest(plan, from, plan.rooms[scene.stage()].seat(0), Obstacles {
+        rooms: [crossing.room],
+      })
+
+      expect scene.musician.route.map(steps => steps.size + 1) == best.map(steps => steps.size + 0)
+      if best is not none { detours += 1 }
+    }
+  }
+
+  expect detours > 0
+}

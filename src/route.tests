@@ -9,10 +9,8 @@ fn distances(plan: Arena, start: Spot, obstacles: Obstacles) -> Map<Spot, Int> {
     for spot, distance in before {
       for direction in Direction.all {
         step = plan.step(spot, direction) else continue
-        if step.door is some(door)
-            and (obstacles.doors.has(door) or obstacles.rooms.has(step.room)) {
-          continue
-        }
+        if obstacles.rooms.has(step.room) { continue }
+        if step.door is some(door) and obstacles.doors.has(door) { continue }
 
         if known.get(step.to) is some(best) and best <= distance + 1 { continue }
         known[step.to] = distance + 1
@@ -44,9 +42,8 @@ test "a route can be walked, keeps clear of the obstacles, and is as short as an
     var spot = start
     for step in found else continue {
       expect Direction.all.any(direction => plan.step(spot, direction) == step)
-      if step.door is some(door) {
-        expect not obstacles.doors.has(door) and not obstacles.rooms.has(step.room)
-      }
+      expect not obstacles.rooms.has(step.room)
+      if step.door is some(door) { expect not obstacles.doors.has(door) }
 
       spot = step.to
     }
