@@ -38,6 +38,8 @@ pub fn App.next_band(edit self) {
 pub fn App.act(edit self, action: Action) {
   if @page is not :arena { return }
   (@warning, @is_watching) = ("", false)
+
+  // allow(slow-guard): the check looks at just 25 relationships.
   events = @game.act(action) catch refusal {
     @warning = refusal.message
     return

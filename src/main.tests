@@ -36,3 +36,15 @@ test "it says so if there's no terminal" {
   Terminal.attached = false
   expect main() == 1 and Log.lines.any(line => line.contains("can't use the terminal"))
 }
+
+test "--seed chooses the band" {
+  run_as_written()
+  Env.arguments = ["--seed", "5"]
+  Stdin.after(1s, "qy")
+  expect main() == 0 and Stdout.out.contains("MIDNIGHT")
+}
+
+test "a seed that's out of range is refused" {
+  Env.arguments = ["--seed", each("-1", "4294967296", "five")]
+  expect main() == 2 and Terminal.mode is :normal
+}

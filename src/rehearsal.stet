@@ -41,6 +41,8 @@ pub data Attempt { end: Game, actions: List<Action> = [] }
 
 fn Attempt.act(edit self, action: Action) -> List<Event> {
   @actions.push(action)
+
+  // allow(slow-guard): the check looks at just 25 relationships.
   @end.act(action) catch refusal { panic("the stand-in was refused: {refusal.message}") }
 }
 
