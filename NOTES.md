@@ -19,3 +19,26 @@
 4. A musician takes the shortest route they know, and never walks in on an enemy they can see.
 5. Nobody walks through a wall, and no musician through a door that I've closed.
 6. I can reach every room of every arena, and a dressing room is its owner's alone.
+
+## Other rules
+- Any two musicians either trust each other or have a feud. At the start, trust links all five in a
+  chain, in a random order, and the other six pairs have feuds.
+- Those in one room are at a meeting, and a hall is a room. The manager doesn't count as present.
+- A meeting is held each time someone comes in, so the go-between has to be there before the second
+  of the pair. Musicians move one at a time, in the roster's order.
+- A quarrel changes no relationship. The manager takes everyone who had an enemy there back to their
+  dressing room, whatever doors are closed, and they start their routine again. The rest stand still.
+- A musician sees their own room, the rooms behind its propped doors, and the doors of all those.
+  They know the floor plan and where the urn is, and remember each door as they last saw it.
+- With no route, a musician waits for 8 minutes. Then they have the closed doors on their way opened,
+  or give up and go on to their next habit if an enemy would block every way even so.
+- A coffee drinker who sees the urn skips to that habit, unless their last coffee break ended under 4
+  minutes ago. A stay is counted from arrival, and coffee only while the urn is put down.
+- The manager's step takes 3 seconds, or 6 with the urn, and a musician's takes 6. A chat takes 30. An
+  action that's refused takes none.
+- The manager passes closed doors, can't take the urn into a dressing room, and reaches a door or the
+  urn from 2 tiles away in the same room. Missing a door by one tile is a step sideways toward it.
+- The player always sees where everyone is. A first chat reveals habits, and each later one a single
+  relationship. Seeing two people share a room, or one avoid another, reveals theirs too.
+- The game is won as soon as the last feud ends. Otherwise the largest group who all trust each other
+  plays the show. Nothing is saved.
