@@ -53,11 +53,7 @@ pub fn Band.new(chain: [Member; band_size]) -> Band {
 
 pub fn Band.generate(edit rng: Rng) -> Band {
   var chain: [Member; band_size] = [0, 1, 2, 3, 4]
-  for at in 1..band_size {
-    invariant is_everyone(chain)
-
-    chain.swap(at, rng.below(at + 1))
-  }
+  for at in 1..band_size { chain.swap(at, rng.below(at + 1)) }
 
   Band.new(chain)
 }

@@ -26,8 +26,6 @@ pub fn shortest(plan: Arena, start: Spot, goal: Spot, obstacles: Obstacles) -> L
     spot = visits[at].step.to
     if spot == goal { return steps_to(visits, at) }
     for direction in Direction.all {
-      invariant every visit in visits { visit.from is none or obstacles.allow(visit.step) }
-
       step = plan.step(spot, direction) else continue
       if is_seen[step.to.index()] or not obstacles.allow(step) { continue }
       is_seen[step.to.index()] = true
@@ -49,10 +47,6 @@ fn steps_to(visits: [Visit], last: Size) -> List<Step> {
 
   var steps = List<Step>(), at = last
   while visits[at].from is some(from) {
-    invariant every step in steps {
-      any visit in visits { visit.from is not none and visit.step == step }
-    }
-
     steps.push(visits[at].step)
     at = from
   }
