@@ -218,3 +218,134 @@ test "an enemy who's seen on the way is gone round, by the shortest way that's l
 
   expect detours > 0
 }
+
+// The musician has found a door closed, and is on the way round. In this arena that's 6 steps more.
+fn on_a_detour() -> (Scene, DoorId) {
+  var scene = Scene.new(4)
+  scene.run(1m)
+  door = scene.crossings()[2].door else panic("it's a crossing")
+  scene.backstage.set_door(door, :closed)
+  while not scene.deeds.has(:finds_door_closed) { scene.run(pace) }
+  (scene, door)
+}
+
+test "someone on a detour turns back for a door that they see opened again" {
+  var (scene, door) = on_a_detour()
+  expect scene.musician.route is not none and not scene.crossings().any(step => step.door == door)
+
+  scene.backstage.set_door(door, each(DoorState.swinging, DoorState.propped))
+  expect scene.walk_to_stage().has(door)
+}
+
+test "the roadie opens the closed doors on the way, and no others" {
+  var (scene, _) = on_a_detour()
+  exits = scene.backstage.doors_of(scene.musician.room)
+  for door in exits { scene.backstage.set_door(door, :closed) }
+  scene.run(patience)
+  some(:calls_roadie([opened])) = scene.deeds.last() else panic("they didn't ask for one door")
+  expect scene.crossings()[0].door == opened
+  expect exits.size > 1 and scene.musician.obstacles.doors == exits.filter(door => door != opened)
+}
+
+fn Backstage.doors_of(self, room: RoomId) -> List<DoorId> {
+  var ids = List<DoorId>()
+  for id, door in @arena.doors {
+    if door.one == room or door.other == room { ids.push(id) }
+  }
+
+  ids
+}
+
+// A plain model of what someone in `room` knows, given the doors that they believed to be closed.
+fn knowledge(scene: Scene, room: RoomId, believed: Set<DoorId>) -> (Set<DoorId>, List<RoomId>) {
+  var in_sight = Set.of([room]), closed = copy believed
+  for id in scene.backstage.doors_of(room) {
+    door = scene.backstage.arena.doors[id]
+    if scene.backstage.doors[id] is :propped { in_sight.extend([door.one, door.other]) }
+  }
+
+  for seen in in_sight {
+    for id in scene.backstage.doors_of(seen) {
+      if scene.backstage.doors[id] is :closed {
+        closed.add(id)
+      } else {
+        closed.retain(it => it != id)
+      }
+    }
+  }
+
+  (closed, scene.enemies.map(enemy => enemy.room).filter(each => in_sight.has(each)))
+}
+
+// Works a door or moves the enemies, near the musician as often as not.
+fn Scene.meddle(edit self, edit rng: random.Rng) {
+  plan = copy @backstage.arena
+  near = @backstage.doors_of(@musician.room)
+  door = if rng.below(2) == 0 { near[rng.below(near.size)] } else { rng.below(plan.doors.size) }
+  if rng.below(4) > 0 {
+    return @backstage.set_door(door, DoorState.all[rng.below(3)])
+  }
+
+  rooms = [plan.doors[door].one, plan.doors[door].other, rng.below(plan.rooms.size)]
+  @enemies = rooms.filter(room => room != @musician.room).map(room => Enemy { member: 3, room })
+}
+
+// The whole of the route that a musician has just followed, with the step that they took.
+fn Scene.route_from(self, start: Spot) -> List<Step>? {
+  rest = try @musician.route
+  if @musician.spot == start { return rest }
+  taken = Direction.all
+      .filter_map(way => @backstage.arena.step(start, way))
+      .first_where(step => step.to == @musician.spot and step.room == @musician.room)
+    else panic("they jumped")
+  [taken] + rest
+}
+
+fn length(steps: List<Step>?) -> Int? { steps.map(each => Int(each.size)) }
+
+test "whatever the doors and enemies do, a route is kept, or is the shortest they know" {
+  var roadies = 0, give_ups = 0, changes = 0
+  for seed in 0..16 {
+    var scene = Scene.new(seed), rng = random.new(seed), believed = Set<DoorId>(), waited = 0s
+    plan = copy scene.backstage.arena
+    for turn in 0..600 {
+      // Quiet spells let their patience run out.
+      if turn % 200 < 100 and rng.below(2) == 0 { scene.meddle(edit rng) }
+      was = copy scene.musician
+      (closed, rooms) = knowledge(scene, was.room, believed)
+      known = Obstacles { doors: closed.keys(), rooms }
+      deeds = scene.musician.act(scene.backstage, scene.enemies)
+      (goal, taken) = (scene.musician.goal, scene.route_from(was.spot))
+      best = route.shortest(plan, was.spot, goal, known)
+      has_news = goal != was.goal or closed != believed
+      believed = copy closed
+
+      if deeds.any(deed => deed is :sets_off(_)) { waited = 0s }
+      waited = if best is none { waited + pace } else { 0s }
+      if waited == 8m {
+        waited = 0s
+        if route.shortest(plan, was.spot, goal, Obstacles { rooms }) is some(way) {
+          opened = way.filter_map(step => step.door).filter(door => closed.has(door))
+          expect deeds.last() == :calls_roadie(opened) and taken == way
+          scene.backstage.unlock(opened)
+          believed.retain(door => not opened.has(door))
+          roadies += 1
+        } else {
+          expect deeds.last() is some(:gives_up(_)) and taken is none
+          give_ups += 1
+        }
+      } else if not has_news and was.route is some(kept) and kept.all(step => known.allow(step)) {
+        expect taken == kept
+      } else {
+        expect length(taken) == length(best) and (taken else []).all(step => known.allow(step))
+        expect not deeds.any(deed => deed is :calls_roadie(_) | :gives_up(_))
+        if length(taken) != length(was.route) { changes += 1 }
+      }
+
+      expect Set.of(scene.musician.obstacles.doors) == believed
+      if waited == 0s and best is some([_, ..]) { expect scene.musician.spot != was.spot }
+    }
+  }
+
+  expect roadies > 5 and give_ups > 5 and changes > 100
+}
