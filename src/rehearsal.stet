@@ -16,7 +16,9 @@ const time_to_spare = 45m
 
 // The first of this seed's evenings that's fair, which more than nine in ten are.
 pub fn fair_game(seed: Int) -> Game {
-  claim is_fair(result)
+  // This gives the README's figure itself, so that it can't change along with `time_to_spare`.
+  claim play(result).end.is_won() and play(result).end.time_left >= 45m
+  claim not wins_itself(result)
 
   var rng = random.new(seed)
   loop {

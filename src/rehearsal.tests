@@ -17,4 +17,10 @@ test "an evening isn't fair if the stand-in loses it, or if it's won by doing no
   expect wins_itself(Game.new(544)) and not is_fair(Game.new(544))
 }
 
+test "an evening is fair only if the stand-in has 45 minutes to spare" {
+  (tight, enough) = (Game.new(259), Game.new(1964))
+  expect play(tight).end.is_won() and play(tight).end.time_left == 45m - 12s and not is_fair(tight)
+  expect play(enough).end.time_left == 45m + 18s and is_fair(enough)
+}
+
 test "a seed always gives the same evening" { expect fair_game(7) == fair_game(7) }
