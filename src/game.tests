@@ -1,3 +1,5 @@
+import ./rehearsal
+
 test "a step takes twice as long with the urn, and a refused action takes no time" {
   var game = Game.new(1)
   _ = game.act(:walk(:right))
@@ -79,45 +81,144 @@ fn check_only_a_peace_ends_a_feud(before: Game, after: Game, events: [Event]) {
     and before.band.trusts(peace.go_between, peace.other)
 }
 
-// Each musician has stayed put, taken one step that's allowed, or stormed off.
-fn check_steps(before: Game, after: Game, events: [Event]) {
-  plan = after.backstage.arena
-  for member, now in after.musicians {
-    was = before.musicians[member]
-    if now.spot == was.spot { continue }
-    if events.last() is some(:quarrel(quarrel)) and quarrel.present.has[member] { continue }
-    step = Direction.all
-        .filter_map(way => plan.step(was.spot, way))
-        .first_where(each => each.to == now.spot)
-      else panic("they jumped")
-    door = step.door else continue
-    expect after.backstage.doors[door] is not :closed
+// One tick of the clock, in which each musician can take one step.
+data Tick { before: Game, after: Game, events: List<Event> }
 
-    // Those who move later were still where they had been.
-    is_enemy_there = before.musicians.any(other => {
-      room = if other.member < member { after.musicians[other.member].room } else { other.room }
-      room == step.room and not before.band.trusts(member, other.member)
-    })
+// The room that a member got to, before any quarrel was broken up.
+fn Tick.room_reached(self, member: Member) -> RoomId {
+  if @events.last() is some(:quarrel(quarrel)) and quarrel.present.has[member] {
+    return quarrel.room
+  }
 
-    expect not (is_enemy_there and after.backstage.doors[door] is :propped)
+  @after.musicians[member].room
+}
+
+// Whether `member` came into a room with `other` in it. Those who move later hadn't moved yet.
+fn Tick.walked_in_on(self, member: Member, other: Member) -> Bool {
+  room = if other < member { @room_reached(other) } else { @before.musicians[other].room }
+  room == @room_reached(member) and room != @before.musicians[member].room
+}
+
+fn Tick.was_sent_home(self, member: Member) -> Bool {
+  some(:quarrel(quarrel)) = @events.last() else return false
+  quarrel.present.has[member]
+    and @before.musicians.any(
+      other => quarrel.present.has[other.member] and not @before.band.trusts(member, other.member)
+    )
+}
+
+// Each musician has stayed put or taken one step that's allowed, and may then have been sent home.
+fn Tick.check_steps(self) {
+  (plan, doors) = (@after.backstage.arena, @after.backstage.doors)
+  for member, now in @after.musicians {
+    was = @before.musicians[member]
+    steps = Direction.all.filter_map(way => plan.step(was.spot, way))
+    taken = if @was_sent_home(member) {
+      expect now.spot == plan.rooms[plan.room_for(:dressing(member))].seat(member)
+      expect now.turn == 0 and now.stay_left == now.routine[0].stay
+      if was.room == @room_reached(member) { continue }
+      steps.first_where(step => step.room == @room_reached(member))
+    } else {
+      if now.spot == was.spot { continue }
+      steps.first_where(step => step.to == now.spot)
+    }
+
+    door = (taken else panic("they jumped")).door else continue
+    expect doors[door] is not :closed
+    is_enemy_there = @before.musicians.any(
+      other => @walked_in_on(member, other.member) and not @before.band.trusts(member, other.member)
+    )
+
+    expect not (is_enemy_there and doors[door] is :propped)
+  }
+}
+
+// The manager learns how two people get on by seeing them together, or one avoid the other.
+fn Tick.check_notebook(self) {
+  band = @after.band
+  for a in 0..band_size {
+    for b in 0..a {
+      is_avoided = @events.has(:deed(a, :avoids(b))) or @events.has(:deed(b, :avoids(a)))
+      if is_avoided { expect not @before.band.trusts(a, b) }
+      is_known = @before.notebook.bond(band, a, b) is not :unknown
+        or is_avoided
+        or @walked_in_on(a, b)
+        or @walked_in_on(b, a)
+      expect (@after.notebook.bond(band, a, b) is not :unknown) == is_known
+    }
+  }
+}
+
+fn Tick.check(self) {
+  check_nobody_is_with_an_enemy(@after)
+  check_only_a_peace_ends_a_feud(@before, @after, @events)
+  @check_steps()
+  @check_notebook()
+}
+
+// The others take several steps during a chat, so this plays it again a tick at a time.
+fn check_chat(before: Game, after: Game, member: Member, events: [Event]) {
+  var game = copy before
+  var replayed: List<Event> = [:chat(member, game.notebook.chat_with(member))]
+  while before.time_left - game.time_left < 30s and not game.is_over() {
+    was = copy game
+    news = game.pass(tick, held: member)
+    Tick { before: was, after: game, events: news }.check()
+    replayed.extend(news)
+    if news.any(event => event.is_meeting()) { break }
+    expect game.musicians[member] == before.musicians[member]
+  }
+
+  expect game == after and replayed == events
+}
+
+// Acts, and checks every rule on what happened.
+fn Game.act_and_check(edit self, action: Action) {
+  before = copy self
+  events = @act(action) catch _ {
+    expect self == before
+    return
+  }
+
+  expect 0s <= @time_left < before.time_left
+  if events.first() is some(:chat(member, _)) {
+    check_chat(before, self, member, events)
+  } else {
+    Tick { before, after: self, events }.check()
   }
 }
 
 test "the rules hold all evening, whatever the manager does" (seed: u32) {
   var game = Game.new(seed), rng = random.new(seed), heading = Direction.left
+  while not game.is_over() { game.act_and_check(random_action(edit rng, edit heading)) }
+}
+
+test "the rules hold all evening for a manager who chats whenever anyone is there" (seed: u32) {
+  var game = Game.new(seed), rng = random.new(seed), heading = Direction.left
   while not game.is_over() {
+    has_company = game.musicians.any(each => each.room == game.backstage.manager_room())
+    game.act_and_check(if has_company { :talk } else { random_action(edit rng, edit heading) })
+  }
+}
+
+// Random play seldom makes a peace.
+test "the rules hold all evening for a manager who wins" {
+  var game = Game.new(each(0..4))
+  for action in rehearsal.play(game).actions { game.act_and_check(action) }
+  expect game.is_won()
+}
+
+test "seeing one musician avoid another reveals their feud" {
+  var game = Game.new(1)
+  for door in 0..game.backstage.doors.size { game.backstage.set_door(door, :propped) }
+  loop {
     before = copy game
-    events = game.act(random_action(edit rng, edit heading)) catch _ {
-      expect game == before
-      continue
+    for event in game.act(:wait) {
+      :deed(member, :avoids(enemy)) = event else continue
+      expect before.notebook.bond(game.band, member, enemy) is :unknown
+      expect game.notebook.bond(game.band, member, enemy) is :feud
+      return
     }
-
-    expect 0s <= game.time_left < before.time_left
-    check_nobody_is_with_an_enemy(game)
-    check_only_a_peace_ends_a_feud(before, game, events)
-
-    // The others take several steps during a chat.
-    if events.first() is not some(:chat(_, _)) { check_steps(before, game, events) }
   }
 }
 
