@@ -224,7 +224,7 @@ spec fn after_meetings(band: Band, order: [Peace]) -> Band {
   after_meeting(after_meetings(band, order[..order.size - 1]), last.group())
 }
 
-fn after_meeting(band: Band, present: Group) -> Band {
+pub fn after_meeting(band: Band, present: Group) -> Band {
   var after = band
   _ = after.meet(present)
   after

@@ -2,7 +2,7 @@
 import random
 import ./arena { Direction, RoomId }
 import ./backstage { Backstage, Refusal }
-import ./band { Band, Group, Member, Peace, band_size }
+import ./band { Band, Group, Member, Peace, after_meeting, band_size }
 import ./cast { Cast }
 import ./habits
 import ./musician { Deed, Enemy, Musician, pace }
@@ -32,6 +32,7 @@ pub type Game {
   pub readonly quarrels: Int = 0,
   pub readonly time_left: Duration = evening,
 }
+  claim @musicians.size == band_size and every at, each in @musicians { each.member == at }
 
 pub fn Game.new(seed: Int) -> Game {
   var rng = random.new(seed)
@@ -57,6 +58,24 @@ pub fn Game.is_over(self) -> Bool { @time_left <= 0s or @is_won() }
 pub fn Game.act(edit self, action: Action) -> List<Event> {
   require not @is_over()
 
+  claim if fails { identical(self, old self) }
+  claim if succeeds { is_meeting_right(old @band, self, result.last()) }
+
+  // The harm: a friendship is never lost, and a feud never ends without a go-between in the room.
+  claim every a in 0..band_size {
+    every b in 0..band_size {
+      if @band.trusts(a, b) != (old @band).trusts(a, b) {
+        @band.trusts(a, b)
+          and @musicians[a].room == @musicians[b].room
+          and any friend in @musicians {
+            friend.room == @musicians[a].room
+              and (old @band).trusts(friend.member, a)
+              and (old @band).trusts(friend.member, b)
+          }
+      }
+    }
+  }
+
   match action {
     :walk(direction) => @backstage.walk(direction)
     :prop_door => @backstage.toggle_door(:propped)
@@ -70,8 +89,25 @@ pub fn Game.act(edit self, action: Action) -> List<Event> {
   @pass(if is_hauling { tick * 2 } else { tick })
 }
 
+// A meeting was decided by exactly those who were in its room, and by how they got on `before`.
+// Nothing else changed a relationship.
+spec fn is_meeting_right(before: Band, now: Game, last: Event?) -> Bool {
+  match last {
+    some(:peace(peace, room)) => {
+      present = present_in(now.musicians, room)
+      before.judge(present) == :peace(peace) and now.band == after_meeting(before, present)
+    }
+    some(:quarrel(quarrel)) =>
+      now.band == before and before.judge(quarrel.present) == :quarrel(quarrel.one, quarrel.other)
+    else => now.band == before
+  }
+}
+
 // The nearest musician in the manager's room stands still for a chat, while the others carry on.
 fn Game.talk(edit self) -> List<Event> {
+  claim if fails { identical(self, old self) }
+  claim if succeeds { is_meeting_right(old @band, self, result.last()) }
+
   here = @musicians.filter(each => each.room == @backstage.manager_room())
   nearest =
     here.min_by(each => each.spot.distance(@backstage.manager)) else fail Refusal.nobody_here
@@ -79,13 +115,27 @@ fn Game.talk(edit self) -> List<Event> {
   [chat] + @pass(chat_time, held: nearest.member)
 }
 
-// Everyone stops for a meeting, so there's at most one, and it's the last of the events.
+// Everyone stops for a meeting, so there's at most one, and it's the last of the events. The
+// musicians move one at a time, so that two enemies can't slip past each other in a doorway.
 fn Game.pass(edit self, time: Duration, held: Member? = none) -> List<Event> {
+  claim is_meeting_right(old @band, self, result.last())
+
   var events = List<Event>()
   for _ in 0..time / tick {
+    invariant @band == old @band and every event in events { not event.is_meeting() }
+
     @time_left -= tick
-    if @time_left.round_down(pace) == @time_left { @move_musicians(held, edit events) }
-    if @is_over() or events.any(event => event.is_meeting()) { break }
+    if @time_left.round_down(pace) == @time_left {
+      for member in 0..band_size {
+        invariant @band == old @band and every event in events { not event.is_meeting() }
+
+        if held != member and @move(member, edit events) is some(meeting) {
+          return events + [meeting]
+        }
+      }
+    }
+
+    if @is_over() { break }
   }
 
   events
@@ -93,21 +143,21 @@ fn Game.pass(edit self, time: Duration, held: Member? = none) -> List<Event> {
 
 pub fn Event.is_meeting(self) -> Bool { self is :peace(_, _) | :quarrel(_) }
 
-// They move one at a time, so that two enemies can't slip past each other in a doorway.
-fn Game.move_musicians(edit self, held: Member?, edit events: List<Event>) {
-  for member in 0..band_size {
-    if held == member { continue }
-    from = @musicians[member].room
-    enemies = @enemies_of(member)
-    for deed in @musicians[member].act(@backstage, enemies) {
-      if deed is :calls_roadie(doors) { @backstage.unlock(doors) }
-      if deed is :avoids(enemy) { @notebook.note_bond(member, enemy) }
-      events.push(:deed(member, deed))
-    }
+// Lets one musician take a step, and returns the peace or the quarrel that they walk into, if any.
+fn Game.move(edit self, member: Member, edit events: List<Event>) -> Event? {
+  claim is_meeting_right(old @band, self, result)
+  claim if result is some(event) { event.is_meeting() }
 
-    room = @musicians[member].room
-    if room != from and @hold_meeting(room) is some(meeting) { return events.push(meeting) }
+  from = @musicians[member].room
+  enemies = @enemies_of(member)
+  for deed in @musicians[member].act(@backstage, enemies) {
+    if deed is :calls_roadie(doors) { @backstage.unlock(doors) }
+    if deed is :avoids(enemy) { @notebook.note_bond(member, enemy) }
+    events.push(:deed(member, deed))
   }
+
+  room = @musicians[member].room
+  if room == from { none } else { @hold_meeting(room) }
 }
 
 fn Game.enemies_of(self, member: Member) -> List<Enemy> {
@@ -120,13 +170,17 @@ fn Game.enemies_of(self, member: Member) -> List<Enemy> {
   })
 }
 
-fn Game.present_in(self, room: RoomId) -> Group {
-  Group.of(@musicians.filter_map(each => if each.room == room { each.member } else { none }))
+fn present_in(musicians: [Musician], room: RoomId) -> Group {
+  claim every member in 0..band_size {
+    result.has[member] == any each in musicians { each.member == member and each.room == room }
+  }
+
+  Group.of(musicians.filter_map(each => if each.room == room { each.member } else { none }))
 }
 
 // Returns none if there are no enemies in the room.
 fn Game.hold_meeting(edit self, room: RoomId) -> Event? {
-  present = @present_in(room)
+  present = present_in(@musicians, room)
   @notebook.note_company(present)
   match @band.meet(present) {
     :calm => none
