@@ -78,6 +78,7 @@ pub type Tile = wall | floor(RoomId) | doorway(DoorId)
 pub data Step { to: Spot, room: RoomId, door: DoorId? }
 
 pub type Arena { pub readonly rooms: List<Room>, pub readonly doors: List<Door>, tiles: List<Tile> }
+  claim @tiles.size == arena_width * arena_height
 
 pub fn Spot.is_on_plan(self) -> Bool { 0 <= @x < arena_width and 0 <= @y < arena_height }
 
@@ -96,14 +97,24 @@ pub fn Arena.room_for(self, purpose: Purpose) -> RoomId {
   @rooms.find_where(room => room.purpose == purpose) else panic("an arena has every room")
 }
 
+// The step goes to the next tile of floor, or through a doorway to the floor just beyond it.
+pub spec fn Arena.leads(self, from: Spot, direction: Direction, step: Step) -> Bool {
+  from.is_on_plan() and @tile(step.to) == :floor(step.room) and match step.door {
+    none => step.to == from.next(direction)
+    some(door) => @tile(from.next(direction)) == :doorway(door)
+      and step.to == from.next(direction).next(direction)
+  }
+}
+
+pub spec fn Arena.is_step(self, from: Spot, step: Step) -> Bool {
+  any direction in Direction.all { @leads(from, direction, step) }
+}
+
 // Returns none if there's a wall in the way.
 pub fn Arena.step(self, from: Spot, direction: Direction) -> Step? {
-  claim if result is some(step) {
-    @tile(step.to) == :floor(step.room) and match step.door {
-      none => step.to == from.next(direction)
-      some(door) => @tile(from.next(direction)) == :doorway(door)
-        and step.to == from.next(direction).next(direction)
-    }
+  claim if result is some(step) and from.is_on_plan() { @leads(from, direction, step) }
+  claim every step: Step {
+    if @leads(from, direction, step) { result == some(step) }
   }
 
   next = from.next(direction)

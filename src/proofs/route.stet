@@ -1,0 +1,100 @@
+// Why the search finds a shortest route.
+part of route
+
+// Each visit but the first is one step further than an earlier one.
+spec fn is_linked(visits: [Visit]) -> Bool {
+  visits.size > 0 and every at, visit in visits {
+    match visit.from {
+      none => at == 0 and visit.distance == 0
+      some(from) => from < at and visit.distance == visits[from].distance + 1
+    }
+  }
+}
+
+// Some visit was reached by this step from `spot`.
+spec fn is_link(visits: [Visit], spot: Spot, step: Step) -> Bool {
+  any visit in visits {
+    visit.step == step
+      and visit.from is some(from)
+      and from < visits.size
+      and visits[from].step.to == spot
+  }
+}
+
+// The visits branch out from `start`, by steps that are allowed.
+spec fn is_tree(plan: Arena, start: Spot, obstacles: Obstacles, visits: [Visit]) -> Bool {
+  is_linked(visits) and visits[0].step.to == start and every visit in visits {
+    visit.step.to.is_on_plan()
+      and if visit.from is some(from) {
+        from < visits.size
+          and plan.is_step(visits[from].step.to, visit.step)
+          and obstacles.allow(visit.step)
+      } else {
+        true
+      }
+  }
+}
+
+spec fn is_visited(visits: [Visit], spot: Spot, most: Int) -> Bool {
+  any visit in visits { visit.step.to == spot and visit.distance <= most }
+}
+
+spec fn is_marked(visits: [Visit], is_seen: [Bool; arena_width * arena_height]) -> Bool {
+  every spot: Spot {
+    if spot.is_on_plan() and is_seen[spot.index()] {
+      any visit in visits { visit.step.to == spot }
+    }
+  }
+}
+
+// The visits before `done` aren't the goal, and have been followed in every direction. The rest
+// wait in order of distance, and differ by one step at most.
+spec fn is_searched(
+  plan: Arena,
+  goal: Spot,
+  obstacles: Obstacles,
+  visits: [Visit],
+  done: Int,
+) -> Bool {
+  0 <= done <= visits.size
+    and (every a in 0..visits.size {
+      every b in a..visits.size { visits[a].distance <= visits[b].distance }
+    })
+    and (done == visits.size
+      or every visit in visits { visit.distance <= visits[done].distance + 1 })
+    and every at in 0..done {
+      visits[at].step.to != goal and every step: Step {
+        if plan.is_step(visits[at].step.to, step) and obstacles.allow(step) {
+          is_visited(visits, step.to, visits[at].distance + 1)
+        }
+      }
+    }
+}
+
+// Any way to the goal has to pass a visit that's still waiting.
+proof fn nothing_is_nearer(
+  plan: Arena,
+  goal: Spot,
+  obstacles: Obstacles,
+  visits: [Visit],
+  done: Int,
+  at: Int,
+  most: Int,
+) {
+  require is_searched(plan, goal, obstacles, visits, done) and 0 <= at < visits.size
+  decreases most
+
+  claim if has_way(plan, visits[at].step.to, goal, obstacles, most) {
+    done < visits.size and visits[done].distance <= visits[at].distance + most
+  }
+
+  if most > 0 {
+    prove every next in 0..visits.size {
+      if has_way(plan, visits[next].step.to, goal, obstacles, most - 1) {
+        done < visits.size and visits[done].distance <= visits[next].distance + most - 1
+      }
+    } by {
+      nothing_is_nearer(plan, goal, obstacles, visits, done, next, most - 1)
+    }
+  }
+}
