@@ -1,5 +1,7 @@
 // The backstage floor plan: a row of halls, with a row of rooms on each side. It never changes
 // during a game.
+part floor_check
+
 import random { Rng }
 import ./band { Member, band_size }
 
@@ -127,8 +129,11 @@ pub fn Arena.step(self, from: Spot, direction: Direction) -> Step? {
 
 // An arena has a way round each door between halls, so that there are routes to choose from.
 pub fn Arena.generate(edit rng: Rng) -> Arena {
+  claim result.is_sound()
+
   loop {
     arena = Arena.draft(edit rng)
+    if not arena.passes_check() { panic("the floor plan isn't sound") }
     if arena.doors.all(door => not arena.joins_halls(door) or arena.has_way_round(door)) {
       return arena
     }

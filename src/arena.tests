@@ -52,3 +52,26 @@ test "each room has five separate seats" (seed: u32) {
 test "a seed gives the same arena each time, and another seed another" {
   expect arena_for(1) == arena_for(1) and arena_for(1) != arena_for(2)
 }
+
+test "the check of a floor plan refuses a hole, a gap in a wall, a wrong door and a short cut" {
+  good = arena_for(1)
+  expect good.passes_check()
+
+  id = good.room_for(:dressing(0))
+  room = good.rooms[id]
+  var holed = copy good
+  holed.tiles[Spot { x: room.left, y: room.top + 1 }.index()] = :wall
+  expect not holed.passes_check()
+
+  var gapped = copy good
+  gapped.tiles[Spot { x: room.right() + 1, y: room.top + 1 }.index()] = :floor(id)
+  expect not gapped.passes_check()
+
+  var mislabeled = copy good
+  mislabeled.doors.swap(0, good.doors.size - 1)
+  expect not mislabeled.passes_check()
+
+  var leaky = copy good
+  leaky.rooms[good.room_for(:hall(:tunnel))].purpose = :dressing(0)
+  expect not leaky.passes_check()
+}

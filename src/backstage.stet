@@ -27,6 +27,17 @@ pub type Backstage {
   pub readonly manager: Spot,
   pub readonly urn: Urn,
 }
+  claim @arena.is_sound() and @doors.size == @arena.doors.size
+
+  // The manager is never in a wall, and the urn is never in a dressing room.
+  claim @arena.tile(@manager) is :floor(room) and room < @arena.rooms.size
+  claim is_common_ground(@arena, if @urn is :standing(spot) { spot } else { @manager })
+
+spec fn is_common_ground(plan: Arena, spot: Spot) -> Bool {
+  plan.tile(spot) is :floor(room)
+    and room < plan.rooms.size
+    and plan.rooms[room].purpose is not :dressing(_)
+}
 
 // The doors between halls start propped, and the manager starts in Catering, beside the urn.
 pub fn Backstage.generate(edit rng: Rng) -> Backstage {
@@ -52,7 +63,7 @@ pub fn Backstage.urn_room(self) -> RoomId {
 pub fn Backstage.is_in_sight(self, from: RoomId, room: RoomId) -> Bool {
   claim result
     == (from == room or any id in 0..@arena.doors.size {
-      @doors.get(id) == some(:propped) and joins(@arena.doors[id], from, room)
+      @doors.get(id) == some(:propped) and @arena.doors[id].joins(from, room)
     })
 
   if from == room { return true }
@@ -63,12 +74,12 @@ pub fn Backstage.is_in_sight(self, from: RoomId, room: RoomId) -> Bool {
   false
 }
 
-spec fn joins(door: Door, a: RoomId, b: RoomId) -> Bool {
-  (door.one == a and door.other == b) or (door.one == b and door.other == a)
-}
-
 // The manager can pass a closed door, which stays closed.
 pub fn Backstage.walk(edit self, direction: Direction) {
+  claim if succeeds {
+    any step: Step { @arena.is_step(old @manager, step) and step.to == @manager }
+  }
+
   step = @arena.step(@manager, direction) else @sidestep(direction) else fail Refusal.wall
   if @urn is :carried and @arena.rooms[step.room].purpose is :dressing(_) {
     fail Refusal.urn_too_wide
