@@ -99,6 +99,11 @@ pub fn Arena.room_for(self, purpose: Purpose) -> RoomId {
   @rooms.find_where(room => room.purpose == purpose) else panic("an arena has every room")
 }
 
+// The room isn't someone else's dressing room.
+pub spec fn Arena.admits(self, member: Member, room: RoomId) -> Bool {
+  room < @rooms.size and not (@rooms[room].purpose is :dressing(owner) and owner != member)
+}
+
 // The step goes to the next tile of floor, or through a doorway to the floor just beyond it.
 pub spec fn Arena.leads(self, from: Spot, direction: Direction, step: Step) -> Bool {
   from.is_on_plan() and @tile(step.to) == :floor(step.room) and match step.door {

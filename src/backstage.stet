@@ -74,6 +74,15 @@ pub fn Backstage.is_in_sight(self, from: RoomId, room: RoomId) -> Bool {
   false
 }
 
+// It's one step from `from` to `to`, and not through a closed door.
+pub spec fn Backstage.is_open_step(self, from: Spot, to: Spot) -> Bool {
+  any step: Step {
+    @arena.is_step(from, step)
+      and step.to == to
+      and not (step.door is some(door) and @doors.get(door) == some(:closed))
+  }
+}
+
 // The manager can pass a closed door, which stays closed.
 pub fn Backstage.walk(edit self, direction: Direction) {
   claim if succeeds {

@@ -34,6 +34,9 @@ pub type Game {
 }
   claim @musicians.size == band_size and every at, each in @musicians { each.member == at }
 
+  // Nobody is in a wall, or in someone else's dressing room.
+  claim every each in @musicians { each.is_placed(@backstage.arena) }
+
 pub fn Game.new(seed: Int) -> Game {
   var rng = random.new(seed)
   backstage = Backstage.generate(edit rng)

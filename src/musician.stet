@@ -1,9 +1,9 @@
 // What one musician wants, what they know, and which way they go.
-import ./arena { DoorId, RoomId, Spot, Step }
+import ./arena { Arena, DoorId, RoomId, Spot, Step }
 import ./backstage { Backstage }
 import ./band { Member }
 import ./habits { Habit, Routine, Want }
-import ./route { Obstacles }
+import ./route { Obstacles, is_walk }
 
 // The time that a musician takes over one step.
 pub const pace = 6s
@@ -43,7 +43,25 @@ pub type Musician {
   obstacles: Obstacles = Obstacles {},
 }
 
+// They stand in the room that they're counted in, and have a route that can be walked. Neither is
+// in anyone else's dressing room.
+pub spec fn Musician.is_placed(self, plan: Arena) -> Bool {
+  plan.tile(@spot) == :floor(@room) and plan.admits(@member, @room) and match @route {
+    some(steps) => is_walk(plan, @spot, @goal, steps)
+      and every step in steps { plan.admits(@member, step.room) }
+    none => true
+  }
+}
+
+pub spec fn Musician.is_home(self, plan: Arena) -> Bool {
+  @room < plan.rooms.size and plan.rooms[@room].purpose == :dressing(@member)
+}
+
 pub fn Musician.new(member: Member, routine: Routine, backstage: Backstage) -> Musician {
+  claim result.member == member
+    and result.is_placed(backstage.arena)
+    and result.is_home(backstage.arena)
+
   room = backstage.arena.room_for(:dressing(member))
   spot = backstage.arena.rooms[room].seat(member)
   Musician { member, routine, stay_left: routine[0].stay, spot, room, goal: spot }
@@ -55,6 +73,8 @@ pub fn Musician.drinks_coffee(self) -> Bool { @routine.any(habit => habit.want i
 
 // Everyone can smell the coffee, and so knows where the urn is.
 pub fn Musician.wanted_room(self, backstage: Backstage) -> RoomId {
+  claim backstage.arena.admits(@member, result)
+
   match @want() {
     :own_room => backstage.arena.room_for(:dressing(@member))
     :coffee => backstage.urn_room()
@@ -69,6 +89,11 @@ pub fn Musician.is_content(self, backstage: Backstage) -> Bool {
 
 // Looks around, and takes one step toward what they want.
 pub fn Musician.act(edit self, backstage: Backstage, enemies: [Enemy]) -> List<Deed> {
+  proved require @is_placed(backstage.arena)
+
+  claim @member == old @member and @is_placed(backstage.arena)
+  claim @spot == old @spot or backstage.is_open_step(old @spot, @spot)
+
   // They never walk in on an enemy whom they can see.
   claim every enemy in enemies {
     if @room != old @room and backstage.is_in_sight(old @room, enemy.room) { @room != enemy.room }
@@ -103,8 +128,10 @@ pub fn Musician.act(edit self, backstage: Backstage, enemies: [Enemy]) -> List<D
 
 // After a quarrel they go straight to their own room, and start their routine again.
 pub fn Musician.storm_off(edit self, backstage: Backstage) {
+  claim @member == old @member and @is_placed(backstage.arena) and @is_home(backstage.arena)
+
   @begin(0)
-  @room = @wanted_room(backstage)
+  @room = backstage.arena.room_for(:dressing(@member))
   @spot = backstage.arena.rooms[@room].seat(@member)
   (@goal, @route) = (@spot, some([]))
 }
@@ -125,8 +152,12 @@ fn Musician.temptation(self, backstage: Backstage) -> Size? {
 
 // If only doors are in the way, they have them opened. If an enemy is, they give up.
 fn Musician.lose_patience(edit self, backstage: Backstage) -> Deed {
+  proved require @is_placed(backstage.arena) and @may_go_to(backstage.arena, @goal)
+
+  claim @is_placed(backstage.arena)
+
   enemies_only = Obstacles { rooms: @obstacles.rooms }
-  steps = route.shortest(backstage.arena, @spot, @goal, enemies_only) else {
+  steps = @find_way(backstage, @goal, enemies_only) else {
     wanted = @want()
     @begin(@next_turn())
     return :gives_up(wanted)
@@ -140,6 +171,12 @@ fn Musician.lose_patience(edit self, backstage: Backstage) -> Deed {
 
 // What they know after looking at the rooms that are in sight, and at those rooms' doors.
 fn Musician.look(self, backstage: Backstage, enemies: [Enemy]) -> Obstacles {
+  claim every id, door in backstage.arena.doors {
+    if (door.one == @room or door.other == @room) and backstage.doors[id] is :closed {
+      result.doors.has(id)
+    }
+  }
+
   claim every enemy in enemies {
     if backstage.is_in_sight(@room, enemy.room) { result.rooms.has(enemy.room) }
   }
@@ -163,7 +200,15 @@ fn Musician.look(self, backstage: Backstage, enemies: [Enemy]) -> Obstacles {
 // They keep to a route when an enemy goes out of sight, or they would turn back at the first
 // corner. Returns what made them leave their route, if it was blocked.
 fn Musician.choose_route(edit self, backstage: Backstage, enemies: [Enemy]) -> Deed? {
-  claim @room == old @room
+  proved require @is_placed(backstage.arena)
+
+  claim @room == old @room and @is_placed(backstage.arena) and @may_go_to(backstage.arena, @goal)
+  claim every id, door in backstage.arena.doors {
+    if (door.one == @room or door.other == @room) and backstage.doors[id] is :closed {
+      @obstacles.doors.has(id)
+    }
+  }
+
   claim every enemy in enemies {
     if backstage.is_in_sight(@room, enemy.room) { @obstacles.rooms.has(enemy.room) }
   }
@@ -187,12 +232,27 @@ fn Musician.choose_route(edit self, backstage: Backstage, enemies: [Enemy]) -> D
   }
 
   has_news = if @route is none { seen != @obstacles } else { seen.doors != @obstacles.doors }
-  if goal != @goal or blocked is not none or has_news {
-    @route = route.shortest(backstage.arena, @spot, goal, seen)
-  }
+  if goal != @goal or blocked is not none or has_news { @route = @find_way(backstage, goal, seen) }
 
   (@goal, @obstacles) = (goal, seen)
   setback
+}
+
+spec fn Musician.may_go_to(self, plan: Arena, spot: Spot) -> Bool {
+  plan.tile(spot) is :floor(room) and plan.admits(@member, room)
+}
+
+fn Musician.find_way(self, backstage: Backstage, goal: Spot, obstacles: Obstacles) -> List<Step>? {
+  proved require @may_go_to(backstage.arena, @spot) and @may_go_to(backstage.arena, goal)
+
+  claim if result is some(steps) {
+    route.is_shortest(backstage.arena, @spot, goal, obstacles, steps)
+      and every step in steps { backstage.arena.admits(@member, step.room) }
+  }
+
+  steps = try route.shortest(backstage.arena, @spot, goal, obstacles)
+  proof route.keeps_out_of_dressing_rooms(backstage.arena, @spot, goal, obstacles, steps, @member)
+  steps
 }
 
 fn reason_against(step: Step, seen: Obstacles, enemies: [Enemy]) -> Deed {

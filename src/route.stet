@@ -2,6 +2,7 @@
 part proofs/route
 
 import ./arena { Arena, Direction, DoorId, RoomId, Spot, Step, arena_height, arena_width }
+import ./band { Member }
 
 // The doors that a route can't use, and the rooms that it can't set foot in.
 pub data Obstacles { doors: List<DoorId> = [], rooms: List<RoomId> = [] }

@@ -1,5 +1,4 @@
 import random
-import ./band { Member }
 
 // A slow, plain model: shortens the distance to each spot until none can be shortened.
 fn distances(plan: Arena, start: Spot, obstacles: Obstacles) -> Map<Spot, Int> {

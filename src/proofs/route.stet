@@ -1,4 +1,4 @@
-// Why the search finds a shortest route.
+// Why the search finds a shortest route, and why that never cuts through a dressing room.
 part of route
 
 // Each visit but the first is one step further than an earlier one.
@@ -96,5 +96,79 @@ proof fn nothing_is_nearer(
     } by {
       nothing_is_nearer(plan, goal, obstacles, visits, done, next, most - 1)
     }
+  }
+}
+
+proof fn walk_is_a_way(
+  plan: Arena,
+  start: Spot,
+  goal: Spot,
+  obstacles: Obstacles,
+  steps: [Step],
+  most: Int,
+) {
+  require is_walk(plan, start, goal, steps) and steps.size <= most
+  require every step in steps { obstacles.allow(step) }
+  decreases steps.size
+
+  claim has_way(plan, start, goal, obstacles, most)
+
+  if steps.first() is some(step) {
+    walk_is_a_way(plan, step.to, goal, obstacles, steps[1..], most - 1)
+  }
+}
+
+// A walk that starts in a dressing room passes the spot that's outside its door.
+proof fn way_out_passes(
+  plan: Arena,
+  outside: Spot,
+  room: RoomId,
+  start: Spot,
+  goal: Spot,
+  obstacles: Obstacles,
+  steps: [Step],
+  most: Int,
+) {
+  require plan.has_no_way_through_dressing_rooms() and plan.enters(outside, room)
+  require room < plan.rooms.size and plan.rooms[room].purpose is :dressing(_)
+  require plan.tile(start) == :floor(room) and plan.tile(goal) != :floor(room)
+  require is_walk(plan, start, goal, steps) and steps.size <= most
+  require every step in steps { obstacles.allow(step) }
+  decreases steps.size
+
+  claim has_way(plan, outside, goal, obstacles, most)
+
+  step = steps[0]
+  if step.room == room {
+    way_out_passes(plan, outside, room, step.to, goal, obstacles, steps[1..], most)
+  } else {
+    prove plan.leaves(room, step.to)
+    walk_is_a_way(plan, step.to, goal, obstacles, steps[1..], most)
+  }
+}
+
+// To go into a dressing room and out again would waste steps.
+pub proof fn keeps_out_of_dressing_rooms(
+  plan: Arena,
+  start: Spot,
+  goal: Spot,
+  obstacles: Obstacles,
+  steps: [Step],
+  member: Member,
+) {
+  require plan.is_sound() and is_shortest(plan, start, goal, obstacles, steps)
+  require plan.tile(start) is :floor(room) and plan.admits(member, room)
+  require plan.tile(goal) is :floor(room) and plan.admits(member, room)
+  decreases steps.size
+
+  claim every step in steps { plan.admits(member, step.room) }
+
+  if steps.first() is some(step) {
+    prove plan.is_step(start, step)
+    if not plan.admits(member, step.room) {
+      way_out_passes(plan, start, step.room, step.to, goal, obstacles, steps[1..], steps.size - 1)
+    }
+
+    keeps_out_of_dressing_rooms(plan, step.to, goal, obstacles, steps[1..], member)
   }
 }
