@@ -37,6 +37,13 @@ pub type Game {
   // Nobody is in a wall, or in someone else's dressing room.
   claim every each in @musicians { each.is_placed(@backstage.arena) }
 
+  // Enemies are never left in a room together.
+  claim every one in @musicians {
+    every other in @musicians {
+      one.room != other.room or @band.trusts(one.member, other.member)
+    }
+  }
+
 pub fn Game.new(seed: Int) -> Game {
   var rng = random.new(seed)
   backstage = Backstage.generate(edit rng)
@@ -160,7 +167,21 @@ fn Game.move(edit self, member: Member, edit events: List<Event>) -> Event? {
   }
 
   room = @musicians[member].room
-  if room == from { none } else { @hold_meeting(room) }
+  if room == from { return none }
+
+  // The meeting is held here, since a Game can't be passed on while enemies share a room.
+  present = present_in(@musicians, room)
+  @notebook.note_company(present)
+  match @band.meet(present) {
+    :calm => none
+    :peace(peace) => :peace(peace, room)
+    :quarrel(one, other) => {
+      break_up(edit @musicians, @band, @backstage, present)
+      @quarrels += 1
+      @time_left = max(@time_left - quarrel_time, 0s)
+      :quarrel(Quarrel { one, other, present, room })
+    }
+  }
 }
 
 fn Game.enemies_of(self, member: Member) -> List<Enemy> {
@@ -181,29 +202,28 @@ fn present_in(musicians: [Musician], room: RoomId) -> Group {
   Group.of(musicians.filter_map(each => if each.room == room { each.member } else { none }))
 }
 
-// Returns none if there are no enemies in the room.
-fn Game.hold_meeting(edit self, room: RoomId) -> Event? {
-  present = present_in(@musicians, room)
-  @notebook.note_company(present)
-  match @band.meet(present) {
-    :calm => none
-    :peace(peace) => :peace(peace, room)
-    :quarrel(one, other) => {
-      @break_up(present)
-      :quarrel(Quarrel { one, other, present, room })
-    }
-  }
+spec fn has_enemy_in(band: Band, present: Group, member: Member) -> Bool {
+  present.has[member]
+    and any other in 0..band_size { present.has[other] and not band.trusts(member, other) }
 }
 
 // Everything else stops while the manager gets those with an enemy there back to their rooms.
-fn Game.break_up(edit self, present: Group) {
-  for (a, b) in @band.feuds() {
-    if present.has[a] and present.has[b] {
-      @musicians[a].storm_off(@backstage)
-      @musicians[b].storm_off(@backstage)
-    }
+fn break_up(edit musicians: List<Musician>, band: Band, backstage: Backstage, present: Group) {
+  claim musicians.size == old musicians.size
+  claim every at, each in musicians {
+    each.member == (old musicians)[at].member
+      and if has_enemy_in(band, present, each.member) {
+        each.is_home(backstage.arena) and each.is_placed(backstage.arena)
+      } else {
+        each == (old musicians)[at]
+      }
   }
 
-  @quarrels += 1
-  @time_left = max(@time_left - quarrel_time, 0s)
+  for edit each in musicians {
+    is_with_enemy = any other in 0..band_size {
+      present.has[other] and not band.trusts(each.member, other)
+    }
+
+    if present.has[each.member] and is_with_enemy { each.storm_off(backstage) }
+  }
 }
