@@ -140,6 +140,11 @@ pub fn Backstage.set_door(edit self, door: DoorId, state: DoorState) { @doors[do
 
 // Lets any of these doors that's closed swing again.
 pub fn Backstage.unlock(edit self, doors: [DoorId]) {
+  claim identical(self, Backstage { ..old self, doors: @doors })
+  claim every id, was in old @doors {
+    @doors[id] == if was is :closed and doors.has(id) { :swinging } else { was }
+  }
+
   for door in doors {
     if @doors[door] is :closed { @set_door(door, :swinging) }
   }

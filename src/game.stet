@@ -1,6 +1,8 @@
 // One evening backstage. Time passes only when the manager does something.
+part game_rules, proofs/game
+
 import random
-import ./arena { Direction, RoomId }
+import ./arena { Direction, DoorId, RoomId, Spot }
 import ./backstage { Backstage, Refusal }
 import ./band { Band, Group, Member, Peace, after_meeting, band_size }
 import ./cast { Cast }
@@ -33,6 +35,7 @@ pub type Game {
   pub readonly time_left: Duration = evening,
 }
   claim @musicians.size == band_size and every at, each in @musicians { each.member == at }
+  claim 0s <= @time_left <= evening and @time_left.round_down(tick) == @time_left
 
   // Nobody is in a wall, or in someone else's dressing room.
   claim every each in @musicians { each.is_placed(@backstage.arena) }
@@ -71,6 +74,18 @@ pub fn Game.act(edit self, action: Action) -> List<Event> {
   claim if fails { identical(self, old self) }
   claim if succeeds { is_meeting_right(old @band, self, result.last()) }
 
+  // No musician passes a wall or a closed door, and only the manager or a roadie works a door.
+  claim if succeeds {
+    have_walked(old self, self, result.last(), if action is :talk { 5 } else { 1 })
+  }
+
+  claim if succeeds {
+    every door in 0..@backstage.doors.size {
+      is_left_alone(old @backstage, @backstage, door, result)
+        or (action is :prop_door | :close_door and (old @backstage).door_in_reach() == door)
+    }
+  }
+
   // The harm: a friendship is never lost, and a feud never ends without a go-between in the room.
   claim every a in 0..band_size {
     every b in 0..band_size {
@@ -99,24 +114,14 @@ pub fn Game.act(edit self, action: Action) -> List<Event> {
   @pass(if is_hauling { tick * 2 } else { tick })
 }
 
-// A meeting was decided by exactly those who were in its room, and by how they got on `before`.
-// Nothing else changed a relationship.
-spec fn is_meeting_right(before: Band, now: Game, last: Event?) -> Bool {
-  match last {
-    some(:peace(peace, room)) => {
-      present = present_in(now.musicians, room)
-      before.judge(present) == :peace(peace) and now.band == after_meeting(before, present)
-    }
-    some(:quarrel(quarrel)) =>
-      now.band == before and before.judge(quarrel.present) == :quarrel(quarrel.one, quarrel.other)
-    else => now.band == before
-  }
-}
-
 // The nearest musician in the manager's room stands still for a chat, while the others carry on.
 fn Game.talk(edit self) -> List<Event> {
+  proved require @time_left > 0s
+
   claim if fails { identical(self, old self) }
   claim if succeeds { is_meeting_right(old @band, self, result.last()) }
+  claim if succeeds { have_walked(old self, self, result.last(), 5) }
+  claim if succeeds { only_roadies_worked(old @backstage, @backstage, result) }
 
   here = @musicians.filter(each => each.room == @backstage.manager_room())
   nearest =
@@ -125,30 +130,64 @@ fn Game.talk(edit self) -> List<Event> {
   [chat] + @pass(chat_time, held: nearest.member)
 }
 
-// Everyone stops for a meeting, so there's at most one, and it's the last of the events. The
-// musicians move one at a time, so that two enemies can't slip past each other in a doorway.
+// Everyone stops for a meeting, so there's at most one, and it's the last of the events.
 fn Game.pass(edit self, time: Duration, held: Member? = none) -> List<Event> {
+  proved require @time_left > 0s and time > 0s
+
   claim is_meeting_right(old @band, self, result.last())
+  claim have_walked(old self, self, result.last(), (time / tick + 1) / 2)
+  claim only_roadies_worked(old @backstage, @backstage, result)
 
   var events = List<Event>()
-  for _ in 0..time / tick {
+  spec var turns = 0
+  for ticks in 0..time / tick {
     invariant @band == old @band and every event in events { not event.is_meeting() }
+    invariant only_roadies_worked(old @backstage, @backstage, events) and @time_left > 0s
+    invariant have_walked(old self, self, none, turns)
+    invariant 0
+      <= 2 * turns
+      <= ticks + if @time_left.round_down(pace) == @time_left { 1 } else { 0 }
 
     @time_left -= tick
     if @time_left.round_down(pace) == @time_left {
-      for member in 0..band_size {
-        invariant @band == old @band and every event in events { not event.is_meeting() }
-
-        if held != member and @move(member, edit events) is some(meeting) {
-          return events + [meeting]
-        }
+      spec start = self
+      if @move_musicians(held, edit events) is some(meeting) {
+        proof walks_add_up(old self, start, self, meeting, turns, (time / tick + 1) / 2)
+        return events + [meeting]
       }
+
+      proof walks_add_up(old self, start, self, none, turns, turns + 1)
+      spec turns += 1
     }
 
     if @is_over() { break }
   }
 
+  proof walks_fit(old self, self, turns, (time / tick + 1) / 2)
   events
+}
+
+// They move one at a time, so that two enemies can't slip past each other in a doorway.
+fn Game.move_musicians(edit self, held: Member?, edit events: List<Event>) -> Event? {
+  claim is_meeting_right(old @band, self, result)
+  claim every member in 0..band_size { has_stepped(old self, self, result, member) }
+  claim has_only_deeds_added(old events, events)
+    and only_roadies_worked(old @backstage, @backstage, events)
+  claim if result is some(event) { event.is_meeting() } else { @time_left == old @time_left }
+
+  for member in 0..band_size {
+    invariant @band == old @band and @time_left == old @time_left
+    invariant has_only_deeds_added(old events, events)
+      and only_roadies_worked(old @backstage, @backstage, events)
+    invariant every other in 0..band_size { has_stepped(old self, self, none, other) }
+    invariant every later in member..band_size {
+      @musicians[later].spot == (old @musicians)[later].spot
+    }
+
+    if held != member and @move(member, edit events) is some(meeting) { return meeting }
+  }
+
+  none
 }
 
 pub fn Event.is_meeting(self) -> Bool { self is :peace(_, _) | :quarrel(_) }
@@ -156,15 +195,19 @@ pub fn Event.is_meeting(self) -> Bool { self is :peace(_, _) | :quarrel(_) }
 // Lets one musician take a step, and returns the peace or the quarrel that they walk into, if any.
 fn Game.move(edit self, member: Member, edit events: List<Event>) -> Event? {
   claim is_meeting_right(old @band, self, result)
-  claim if result is some(event) { event.is_meeting() }
+  claim has_stepped(old self, self, result, member)
+  claim every other in 0..band_size {
+    other == member or got_to(self, result, other, (old @musicians)[other].spot)
+  }
+
+  claim has_only_deeds_added(old events, events)
+    and only_roadies_worked(old @backstage, @backstage, events)
+  claim if result is some(event) { event.is_meeting() } else { @time_left == old @time_left }
 
   from = @musicians[member].room
   enemies = @enemies_of(member)
-  for deed in @musicians[member].act(@backstage, enemies) {
-    if deed is :calls_roadie(doors) { @backstage.unlock(doors) }
-    if deed is :avoids(enemy) { @notebook.note_bond(member, enemy) }
-    events.push(:deed(member, deed))
-  }
+  deeds = @musicians[member].act(@backstage, enemies)
+  carry_out(member, deeds, edit @backstage, edit @notebook, edit events)
 
   room = @musicians[member].room
   if room == from { return none }
@@ -184,6 +227,26 @@ fn Game.move(edit self, member: Member, edit events: List<Event>) -> Event? {
   }
 }
 
+fn carry_out(
+  member: Member,
+  deeds: [Deed],
+  edit backstage: Backstage,
+  edit notebook: Notebook,
+  edit events: List<Event>,
+) {
+  claim has_only_deeds_added(old events, events)
+  claim only_roadies_worked(old backstage, backstage, events)
+
+  for deed in deeds {
+    invariant has_only_deeds_added(old events, events)
+    invariant only_roadies_worked(old backstage, backstage, events)
+
+    if deed is :calls_roadie(doors) { backstage.unlock(doors) }
+    if deed is :avoids(enemy) { notebook.note_bond(member, enemy) }
+    events.push(:deed(member, deed))
+  }
+}
+
 fn Game.enemies_of(self, member: Member) -> List<Enemy> {
   @musicians.filter_map(other => {
     if @band.trusts(member, other.member) {
@@ -200,11 +263,6 @@ fn present_in(musicians: [Musician], room: RoomId) -> Group {
   }
 
   Group.of(musicians.filter_map(each => if each.room == room { each.member } else { none }))
-}
-
-spec fn has_enemy_in(band: Band, present: Group, member: Member) -> Bool {
-  present.has[member]
-    and any other in 0..band_size { present.has[other] and not band.trusts(member, other) }
 }
 
 // Everything else stops while the manager gets those with an enemy there back to their rooms.

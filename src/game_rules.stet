@@ -1,0 +1,82 @@
+// The terms in which the claims about an evening are stated. `last` is the last thing that
+// happened.
+part of game
+
+// A meeting was decided by exactly those who were in its room, and by how they got on `before`.
+// Nothing else changed a relationship.
+spec fn is_meeting_right(before: Band, now: Game, last: Event?) -> Bool {
+  match last {
+    some(:peace(peace, room)) => {
+      present = present_in(now.musicians, room)
+      before.judge(present) == :peace(peace) and now.band == after_meeting(before, present)
+    }
+    some(:quarrel(quarrel)) => now.band == before
+      and before.judge(quarrel.present) == :quarrel(quarrel.one, quarrel.other)
+      and every each in now.musicians {
+        if has_enemy_in(before, quarrel.present, each.member) {
+          each.is_home(now.backstage.arena)
+        } else {
+          quarrel.present.has[each.member] == (each.room == quarrel.room)
+        }
+      }
+    else => now.band == before
+  }
+}
+
+spec fn has_enemy_in(band: Band, present: Group, member: Member) -> Bool {
+  present.has[member]
+    and any other in 0..band_size { present.has[other] and not band.trusts(member, other) }
+}
+
+// The member got to `spot`. They're still there, unless they've been sent home from a quarrel in
+// that room.
+spec fn got_to(now: Game, last: Event?, member: Member, spot: Spot) -> Bool {
+  if last is some(:quarrel(quarrel)) and has_enemy_in(now.band, quarrel.present, member) {
+    now.backstage.arena.tile(spot) == :floor(quarrel.room)
+  } else {
+    now.musicians[member].spot == spot
+  }
+}
+
+spec fn has_stepped(before: Game, now: Game, last: Event?, member: Member) -> Bool {
+  from = before.musicians[member].spot
+  any spot: Spot {
+    got_to(now, last, member, spot) and (spot == from or now.backstage.is_open_step(from, spot))
+  }
+}
+
+// Each musician took at most `most` steps, and none through a wall or a door that's still closed.
+spec fn have_walked(before: Game, now: Game, last: Event?, most: Int) -> Bool {
+  every member in 0..band_size {
+    any spot: Spot {
+      got_to(now, last, member, spot)
+        and can_walk(now.backstage, before.musicians[member].spot, spot, most)
+    }
+  }
+}
+
+spec fn can_walk(backstage: Backstage, from: Spot, to: Spot, most: Int) -> Bool {
+  decreases most
+
+  from == to
+    or most > 0 and any near: Spot {
+      can_walk(backstage, from, near, most - 1) and backstage.is_open_step(near, to)
+    }
+}
+
+// The door is as it was, unless it was closed and one of these events had a roadie open it.
+spec fn is_left_alone(before: Backstage, now: Backstage, door: DoorId, events: [Event]) -> Bool {
+  now.doors.get(door) == before.doors.get(door)
+    or (before.doors.get(door) == some(:closed)
+      and now.doors.get(door) == some(:swinging)
+      and any event in events { event is :deed(_, :calls_roadie(doors)) and doors.has(door) })
+}
+
+spec fn only_roadies_worked(before: Backstage, now: Backstage, events: [Event]) -> Bool {
+  now.arena == before.arena
+    and every door in 0..now.doors.size { is_left_alone(before, now, door, events) }
+}
+
+spec fn has_only_deeds_added(before: [Event], now: [Event]) -> Bool {
+  before.is_prefix_of(now) and every at in before.size..now.size { now[at] is :deed(_, _) }
+}
