@@ -1,9 +1,11 @@
 // What one musician wants, what they know, and which way they go.
+part musician_rules
+
 import ./arena { Arena, DoorId, RoomId, Spot, Step }
 import ./backstage { Backstage }
 import ./band { Member }
 import ./habits { Habit, Routine, Want }
-import ./route { Obstacles, is_walk }
+import ./route { Obstacles, has_way, is_cut_off, is_shortest, is_walk }
 
 // The time that a musician takes over one step.
 pub const pace = 6s
@@ -43,20 +45,6 @@ pub type Musician {
   obstacles: Obstacles = Obstacles {},
 }
 
-// They stand in the room that they're counted in, and have a route that can be walked. Neither is
-// in anyone else's dressing room.
-pub spec fn Musician.is_placed(self, plan: Arena) -> Bool {
-  plan.tile(@spot) == :floor(@room) and plan.admits(@member, @room) and match @route {
-    some(steps) => is_walk(plan, @spot, @goal, steps)
-      and every step in steps { plan.admits(@member, step.room) }
-    none => true
-  }
-}
-
-pub spec fn Musician.is_home(self, plan: Arena) -> Bool {
-  @room < plan.rooms.size and plan.rooms[@room].purpose == :dressing(@member)
-}
-
 pub fn Musician.new(member: Member, routine: Routine, backstage: Backstage) -> Musician {
   claim result.member == member
     and result.is_placed(backstage.arena)
@@ -93,6 +81,43 @@ pub fn Musician.act(edit self, backstage: Backstage, enemies: [Enemy]) -> List<D
 
   claim @member == old @member and @is_placed(backstage.arena)
   claim @spot == old @spot or backstage.is_open_step(old @spot, @spot)
+
+  // They know what they see, and believe the rest of the doors to be as they were.
+  claim sees_enemies(backstage, old @room, enemies, @obstacles)
+  claim every door in 0..backstage.doors.size {
+    @obstacles.doors.has(door)
+      == (seems_closed(old self, backstage, door) and not has_opened(result, door))
+  }
+
+  // Their route leads to what they want, and keeps clear of all that they know of.
+  claim if @route is some(rest) {
+    @goal == backstage.arena.rooms[@wanted_room(backstage)].seat(@member)
+      and every step in rest { @obstacles.allow(step) }
+  }
+
+  // They keep to it unless there's a reason to leave it. Otherwise no way that they know of is
+  // shorter than the step that they took and the rest of their route.
+  claim if @route is some(rest) {
+    taken = if @spot == old @spot { 0 } else { 1 }
+    if keeps_route(old self, self) and result.last() is not some(:calls_roadie(_)) {
+      old @route is some(steps) and steps.size == taken + rest.size and steps[taken..] == rest
+    } else {
+      not has_way(backstage.arena, old @spot, @goal, @obstacles, taken + rest.size - 1)
+    }
+  }
+
+  // They stand still only if they've arrived, know of no way, or are having a door opened.
+  claim @spot != old @spot
+    or @spot == @goal
+    or @route is none
+    or result.last() is some(:calls_roadie(_))
+
+  // The harm: a roadie never opens a door that isn't on their way.
+  claim every door: DoorId {
+    if has_opened(result, door) {
+      @route is some(steps) and any step in steps { step.door == door }
+    }
+  }
 
   // They never walk in on an enemy whom they can see.
   claim every enemy in enemies {
@@ -155,6 +180,20 @@ fn Musician.lose_patience(edit self, backstage: Backstage) -> Deed {
   proved require @is_placed(backstage.arena) and @may_go_to(backstage.arena, @goal)
 
   claim @is_placed(backstage.arena)
+  claim @spot == old @spot and @goal == old @goal and @obstacles.rooms == old @obstacles.rooms
+  claim if result is :calls_roadie(doors) {
+    @route is some(steps)
+      and is_shortest(backstage.arena, @spot, @goal, @obstacles, steps)
+      and @turn == old @turn
+      and (every door in doors {
+        any step in steps { step.door == door }
+      })
+      and every door: DoorId {
+        @obstacles.doors.has(door) == ((old @obstacles.doors).has(door) and not doors.has(door))
+      }
+  } else {
+    @route == old @route and @obstacles == old @obstacles
+  }
 
   enemies_only = Obstacles { rooms: @obstacles.rooms }
   steps = @find_way(backstage, @goal, enemies_only) else {
@@ -165,20 +204,23 @@ fn Musician.lose_patience(edit self, backstage: Backstage) -> Deed {
 
   doors = steps.filter_map(step => step.door).filter(door => @obstacles.doors.has(door))
   @obstacles.doors.retain(door => not doors.has(door))
+  proof route.obstacles_never_help(
+    backstage.arena,
+    @spot,
+    @goal,
+    enemies_only,
+    @obstacles,
+    steps.size - 1,
+  )
   (@route, @patience_left) = (steps, patience)
   :calls_roadie(doors)
 }
 
 // What they know after looking at the rooms that are in sight, and at those rooms' doors.
 fn Musician.look(self, backstage: Backstage, enemies: [Enemy]) -> Obstacles {
-  claim every id, door in backstage.arena.doors {
-    if (door.one == @room or door.other == @room) and backstage.doors[id] is :closed {
-      result.doors.has(id)
-    }
-  }
-
-  claim every enemy in enemies {
-    if backstage.is_in_sight(@room, enemy.room) { result.rooms.has(enemy.room) }
+  claim sees_enemies(backstage, @room, enemies, result)
+  claim every door: DoorId {
+    result.doors.has(door) == seems_closed(self, backstage, door)
   }
 
   var seen = Obstacles {}
@@ -203,18 +245,19 @@ fn Musician.choose_route(edit self, backstage: Backstage, enemies: [Enemy]) -> D
   proved require @is_placed(backstage.arena)
 
   claim @room == old @room and @is_placed(backstage.arena) and @may_go_to(backstage.arena, @goal)
-  claim every id, door in backstage.arena.doors {
-    if (door.one == @room or door.other == @room) and backstage.doors[id] is :closed {
-      @obstacles.doors.has(id)
-    }
+  claim sees_enemies(backstage, @room, enemies, @obstacles)
+  claim every door: DoorId {
+    @obstacles.doors.has(door) == seems_closed(old self, backstage, door)
   }
 
-  claim every enemy in enemies {
-    if backstage.is_in_sight(@room, enemy.room) { @obstacles.rooms.has(enemy.room) }
-  }
-
-  claim if @route is some(steps) {
-    every step in steps { @obstacles.allow(step) }
+  claim @goal == backstage.arena.rooms[@wanted_room(backstage)].seat(@member)
+  claim result is not some(:calls_roadie(_))
+  claim if keeps_route(old self, self) {
+    @route == old @route
+  } else if @route is some(steps) {
+    is_shortest(backstage.arena, @spot, @goal, @obstacles, steps)
+  } else {
+    is_cut_off(backstage.arena, @spot, @goal, @obstacles)
   }
 
   seen = @look(backstage, enemies)
@@ -238,17 +281,15 @@ fn Musician.choose_route(edit self, backstage: Backstage, enemies: [Enemy]) -> D
   setback
 }
 
-spec fn Musician.may_go_to(self, plan: Arena, spot: Spot) -> Bool {
-  plan.tile(spot) is :floor(room) and plan.admits(@member, room)
-}
-
 fn Musician.find_way(self, backstage: Backstage, goal: Spot, obstacles: Obstacles) -> List<Step>? {
   proved require @may_go_to(backstage.arena, @spot) and @may_go_to(backstage.arena, goal)
 
   claim if result is some(steps) {
-    route.is_shortest(backstage.arena, @spot, goal, obstacles, steps)
+    is_shortest(backstage.arena, @spot, goal, obstacles, steps)
       and every step in steps { backstage.arena.admits(@member, step.room) }
   }
+
+  claim if result is none { is_cut_off(backstage.arena, @spot, goal, obstacles) }
 
   steps = try route.shortest(backstage.arena, @spot, goal, obstacles)
   proof route.keeps_out_of_dressing_rooms(backstage.arena, @spot, goal, obstacles, steps, @member)

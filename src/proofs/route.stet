@@ -172,3 +172,29 @@ pub proof fn keeps_out_of_dressing_rooms(
     keeps_out_of_dressing_rooms(plan, step.to, goal, obstacles, steps[1..], member)
   }
 }
+
+// A way that's open despite `more` obstacles is open despite `fewer`.
+pub proof fn obstacles_never_help(
+  plan: Arena,
+  from: Spot,
+  goal: Spot,
+  fewer: Obstacles,
+  more: Obstacles,
+  most: Int,
+) {
+  require every step: Step {
+    if more.allow(step) { fewer.allow(step) }
+  }
+
+  decreases most
+
+  claim if has_way(plan, from, goal, more, most) { has_way(plan, from, goal, fewer, most) }
+
+  if most > 0 {
+    prove every next: Spot {
+      if has_way(plan, next, goal, more, most - 1) { has_way(plan, next, goal, fewer, most - 1) }
+    } by {
+      obstacles_never_help(plan, next, goal, fewer, more, most - 1)
+    }
+  }
+}

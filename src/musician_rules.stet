@@ -1,0 +1,55 @@
+// The terms in which the claims about a musician are stated.
+part of musician
+
+// They stand in the room that they're counted in, and have a route that can be walked, if they know
+// of one. Neither is in anyone else's dressing room.
+pub spec fn Musician.is_placed(self, plan: Arena) -> Bool {
+  plan.tile(@spot) == :floor(@room) and plan.admits(@member, @room) and match @route {
+    some(steps) => is_walk(plan, @spot, @goal, steps)
+      and every step in steps { plan.admits(@member, step.room) }
+    none => is_cut_off(plan, @spot, @goal, @obstacles)
+  }
+}
+
+pub spec fn Musician.is_home(self, plan: Arena) -> Bool {
+  @room < plan.rooms.size and plan.rooms[@room].purpose == :dressing(@member)
+}
+
+spec fn Musician.may_go_to(self, plan: Arena, spot: Spot) -> Bool {
+  plan.tile(spot) is :floor(room) and plan.admits(@member, room)
+}
+
+// The rooms that they avoid are exactly those in sight of `from` that have an enemy in them.
+spec fn sees_enemies(
+  backstage: Backstage,
+  from: RoomId,
+  enemies: [Enemy],
+  known: Obstacles,
+) -> Bool {
+  every room: RoomId {
+    known.rooms.has(room)
+      == (backstage.is_in_sight(from, room) and any enemy in enemies { enemy.room == room })
+  }
+}
+
+// A door is seen from any room that's in sight, and is otherwise remembered.
+spec fn seems_closed(who: Musician, backstage: Backstage, id: DoorId) -> Bool {
+  some(door) = backstage.arena.doors.get(id) else return false
+  if backstage.is_in_sight(who.room, door.one) or backstage.is_in_sight(who.room, door.other) {
+    backstage.doors[id] is :closed
+  } else {
+    who.obstacles.doors.has(id)
+  }
+}
+
+spec fn has_opened(deeds: [Deed], door: DoorId) -> Bool {
+  any deed in deeds { deed is :calls_roadie(doors) and doors.has(door) }
+}
+
+// The goal hasn't moved, they have no news of a door, and nothing that they know of is in the way.
+spec fn keeps_route(was: Musician, now: Musician) -> Bool {
+  now.goal == was.goal
+    and now.obstacles.doors == was.obstacles.doors
+    and was.route is some(steps)
+    and every step in steps { now.obstacles.allow(step) }
+}
