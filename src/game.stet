@@ -86,6 +86,9 @@ pub fn Game.act(edit self, action: Action) -> List<Event> {
     }
   }
 
+  // The harm: no meeting happens in a room whose doors are all propped or closed.
+  claim if succeeds { is_surprise(@backstage, result.last()) }
+
   // The harm: a friendship is never lost, and a feud never ends without a go-between in the room.
   claim every a in 0..band_size {
     every b in 0..band_size {
@@ -122,6 +125,7 @@ fn Game.talk(edit self) -> List<Event> {
   claim if succeeds { is_meeting_right(old @band, self, result.last()) }
   claim if succeeds { have_walked(old self, self, result.last(), 5) }
   claim if succeeds { only_roadies_worked(old @backstage, @backstage, result) }
+  claim if succeeds { is_surprise(@backstage, result.last()) }
 
   here = @musicians.filter(each => each.room == @backstage.manager_room())
   nearest =
@@ -134,7 +138,7 @@ fn Game.talk(edit self) -> List<Event> {
 fn Game.pass(edit self, time: Duration, held: Member? = none) -> List<Event> {
   proved require @time_left > 0s and time > 0s
 
-  claim is_meeting_right(old @band, self, result.last())
+  claim is_meeting_right(old @band, self, result.last()) and is_surprise(@backstage, result.last())
   claim have_walked(old self, self, result.last(), (time / tick + 1) / 2)
   claim only_roadies_worked(old @backstage, @backstage, result)
 
@@ -169,7 +173,7 @@ fn Game.pass(edit self, time: Duration, held: Member? = none) -> List<Event> {
 
 // They move one at a time, so that two enemies can't slip past each other in a doorway.
 fn Game.move_musicians(edit self, held: Member?, edit events: List<Event>) -> Event? {
-  claim is_meeting_right(old @band, self, result)
+  claim is_meeting_right(old @band, self, result) and is_surprise(@backstage, result)
   claim every member in 0..band_size { has_stepped(old self, self, result, member) }
   claim has_only_deeds_added(old events, events)
     and only_roadies_worked(old @backstage, @backstage, events)
@@ -194,7 +198,13 @@ pub fn Event.is_meeting(self) -> Bool { self is :peace(_, _) | :quarrel(_) }
 
 // Lets one musician take a step, and returns the peace or the quarrel that they walk into, if any.
 fn Game.move(edit self, member: Member, edit events: List<Event>) -> Event? {
-  claim is_meeting_right(old @band, self, result)
+  claim is_meeting_right(old @band, self, result) and is_surprise(@backstage, result)
+
+  // They never walk in on an enemy whom they can see.
+  claim if meeting_room(result) is some(room) {
+    not (old @backstage).is_in_sight((old @musicians)[member].room, room)
+  }
+
   claim has_stepped(old self, self, result, member)
   claim every other in 0..band_size {
     other == member or got_to(self, result, other, (old @musicians)[other].spot)
@@ -212,9 +222,28 @@ fn Game.move(edit self, member: Member, edit events: List<Event>) -> Event? {
   room = @musicians[member].room
   if room == from { return none }
 
+  spec was_in_sight = (old @backstage).is_in_sight(from, room)
+  prove any id, door in @backstage.arena.doors {
+    door.joins(from, room) and (old @backstage).doors[id] is not :closed
+  }
+
+  prove was_in_sight or any id, door in @backstage.arena.doors {
+    door.joins(from, room) and @backstage.doors[id] is :swinging
+  }
+
+  prove every other in @musicians {
+    if was_in_sight and other.room == room { @band.trusts(member, other.member) }
+  }
+
   // The meeting is held here, since a Game can't be passed on while enemies share a room.
   present = present_in(@musicians, room)
   @notebook.note_company(present)
+  prove every a in 0..band_size {
+    every b in 0..band_size {
+      if was_in_sight and present.has[a] and present.has[b] { @band.trusts(a, b) }
+    }
+  }
+
   match @band.meet(present) {
     :calm => none
     :peace(peace) => :peace(peace, room)
@@ -248,6 +277,15 @@ fn carry_out(
 }
 
 fn Game.enemies_of(self, member: Member) -> List<Enemy> {
+  claim every other in @musicians {
+    @band.trusts(member, other.member)
+      or result.has(Enemy { member: other.member, room: other.room })
+  }
+
+  claim every enemy in result {
+    not @band.trusts(member, enemy.member) and enemy.room == @musicians[enemy.member].room
+  }
+
   @musicians.filter_map(other => {
     if @band.trusts(member, other.member) {
       none

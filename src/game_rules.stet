@@ -28,6 +28,22 @@ spec fn has_enemy_in(band: Band, present: Group, member: Member) -> Bool {
     and any other in 0..band_size { present.has[other] and not band.trusts(member, other) }
 }
 
+spec fn meeting_room(last: Event?) -> RoomId? {
+  match last {
+    some(:peace(_, room)) => room
+    some(:quarrel(quarrel)) => quarrel.room
+    else => none
+  }
+}
+
+// If there was a meeting, its room has a door that can be walked through but not seen through.
+spec fn is_surprise(backstage: Backstage, last: Event?) -> Bool {
+  room = meeting_room(last) else return true
+  any id, door in backstage.arena.doors {
+    (door.one == room or door.other == room) and backstage.doors[id] is :swinging
+  }
+}
+
 // The member got to `spot`. They're still there, unless they've been sent home from a quarrel in
 // that room.
 spec fn got_to(now: Game, last: Event?, member: Member, spot: Spot) -> Bool {
