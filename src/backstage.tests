@@ -79,3 +79,52 @@ test "walking into the wall beside a door lines the manager up with it" (seed: u
   backstage.walk(:left)
   expect backstage.manager_room() == backstage.arena.room_for(:hall(:west_hall))
 }
+
+fn Backstage.floor_spots(self) -> List<Spot> {
+  var spots = List<Spot>()
+  for room in @arena.rooms {
+    for y in room.top..room.top + 3 {
+      for x in room.left..room.left + room.width { spots.push(Spot { x, y }) }
+    }
+  }
+
+  spots
+}
+
+test "the urn and the doors are reached from two tiles away, in the same room" (seed: u32) {
+  start = backstage_for(seed)
+  :standing(urn) = start.urn else panic("it starts on the floor")
+  for spot in start.floor_spots() {
+    var backstage = Backstage { ..start, manager: spot }
+    room = backstage.manager_room()
+    near = start.arena.doors.filter(
+      door => (door.one == room or door.other == room) and spot.distance(door.spot) <= 2
+    )
+
+    expect backstage.door_in_reach().map(id => spot.distance(start.arena.doors[id].spot))
+      == near.map(door => spot.distance(door.spot)).min()
+
+    backstage.toggle_urn() catch _ {}
+    expect (backstage.urn is :carried) == (room == start.urn_room() and spot.distance(urn) <= 2)
+  }
+}
+
+test "a step sideways never takes the manager through a door" (seed: u32) {
+  start = backstage_for(seed)
+  for spot in start.floor_spots() {
+    for direction in Direction.all {
+      if start.arena.tile(spot.next(direction)) is not :wall { continue }
+      var backstage = Backstage { ..start, manager: spot }
+      backstage.walk(direction) catch _ { continue }
+      expect backstage.manager.distance(spot) == 1
+    }
+  }
+}
+
+test "the doors between halls start propped, and the rest swing" (seed: u32) {
+  backstage = backstage_for(seed)
+  for id, door in backstage.arena.doors {
+    halls = [door.one, door.other].count(room => backstage.arena.rooms[room].purpose is :hall(_))
+    expect backstage.doors[id] == if halls == 2 { :propped } else { :swinging }
+  }
+}

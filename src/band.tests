@@ -62,3 +62,31 @@ test "the largest lineup grows from a duo to the whole band" {
 
   expect sizes == [2, 3, 3, 3, 4, 4, 5]
 }
+
+test "the largest lineup all trust each other, and no larger group does" (
+  seed: u32,
+  peaces: Member,
+  group: Group,
+) {
+  var rng = random.new(seed)
+  var band = Band.generate(edit rng)
+  for peace in band.peace_order().first_items(peaces) { _ = band.meet(peace.group()) }
+
+  lineup = band.largest_lineup()
+  expect Set.of(lineup).size == lineup.size and lineup.all(a => lineup.all(b => band.trusts(a, b)))
+  if not band.feuds().any(((a, b)) => group.has[a] and group.has[b]) {
+    expect group.has.count(is_there => is_there) <= lineup.size
+  }
+}
+
+test "the largest lineup may leave out any member" {
+  left_out: Member = each(0..band_size)
+  var chain: [Member; band_size] = [0, 1, 2, 3, 4]
+  chain.swap(left_out, 4)
+  var band = Band.new(chain)
+  for peace in band.peace_order() {
+    if peace.other != left_out { _ = band.meet(peace.group()) }
+  }
+
+  expect band.largest_lineup() == chain[..4].sorted()
+}

@@ -1,3 +1,4 @@
+import ./backstage { DoorState }
 import ./rehearsal
 
 test "a step takes twice as long with the urn, and a refused action takes no time" {
@@ -186,6 +187,20 @@ fn Game.act_and_check(edit self, action: Action) {
   } else {
     Tick { before, after: self, events }.check()
   }
+
+  quarrels = events.count(event => event is :quarrel(_))
+  expect @quarrels == before.quarrels + quarrels
+  expect @is_over() == (@time_left == 0s or @band.feuds().is_empty())
+
+  // A meeting cuts an action short.
+  took = before.time_left - @time_left - 5m * quarrels
+  full = match action {
+    :talk => 30s
+    :walk(_) if @backstage.urn is :carried => 6s
+    else => 3s
+  }
+
+  expect took <= full and (took == full or @is_over() or events.any(event => event.is_meeting()))
 }
 
 test "the rules hold all evening, whatever the manager does" (seed: u32) {
@@ -247,4 +262,38 @@ test "a chat takes half a minute, teaches the manager something, and holds the m
   expect game.act(:talk).first() == :chat(guest.member, :habits)
   expect game.time_left == before.time_left - 30s and game.notebook.knows_habits(guest.member)
   expect game.musicians[guest.member] == guest and game.musicians != before.musicians
+}
+
+test "the manager props or closes the door in reach, and doing so again lets it swing" {
+  var game = Game.new(1)
+  (action, state) =
+    each((Action.prop_door, DoorState.propped), (Action.close_door, DoorState.closed))
+  while game.backstage.door_in_reach() is none { _ = game.act(:walk(:down)) }
+  door = game.backstage.door_in_reach() else panic("they're beside it")
+  _ = game.act(action)
+  expect game.backstage.doors[door] == state
+  _ = game.act(action)
+  expect game.backstage.doors[door] is :swinging
+}
+
+test "a chat is with the nearest musician, and never with one in the next room" {
+  var game = Game.new(each(0..4)), crowds = 0
+  for action in rehearsal.play(game).actions {
+    manager = game.backstage.manager
+    here = game.musicians.filter(each => each.room == game.backstage.manager_room())
+    var trial = copy game
+    if here.is_empty() {
+      expect trial.act(:talk) fails :nobody_here
+    } else {
+      some(:chat(member, _)) = trial.act(:talk).first() else panic("there was no chat")
+      expect here.has(game.musicians[member])
+      expect game.musicians[member].spot.distance(manager)
+        == here.map(each => each.spot.distance(manager)).min()
+      if here.size > 1 { crowds += 1 }
+    }
+
+    _ = game.act(action)
+  }
+
+  expect crowds > 0
 }

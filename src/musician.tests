@@ -320,6 +320,11 @@ test "whatever the doors and enemies do, a route is kept, or is the shortest the
       has_news = goal != was.goal or closed != believed
       believed = copy closed
 
+      // They're seen to be put out only if the way to the same goal is blocked.
+      is_blocked = (was.route else []).any(step => not known.allow(step))
+      expect deeds.any(deed => deed is :avoids(_) | :finds_door_closed)
+        == (is_blocked and goal == was.goal)
+
       if deeds.any(deed => deed is :sets_off(_)) { waited = 0s }
       waited = if best is none { waited + pace } else { 0s }
       if waited == 8m {
@@ -348,4 +353,30 @@ test "whatever the doors and enemies do, a route is kept, or is the shortest the
   }
 
   expect roadies > 5 and give_ups > 5 and changes > 100
+}
+
+test "a closed door is blamed on the door, and doesn't give away who is behind it" {
+  var scene = on_the_way()
+  crossing = scene.crossings().last() else panic("the stage has a door")
+  scene.backstage.set_door(crossing.door else panic("it's a crossing"), :closed)
+  scene.enemies = [Enemy { member: 3, room: crossing.room }]
+  while scene.deeds.size < 2 { scene.run(pace) }
+  expect scene.deeds == [:sets_off(:haunt(:stage)), :finds_door_closed]
+}
+
+test "only the end of a coffee break puts someone off coffee, for four minutes" {
+  var scene = Scene.new(1)
+  scene.musician.routine[2].want = :coffee
+  scene.musician.begin(1)
+  scene.musician.begin(2)
+  expect scene.musician.sated_for == 0s
+  scene.musician.begin(0)
+  expect scene.musician.sated_for == 4m
+}
+
+test "carrying the urn doesn't stretch any other stay" {
+  var scene = Scene.new(1)
+  scene.backstage.toggle_urn()
+  scene.run(1m)
+  expect scene.deeds == [:sets_off(:haunt(:stage))]
 }

@@ -55,6 +55,15 @@ pub fn Notebook.go_betweens(self, band: Band, a: Member, b: Member) -> List<Memb
   // The notebook never suggests a meeting that would be a quarrel.
   claim every friend in result { band.trusts(friend, a) and band.trusts(friend, b) }
 
+  // It suggests everyone whose two friendships are known, and gives away no others.
+  claim every friend in 0..band_size {
+    result.has(friend)
+      == (@bonds[friend][a]
+        and @bonds[friend][b]
+        and band.trusts(friend, a)
+        and band.trusts(friend, b))
+  }
+
   var friends = List<Member>()
   for friend in 0..band_size {
     if @bond(band, friend, a) is :trust and @bond(band, friend, b) is :trust {
