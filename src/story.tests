@@ -35,3 +35,10 @@ test "whatever is said fits on one line" (seed: u32, member: Member, topic: Topi
   if topic == :bandmate(member) { return }
   expect tell(Game.new(seed), :chat(member, topic)).char_count() <= 79
 }
+
+test minutes {
+  0s      => "0m"
+  6s      => "1m"
+  1m      => "1m"
+  1m + 6s => "2m"
+}

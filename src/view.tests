@@ -1,10 +1,14 @@
 // A Session runs the view with no terminal.
+import ./band { Group }
+import ./game { Quarrel }
 import ./rehearsal
 
 type Player { app: App, session: ui.Session }
 
-fn Player.new(seed: Int) -> Player {
-  var player = Player { app: App.of(seed, Game.new(seed)), session: ui.Session.new((80, 24)) }
+fn Player.new(seed: Int) -> Player { Player.of(Game.new(seed), seed) }
+
+fn Player.of(game: Game, seed: Int = 1) -> Player {
+  var player = Player { app: App.of(seed, game), session: ui.Session.new((80, 24)) }
   _ = player.screen()
   player
 }
@@ -52,9 +56,22 @@ test "a terminal that's too small says so, and takes no moves" {
 test "the roster hides the grudges until they're learned" {
   var player = Player.new(1)
   screen = player.screen().replace("? help", "")
-  expect screen.count("?") == 20 and not screen.contains("×")
+  expect screen.count("?") == 20 and not screen.contains("×") and not screen.contains("no coffee")
   while not player.screen().contains("Quarrel") { _ = player.press(".") }
   expect player.press("\r").count("×") >= 2
+}
+
+test "a quarrel says whether it was for want of a go-between, or because of a second feud" {
+  game = Game.new(1)
+  for (a, b) in game.band.feuds() {
+    for third in 0..5 {
+      present = Group.of([a, b, third])
+      :quarrel(one, other) = game.band.judge(present) else continue
+      has_second_feud = third != a and third != b
+      scene = scenes.quarrel(game, Quarrel { one, other, present, room: 0 })
+      expect scene.paragraphs[1].contains("more than one feud") == has_second_feud
+    }
+  }
 }
 
 test "a quarrel stays on the screen, with the clock stopped, until Enter" {
@@ -168,4 +185,85 @@ test "any keys can be pressed, on a screen of any size" (
 
   player.session.resize((Int(columns), Int(rows)))
   _ = player.screen()
+}
+
+test "each key does what the help says" {
+  (keys, action) = each(
+    ("\x1b[A", Action.walk(:up)),
+    ("\x1b[B", Action.walk(:down)),
+    ("\x1b[D", Action.walk(:left)),
+    ("\x1b[C", Action.walk(:right)),
+    ("k", Action.walk(:up)),
+    ("j", Action.walk(:down)),
+    ("h", Action.walk(:left)),
+    ("l", Action.walk(:right)),
+    ("p", Action.prop_door),
+    ("c", Action.close_door),
+    ("u", Action.move_urn),
+    ("t", Action.talk),
+    (".", Action.wait),
+  )
+
+  // The stand-in gets to places where every action is allowed.
+  var game = Game.new(1), allowed = 0
+  for next in rehearsal.play(game).actions {
+    var player = Player.of(game), expected = copy game
+    _ = game.act(next)
+    _ = expected.act(action) catch _ { continue }
+    _ = player.press(keys)
+    expect player.app.game == expected
+    allowed += 1
+    if allowed == 5 { break }
+  }
+
+  expect allowed == 5
+}
+
+test "a door is drawn as it's closed, propped or swinging" {
+  var game = Game.new(1)
+  is_in_side_wall = each(true, false)
+  for action in rehearsal.play(game).actions {
+    _ = game.act(action)
+    spot = game.backstage.arena.doors[game.backstage.door_in_reach() else continue].spot
+    if (game.backstage.arena.tile(spot.next(:left)) is :floor(_)) != is_in_side_wall { continue }
+
+    var player = Player.of(game)
+    column = if is_in_side_wall { spot.x * 2 } else { spot.x * 2 - 1 }
+    for (key, glyph) in [("c", '#'), ("p", '/'), ("p", '▒')] {
+      expect player.press(key).lines()[spot.y + 1].char_list()[column] == glyph
+    }
+
+    return
+  }
+
+  panic("the stand-in passed no such door")
+}
+
+test "the roster marks each bond that's known" {
+  var game = Game.new(1)
+  for action in rehearsal.play(game).actions {
+    if game.act(action).last() is not some(:peace(_, _)) { continue }
+    var player = Player.of(game)
+    for member, line in player.screen().lines()[1 + arena_height..][..5] {
+      for other in 0..5 {
+        if other == member { continue }
+        mark = if game.notebook.bond(game.band, member, other) is :unknown {
+          "?"
+        } else if game.band.trusts(member, other) {
+          "♥"
+        } else {
+          "×"
+        }
+
+        expect line.contains("{mark}{game.cast.initial(other)}")
+      }
+    }
+  }
+}
+
+test "the player is offered only fair evenings, at the start and for another band" {
+  var app = App.new(each(0..3))
+  expect app.game == rehearsal.fair_game(app.seed)
+  app.next_band()
+  expect app.game == rehearsal.fair_game(app.seed)
 }
