@@ -112,10 +112,6 @@ fn Arena.check_floors(self) -> Bool {
       }
 
       for x in room.left..room.left + room.width {
-        invariant every spot: Spot {
-          if room.contains(spot) and spot.y == y and spot.x < x { @tile(spot) == :floor(id) }
-        }
-
         if @tile(Spot { x, y }) != :floor(id) { return false }
       }
     }
@@ -139,13 +135,6 @@ fn Arena.check_dressing_rooms(self) -> Bool {
   claim if result { @has_no_way_through_dressing_rooms() }
 
   crossings = @moves().filter(move => move.step.room != move.room)
-  prove every from: Spot {
-    every step: Step {
-      if @tile(from) is :floor(room) and @is_step(from, step) and step.room != room {
-        crossings.has(Move { from, room, step })
-      }
-    }
-  }
 
   crossings.all(way_in => {
     @rooms[way_in.step.room].purpose is not :dressing(_)

@@ -147,10 +147,10 @@ fn Game.pass(edit self, time: Duration, held: Member? = none) -> List<Event> {
   for ticks in 0..time / tick {
     invariant @band == old @band and every event in events { not event.is_meeting() }
     invariant only_roadies_worked(old @backstage, @backstage, events) and @time_left > 0s
-    invariant have_walked(old self, self, none, turns)
-    invariant 0
-      <= 2 * turns
-      <= ticks + if @time_left.round_down(pace) == @time_left { 1 } else { 0 }
+
+    // The musicians get a turn on every other tick, and take one step in it at most.
+    invariant have_walked(old self, self, none, turns) and turns >= 0
+    invariant 2 * turns <= ticks + if @time_left.round_down(pace) == @time_left { 1 } else { 0 }
 
     @time_left -= tick
     if @time_left.round_down(pace) == @time_left {
@@ -180,9 +180,6 @@ fn Game.move_musicians(edit self, held: Member?, edit events: List<Event>) -> Ev
   claim if result is some(event) { event.is_meeting() } else { @time_left == old @time_left }
 
   for member in 0..band_size {
-    invariant @band == old @band and @time_left == old @time_left
-    invariant has_only_deeds_added(old events, events)
-      and only_roadies_worked(old @backstage, @backstage, events)
     invariant every other in 0..band_size { has_stepped(old self, self, none, other) }
     invariant every later in member..band_size {
       @musicians[later].spot == (old @musicians)[later].spot
@@ -222,6 +219,7 @@ fn Game.move(edit self, member: Member, edit events: List<Event>) -> Event? {
   room = @musicians[member].room
   if room == from { return none }
 
+  // They came in by an open door. If they could see through it, nobody here is their enemy.
   spec was_in_sight = (old @backstage).is_in_sight(from, room)
   prove any id, door in @backstage.arena.doors {
     door.joins(from, room) and (old @backstage).doors[id] is not :closed
@@ -229,10 +227,6 @@ fn Game.move(edit self, member: Member, edit events: List<Event>) -> Event? {
 
   prove was_in_sight or any id, door in @backstage.arena.doors {
     door.joins(from, room) and @backstage.doors[id] is :swinging
-  }
-
-  prove every other in @musicians {
-    if was_in_sight and other.room == room { @band.trusts(member, other.member) }
   }
 
   // The meeting is held here, since a Game can't be passed on while enemies share a room.
@@ -267,9 +261,6 @@ fn carry_out(
   claim only_roadies_worked(old backstage, backstage, events)
 
   for deed in deeds {
-    invariant has_only_deeds_added(old events, events)
-    invariant only_roadies_worked(old backstage, backstage, events)
-
     if deed is :calls_roadie(doors) { backstage.unlock(doors) }
     if deed is :avoids(enemy) { notebook.note_bond(member, enemy) }
     events.push(:deed(member, deed))

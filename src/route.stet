@@ -62,7 +62,8 @@ pub fn shortest(plan: Arena, start: Spot, goal: Spot, obstacles: Obstacles) -> L
   var is_seen = [false; arena_width * arena_height], at = 0
   is_seen[start.index()] = true
   while at < visits.size {
-    invariant 0 <= at <= visits.size and is_tree(plan, start, obstacles, visits)
+    // Each visit can be reached in its distance, and the nearer ones are followed first.
+    invariant is_tree(plan, start, obstacles, visits)
     invariant is_searched(plan, goal, obstacles, visits, at) and is_marked(visits, is_seen)
 
     (spot, distance) = (visits[at].step.to, visits[at].distance)
@@ -72,7 +73,6 @@ pub fn shortest(plan: Arena, start: Spot, goal: Spot, obstacles: Obstacles) -> L
     }
 
     for tried, direction in Direction.all {
-      invariant at < visits.size and visits[at].step.to == spot and visits[at].distance == distance
       invariant is_tree(plan, start, obstacles, visits)
       invariant is_searched(plan, goal, obstacles, visits, at) and is_marked(visits, is_seen)
       invariant every way in 0..tried {

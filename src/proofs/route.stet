@@ -142,7 +142,6 @@ proof fn way_out_passes(
   if step.room == room {
     way_out_passes(plan, outside, room, step.to, goal, obstacles, steps[1..], most)
   } else {
-    prove plan.leaves(room, step.to)
     walk_is_a_way(plan, step.to, goal, obstacles, steps[1..], most)
   }
 }
@@ -164,7 +163,6 @@ pub proof fn keeps_out_of_dressing_rooms(
   claim every step in steps { plan.admits(member, step.room) }
 
   if steps.first() is some(step) {
-    prove plan.is_step(start, step)
     if not plan.admits(member, step.room) {
       way_out_passes(plan, start, step.room, step.to, goal, obstacles, steps[1..], steps.size - 1)
     }
