@@ -380,3 +380,11 @@ test "carrying the urn doesn't stretch any other stay" {
   scene.run(1m)
   expect scene.deeds == [:sets_off(:haunt(:stage))]
 }
+
+test "a door on the way to something that they no longer want doesn't put them out" {
+  var scene = on_the_way()
+  scene.backstage.set_door(scene.crossings()[0].door else panic("it's a crossing"), :closed)
+  scene.musician.begin(0)
+  scene.run(pace)
+  expect not scene.musician.obstacles.doors.is_empty() and not scene.deeds.has(:finds_door_closed)
+}
