@@ -35,14 +35,17 @@ pub fn App.next_band(edit self) {
   self = App.new(rng.below(seed_count))
 }
 
-pub fn App.act(edit self, action: Action) {
-  if @page is not :arena { return }
+pub fn App.act(edit self, action: Action) { _ = @play(action) }
+
+// Returns whether there's any news. The log's size wouldn't say, since it doesn't repeat a line.
+fn App.play(edit self, action: Action) -> Bool {
+  if @page is not :arena { return false }
   (@warning, @is_watching) = ("", false)
 
   // allow(slow-guard): the check looks at just 25 relationships.
   events = @game.act(action) catch refusal {
     @warning = refusal.message
-    return
+    return false
   }
 
   @close_page()
@@ -55,15 +58,16 @@ pub fn App.act(edit self, action: Action) {
       :deed(_, _) | :chat(_, _) => {}
     }
   }
+
+  not events.is_empty()
 }
 
 pub fn App.toggle_watching(edit self) { (@warning, @is_watching) = ("", not @is_watching) }
 
 // Waits for one tick, and goes on watching unless there's news.
 pub fn App.watch(edit self) {
-  told = @log.size
-  @act(:wait)
-  @is_watching = @page is :arena and @log.size == told
+  has_news = @play(:wait)
+  @is_watching = @page is :arena and not has_news
 }
 
 pub fn App.open_page(edit self, take page: Page) { (@page, @is_watching) = (page, false) }

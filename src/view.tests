@@ -169,6 +169,20 @@ test "the clock stops by itself when something happens" {
     == 2h - (Game.new(1).musicians.map(each => each.stay_left).min() else 0s)
 }
 
+test "the clock stops for news even if it's in the same words as the last" {
+  var app = App.of(17, Game.new(17)), repeats = 0
+  while not app.game.is_over() {
+    var ahead = copy app.game
+    (events, told) = (ahead.act(:wait), app.log.size)
+    app.watch()
+    expect app.is_watching == (events.is_empty() and not app.game.is_over())
+    if not events.is_empty() and app.log.size == told { repeats += 1 }
+    app.close_page()
+  }
+
+  expect repeats > 0
+}
+
 test "any keys can be pressed, on a screen of any size" (
   seed: u8,
   choices: List<u8>,
