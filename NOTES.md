@@ -30,8 +30,9 @@
   dressing room, whatever doors are closed, and they start their routine again. The rest stand still.
 - A musician sees their own room, the rooms behind its propped doors, and the doors of all those.
   They know the floor plan and where the urn is, and remember each door as they last saw it.
-- With no route, a musician waits for 8 minutes. Then they have the closed doors on their way opened,
-  or give up and go on to their next habit if an enemy would block every way even so.
+- With no route, a musician waits for 8 minutes. Then a roadie opens the doors on their way that
+  they know to be closed, and no others. If an enemy would block every way even so, they give up and
+  go on to their next habit.
 - A coffee drinker who sees the urn skips to that habit, unless their last coffee break ended under 4
   minutes ago. A stay is counted from arrival, and coffee only while the urn is put down.
 - The manager's step takes 3 seconds, or 6 with the urn, and a musician's takes 6. A chat takes 30. An
@@ -40,5 +41,6 @@
   urn from 2 tiles away in the same room. Missing a door by one tile is a step sideways toward it.
 - The player always sees where everyone is. A first chat reveals habits, and each later one a single
   relationship. Seeing two people share a room, or one avoid another, reveals theirs too.
+- The log doesn't repeat its last line, but Space still stops for news that's in the same words.
 - The game is won as soon as the last feud ends. Otherwise the largest group who all trust each other
   plays the show. Nothing is saved.

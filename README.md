@@ -29,25 +29,50 @@ Nobody walks in on an enemy they can see. So a propped door keeps two people apa
 one lets you bring them together.
 
 ## What's proved
-- Given who is present and how they get on, a meeting ends a feud exactly when it's the only one in
-  the room and someone there is trusted by both. It changes no other relationship. Working out who
-  is in the room is only tested.
+These hold for every game and every action, at `Game.act`, which the keys call.
+- A meeting is decided by exactly who is in the room and how they get on. It ends a feud when that's
+  the only one there and someone present is trusted by both, and is otherwise a quarrel. Nothing else
+  changes a relationship, and a friendship is never lost.
+- Enemies are never left in a room together, and no musician is ever in another's dressing room.
+- A musician takes one step in an action at most, or five during a chat, and none through a wall or a
+  closed door. The exception is that those with an enemy at a quarrel are put back in their rooms.
+- A door changes only when the manager works it, or a roadie opens it. That the manager's door ends
+  up as they asked is only tested.
+- No meeting happens in a room whose doors are all propped or closed.
+- The manager is never in a wall, the urn is never in a dressing room, and the clock never passes
+  zero. An action that's refused changes nothing.
+
+These hold for each turn that a musician takes. That they get their turns is only tested.
+- They know of exactly the enemies in sight, and never walk in on one. They believe each door to be
+  closed or open as they last saw it, unless they've since had it opened.
+- They keep their route until it's blocked, their goal moves or they have news of a door. Then they
+  take a shortest one, given what they know, and are left without a route only if there's none.
+  What they want, and when, is only tested.
+- A roadie opens no door that isn't on their route.
+
+And apart from any evening:
 - Every band, after any meetings at all, has an order of meetings that ends all of its feuds. This is
   about relationships, and not the arena or the clock.
-- A musician never steps into a room where they can see one of their enemies. Listing their enemies
-  and where those are is only tested.
-- Anyone whom the notebook works out to be a go-between really is trusted by both of the pair.
+- The notebook works out a go-between exactly when both friendships are known and real.
+
+The proofs are about calls that return, so they don't rule out a panic. They stop short of the keys
+and the screen, and rely on the check of the floor plan below.
 
 ## What's checked at run time
-Before an evening is offered, a stand-in manager wins it with the player's own actions and 45 minutes
-to spare, and a manager who only waits fails to. The stand-in knows everything and can look ahead.
+- Each new floor plan is checked: its floors are whole, rooms meet only at their doors, and there's no
+  way through a dressing room. The program would stop if one failed.
+- Before an evening is offered, a stand-in manager wins it with 45 minutes to spare, and a manager who
+  only waits fails to. The stand-in knows everything and can look ahead. That its actions win when
+  they're typed, and that the screen offers only such evenings, is tested.
 
 ## What's only tested
-- Routes are the shortest, which is compared with a slow, plain search.
-- Over whole evenings of random play, no musician walks through a wall or a closed door, enters another's
-  dressing room or is left in a room with an enemy.
 - Every room can be reached, and there's a way round each door between halls.
-- Habits, patience, what musicians remember, the clock, the words and the screen.
+- Which actions are allowed, how long each takes, and what the manager can reach.
+- Habits, the pull of the urn, patience, what the manager learns, and who plays the show.
+- The keys, the words and the screen.
+
+Tests also check the proved rules in their own way: routes against a slow, plain search, a musician
+against a model of what they know, and whole evenings a tick at a time.
 
 ## The code
 | In src/ | What it has |
@@ -56,6 +81,8 @@ to spare, and a manager who only waits fails to. The stand-in knows everything a
 | arena, backstage, route | The floor plan; the doors, the urn and the manager; finding the way |
 | habits, musician | What each musician wants, knows and does |
 | game, notebook | One evening, and what the manager has learned in it |
+| floor_check | What a floor plan is checked for |
+| game_rules, musician_rules, proofs/ | The terms that claims use, and the lemmas behind them |
 | rehearsal | The stand-in manager |
 | cast, story, scenes | Names and words |
 | app, view, pages, map_view, stage_view, palette, main | The screen and the keys |
