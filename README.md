@@ -45,9 +45,9 @@ These hold for every game and every action, at `Game.act`, which the keys call.
 These hold for each turn that a musician takes. That they get their turns is only tested.
 - They know of exactly the enemies in sight, and never walk in on one. They believe each door to be
   closed or open as they last saw it, unless they've since had it opened.
-- They keep their route until it's blocked, their goal moves or they have news of a door. Then they
-  take a shortest one, given what they know, and are left without a route only if there's none.
-  What they want, and when, is only tested.
+- They keep their route until it's blocked, their goal moves, they have news of a door or they call a
+  roadie. Then they take a shortest one, given what they know, and are left without a route only if
+  there's none. What they want, and when their patience runs out, is only tested.
 - A roadie opens no door that isn't on their route.
 
 And apart from any evening:
@@ -56,7 +56,8 @@ And apart from any evening:
 - The notebook works out a go-between exactly when both friendships are known and real.
 
 The proofs are about calls that return, so they don't rule out a panic. They stop short of the keys
-and the screen, and rely on the check of the floor plan below.
+and the screen, and rely on the check of the floor plan below. They share a few small helpers with
+the code, such as which tile is next to which and whether an obstacle bars a step. Those are tested.
 
 ## What's checked at run time
 - Each new floor plan is checked: its floors are whole, rooms meet only at their doors, and there's no
