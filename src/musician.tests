@@ -237,6 +237,21 @@ test "someone on a detour turns back for a door that they see opened again" {
   expect scene.walk_to_stage().has(door)
 }
 
+test "someone on a detour turns back when they see the enemy leave" {
+  var scene = Scene.new(4)
+  scene.run(1m)
+  crossing = scene.crossings()[2]
+  door = crossing.door else panic("it's a crossing")
+  scene.backstage.set_door(door, :propped)
+  scene.enemies = [Enemy { member: 3, room: crossing.room }]
+  while not scene.deeds.has(:avoids(3)) { scene.run(pace) }
+  expect scene.musician.route is not none and not scene.crossings().has(crossing)
+
+  scene.enemies = []
+  expect scene.backstage.is_in_sight(scene.musician.room, crossing.room)
+  expect scene.walk_to_stage().has(door)
+}
+
 test "the roadie opens the closed doors on the way, and no others" {
   var (scene, _) = on_a_detour()
   exits = scene.backstage.doors_of(scene.musician.room)
