@@ -271,14 +271,20 @@ fn Backstage.doors_of(self, room: RoomId) -> List<DoorId> {
   ids
 }
 
-// A plain model of what someone in `room` knows, given the doors that they believed to be closed.
-fn knowledge(scene: Scene, room: RoomId, believed: Set<DoorId>) -> (Set<DoorId>, List<RoomId>) {
-  var in_sight = Set.of([room]), closed = copy believed
-  for id in scene.backstage.doors_of(room) {
-    door = scene.backstage.arena.doors[id]
-    if scene.backstage.doors[id] is :propped { in_sight.extend([door.one, door.other]) }
+fn Scene.rooms_in_sight(self, room: RoomId) -> Set<RoomId> {
+  var rooms = Set.of([room])
+  for id in @backstage.doors_of(room) {
+    door = @backstage.arena.doors[id]
+    if @backstage.doors[id] is :propped { rooms.extend([door.one, door.other]) }
   }
 
+  rooms
+}
+
+// A plain model of what someone in `room` knows, given the doors that they believed to be closed.
+fn knowledge(scene: Scene, room: RoomId, believed: Set<DoorId>) -> (Set<DoorId>, List<RoomId>) {
+  in_sight = scene.rooms_in_sight(room)
+  var closed = copy believed
   for seen in in_sight {
     for id in scene.backstage.doors_of(seen) {
       if scene.backstage.doors[id] is :closed {
@@ -368,6 +374,36 @@ test "whatever the doors and enemies do, a route is kept, or is the shortest the
   }
 
   expect roadies > 5 and give_ups > 5 and changes > 100
+}
+
+// This says nothing of when a route is chosen, so it holds whatever the reasons for keeping one.
+test "nobody goes a longer way than one that was clear when they last saw it" (seed: u32) {
+  var scene = Scene.new(seed), rng = random.new(seed)
+  var believed = Set<DoorId>(), doubtful = List<RoomId>()
+  plan = copy scene.backstage.arena
+  for door in 0..plan.doors.size { scene.backstage.set_door(door, :propped) }
+  for _ in 0..600 {
+    if rng.below(4) == 0 { scene.meddle(edit rng) }
+    if rng.below(4) == 0 { scene.move_enemies(edit rng) }
+    was = copy scene.musician
+    (closed, rooms) = knowledge(scene, was.room, believed)
+    doubtful = doubtful.filter(room => not scene.rooms_in_sight(was.room).has(room)) + rooms
+    believed = closed
+    if scene.musician.act(scene.backstage, scene.enemies).last() is some(:calls_roadie(doors)) {
+      scene.backstage.unlock(doors)
+      believed.retain(door => not doors.has(door))
+    }
+
+    known = Obstacles { doors: believed.keys(), rooms: doubtful }
+    clear = route.shortest(plan, was.spot, scene.musician.goal, known) else continue
+    expect length(scene.route_from(was.spot)) is some(steps) and steps <= clear.size
+  }
+}
+
+// Puts an enemy somewhere on the musician's way, or none anywhere.
+fn Scene.move_enemies(edit self, edit rng: random.Rng) {
+  ahead = @crossings().map(step => step.room).filter(room => room != @musician.room)
+  @enemies = rng.sample(ahead, min(ahead.size, rng.below(2))).map(room => Enemy { member: 3, room })
 }
 
 test "a closed door is blamed on the door, and doesn't give away who is behind it" {
