@@ -7,7 +7,8 @@
   peace always gives one of them one.
 - **Is the route chosen afresh at every step?** No. Someone who turned away from an enemy would turn
   back as soon as the enemy was out of sight. A route is the shortest when it's chosen, and is kept
-  until it's blocked, the goal moves, or the musician learns that a door was closed or opened.
+  until it's blocked, the goal moves, the musician learns that a door was closed or opened, or they
+  see that an enemy has left a room that they were avoiding.
 - **Does "an order that works" include the arena and the clock?** It's taken to. An evening is offered
   only if it can be won from its start with 45 minutes to spare, and isn't won by doing nothing.
 

@@ -45,9 +45,10 @@ These hold for every game and every action, at `Game.act`, which the keys call.
 These hold for each turn that a musician takes. That they get their turns is only tested.
 - They know of exactly the enemies in sight, and never walk in on one. They believe each door to be
   closed or open as they last saw it, unless they've since had it opened.
-- They keep their route until it's blocked, their goal moves, they have news of a door or they call a
-  roadie. Then they take a shortest one, given what they know, and are left without a route only if
-  there's none. What they want, and when their patience runs out, is only tested.
+- They keep their route until it's blocked, their goal moves, they have news of a door, they see that
+  an enemy has left a room that they were avoiding, or they call a roadie. Then they take a shortest
+  one, given what they know, and are left without a route only if there's none. What they want, and
+  when their patience runs out, is only tested.
 - A roadie opens no door that isn't on their route.
 
 And apart from any evening:

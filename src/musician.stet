@@ -43,6 +43,8 @@ pub type Musician {
   goal: Spot,
   // The doors that were closed when they last saw them, and the rooms where they can see an enemy.
   obstacles: Obstacles = Obstacles {},
+  // The rooms where they could see an enemy when they chose their route.
+  shunned: List<RoomId> = [],
 }
 
 pub fn Musician.new(member: Member, routine: Routine, backstage: Backstage) -> Musician {
@@ -99,10 +101,14 @@ pub fn Musician.act(edit self, backstage: Backstage, enemies: [Enemy]) -> List<D
   // shorter than the step that they took and the rest of their route.
   claim if @route is some(rest) {
     taken = if @spot == old @spot { 0 } else { 1 }
-    if keeps_route(old self, self) and result.last() is not some(:calls_roadie(_)) {
-      old @route is some(steps) and steps.size == taken + rest.size and steps[taken..] == rest
+    if keeps_route(old self, self, backstage) and result.last() is not some(:calls_roadie(_)) {
+      @shunned == old @shunned
+        and old @route is some(steps)
+        and steps.size == taken + rest.size
+        and steps[taken..] == rest
     } else {
-      not has_way(backstage.arena, old @spot, @goal, @obstacles, taken + rest.size - 1)
+      @shunned == @obstacles.rooms
+        and not has_way(backstage.arena, old @spot, @goal, @obstacles, taken + rest.size - 1)
     }
   }
 
@@ -184,6 +190,7 @@ fn Musician.lose_patience(edit self, backstage: Backstage) -> Deed {
   claim if result is :calls_roadie(doors) {
     @route is some(steps)
       and is_shortest(backstage.arena, @spot, @goal, @obstacles, steps)
+      and @shunned == @obstacles.rooms
       and @turn == old @turn
       and (every door in doors {
         any step in steps { step.door == door }
@@ -212,7 +219,7 @@ fn Musician.lose_patience(edit self, backstage: Backstage) -> Deed {
     @obstacles,
     steps.size - 1,
   )
-  (@route, @patience_left) = (steps, patience)
+  (@route, @shunned, @patience_left) = (steps, @obstacles.rooms, patience)
   :calls_roadie(doors)
 }
 
@@ -240,7 +247,8 @@ fn Musician.look(self, backstage: Backstage, enemies: [Enemy]) -> Obstacles {
 }
 
 // They keep to a route when an enemy goes out of sight, or they would turn back at the first
-// corner. Returns what made them leave their route, if it was blocked.
+// corner, but not once they see that the enemy has left. Returns what made them leave their route,
+// if it was blocked.
 fn Musician.choose_route(edit self, backstage: Backstage, enemies: [Enemy]) -> Deed? {
   proved require @is_placed(backstage.arena)
 
@@ -252,10 +260,10 @@ fn Musician.choose_route(edit self, backstage: Backstage, enemies: [Enemy]) -> D
 
   claim @goal == backstage.arena.rooms[@wanted_room(backstage)].seat(@member)
   claim result is not some(:calls_roadie(_))
-  claim if keeps_route(old self, self) {
-    @route == old @route
+  claim if keeps_route(old self, self, backstage) {
+    @route == old @route and @shunned == old @shunned
   } else if @route is some(steps) {
-    is_shortest(backstage.arena, @spot, @goal, @obstacles, steps)
+    is_shortest(backstage.arena, @spot, @goal, @obstacles, steps) and @shunned == @obstacles.rooms
   } else {
     is_cut_off(backstage.arena, @spot, @goal, @obstacles)
   }
@@ -275,7 +283,11 @@ fn Musician.choose_route(edit self, backstage: Backstage, enemies: [Enemy]) -> D
   }
 
   has_news = if @route is none { seen != @obstacles } else { seen.doors != @obstacles.doors }
-  if goal != @goal or blocked is not none or has_news { @route = @find_way(backstage, goal, seen) }
+  has_cleared =
+    @shunned.any(room => backstage.is_in_sight(@room, room) and not seen.rooms.has(room))
+  if goal != @goal or blocked is not none or has_news or has_cleared {
+    (@route, @shunned) = (@find_way(backstage, goal, seen), seen.rooms)
+  }
 
   (@goal, @obstacles) = (goal, seen)
   setback

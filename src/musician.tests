@@ -328,6 +328,7 @@ test "whatever the doors and enemies do, a route is kept, or is the shortest the
   var roadies = 0, give_ups = 0, changes = 0
   for seed in 0..16 {
     var scene = Scene.new(seed), rng = random.new(seed), believed = Set<DoorId>(), waited = 0s
+    var shunned = List<RoomId>()
     plan = copy scene.backstage.arena
     for turn in 0..600 {
       // Quiet spells let their patience run out.
@@ -338,13 +339,18 @@ test "whatever the doors and enemies do, a route is kept, or is the shortest the
       deeds = scene.musician.act(scene.backstage, scene.enemies)
       (goal, taken) = (scene.musician.goal, scene.route_from(was.spot))
       best = route.shortest(plan, was.spot, goal, known)
-      has_news = goal != was.goal or closed != believed
+      has_left =
+        shunned.any(room => scene.rooms_in_sight(was.room).has(room) and not rooms.has(room))
+      has_news = goal != was.goal or closed != believed or has_left
       believed = copy closed
 
       // They're seen to be put out only if the way to the same goal is blocked.
       is_blocked = (was.route else []).any(step => not known.allow(step))
       expect deeds.any(deed => deed is :avoids(_) | :finds_door_closed)
         == (is_blocked and goal == was.goal)
+
+      is_kept = not has_news and not is_blocked and was.route is not none
+      if not is_kept { shunned = copy rooms }
 
       if deeds.any(deed => deed is :sets_off(_)) { waited = 0s }
       waited = if best is none { waited + pace } else { 0s }
@@ -360,8 +366,8 @@ test "whatever the doors and enemies do, a route is kept, or is the shortest the
           expect deeds.last() is some(:gives_up(_)) and taken is none
           give_ups += 1
         }
-      } else if not has_news and was.route is some(kept) and kept.all(step => known.allow(step)) {
-        expect taken == kept
+      } else if is_kept {
+        expect taken == was.route
       } else {
         expect length(taken) == length(best) and (taken else []).all(step => known.allow(step))
         expect not deeds.any(deed => deed is :calls_roadie(_) | :gives_up(_))

@@ -46,10 +46,14 @@ spec fn has_opened(deeds: [Deed], door: DoorId) -> Bool {
   any deed in deeds { deed is :calls_roadie(doors) and doors.has(door) }
 }
 
-// The goal hasn't moved, they have no news of a door, and nothing that they know of is in the way.
-spec fn keeps_route(was: Musician, now: Musician) -> Bool {
+// The goal hasn't moved, they have no news of a door, they can't see that an enemy has left a room
+// that they shunned, and nothing that they know of is in the way.
+spec fn keeps_route(was: Musician, now: Musician, backstage: Backstage) -> Bool {
   now.goal == was.goal
     and now.obstacles.doors == was.obstacles.doors
+    and (every room in was.shunned {
+      if backstage.is_in_sight(was.room, room) { now.obstacles.rooms.has(room) }
+    })
     and was.route is some(steps)
     and every step in steps { now.obstacles.allow(step) }
 }
