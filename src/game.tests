@@ -1,5 +1,6 @@
 import ./backstage { DoorState }
 import ./rehearsal
+import ./story
 
 test "a step takes twice as long with the urn, and a refused action takes no time" {
   var game = Game.new(1)
@@ -247,6 +248,21 @@ test "a musician who's shut in has the door opened after eight minutes" {
   expect evening - game.time_left == first.stay_left + 8m - pace
   for _ in 0..1m / tick { _ = game.act(:wait) }
   expect game.musicians[first.member].room != first.room
+}
+
+test "someone who gives up, and wants the room that they're in, isn't said to be cut off from it" {
+  var game = Game.new(11)
+  for door in 0..game.backstage.doors.size { game.backstage.set_door(door, :propped) }
+  for member in 0..band_size { _ = game.notebook.chat_with(member) }
+  loop {
+    for event in game.act(:wait) {
+      :deed(member, :gives_up(_)) = event else continue
+      who = game.musicians[member]
+      if who.room != who.wanted_room(game.backstage) { continue }
+      expect not story.status(game, who).starts_with("Can't get to")
+      return
+    }
+  }
 }
 
 test "a chat takes half a minute, teaches the manager something, and holds the musician" {
