@@ -91,10 +91,12 @@ pub fn Musician.act(edit self, backstage: Backstage, enemies: [Enemy]) -> List<D
       == (seems_closed(old self, backstage, door) and not has_opened(result, door))
   }
 
-  // Their route leads to what they want, and keeps clear of all that they know of.
-  claim if @route is some(rest) {
-    @goal == backstage.arena.rooms[@wanted_room(backstage)].seat(@member)
-      and every step in rest { @obstacles.allow(step) }
+  // Their route leads to what they want, and keeps clear of all that they know of. They're without
+  // one only if they know of no way to what they want now.
+  claim @goal == backstage.arena.rooms[@wanted_room(backstage)].seat(@member)
+  claim match @route {
+    some(rest) => every step in rest { @obstacles.allow(step) }
+    none => is_cut_off(backstage.arena, @spot, @goal, @obstacles)
   }
 
   // They keep to it unless there's a reason to leave it. Otherwise no way that they know of is
