@@ -103,7 +103,8 @@ pub fn Musician.act(edit self, backstage: Backstage, enemies: [Enemy]) -> List<D
   // shorter than the step that they took and the rest of their route.
   claim if @route is some(rest) {
     taken = if @spot == old @spot { 0 } else { 1 }
-    if keeps_route(old self, self, backstage) and result.last() is not some(:calls_roadie(_)) {
+    has_lost_patience = result.last() is some(:calls_roadie(_) | :gives_up(_))
+    if keeps_route(old self, self, backstage) and not has_lost_patience {
       @shunned == old @shunned
         and old @route is some(steps)
         and steps.size == taken + rest.size
@@ -150,8 +151,12 @@ pub fn Musician.act(edit self, backstage: Backstage, enemies: [Enemy]) -> List<D
   if @choose_route(backstage, enemies) is some(deed) { deeds.push(deed) }
   @patience_left = if @route is none { @patience_left - pace } else { patience }
   if @patience_left <= 0s {
-    deeds.push(@lose_patience(backstage))
-  } else if edit @route is some(steps) and not steps.is_empty() {
+    deed = @lose_patience(backstage)
+    if deed is :calls_roadie(_) { return deeds + [deed] }
+    deeds.push(deed)
+  }
+
+  if edit @route is some(steps) and not steps.is_empty() {
     step = steps.remove(0)
     (@spot, @room) = (step.to, step.room)
   }
@@ -183,16 +188,18 @@ fn Musician.temptation(self, backstage: Backstage) -> Size? {
   if backstage.is_in_sight(@room, backstage.urn_room()) { turn } else { none }
 }
 
-// If only doors are in the way, they have them opened. If an enemy is, they give up.
+// If only doors are in the way, they have them opened. If an enemy is, they give up, and look for a
+// way to what they want next.
 fn Musician.lose_patience(edit self, backstage: Backstage) -> Deed {
   proved require @is_placed(backstage.arena) and @may_go_to(backstage.arena, @goal)
 
   claim @is_placed(backstage.arena)
-  claim @spot == old @spot and @goal == old @goal and @obstacles.rooms == old @obstacles.rooms
+  claim @spot == old @spot and @obstacles.rooms == old @obstacles.rooms
+  claim @shunned == @obstacles.rooms
   claim if result is :calls_roadie(doors) {
     @route is some(steps)
       and is_shortest(backstage.arena, @spot, @goal, @obstacles, steps)
-      and @shunned == @obstacles.rooms
+      and @goal == old @goal
       and @turn == old @turn
       and (every door in doors {
         any step in steps { step.door == door }
@@ -201,13 +208,20 @@ fn Musician.lose_patience(edit self, backstage: Backstage) -> Deed {
         @obstacles.doors.has(door) == ((old @obstacles.doors).has(door) and not doors.has(door))
       }
   } else {
-    @route == old @route and @obstacles == old @obstacles
+    result is :gives_up(_)
+      and @obstacles == old @obstacles
+      and @goal == backstage.arena.rooms[@wanted_room(backstage)].seat(@member)
+      and if @route is some(steps) {
+        is_shortest(backstage.arena, @spot, @goal, @obstacles, steps)
+      }
   }
 
   enemies_only = Obstacles { rooms: @obstacles.rooms }
   steps = @find_way(backstage, @goal, enemies_only) else {
     wanted = @want()
     @begin(@next_turn())
+    goal = backstage.arena.rooms[@wanted_room(backstage)].seat(@member)
+    (@goal, @route, @shunned) = (goal, @find_way(backstage, goal, @obstacles), @obstacles.rooms)
     return :gives_up(wanted)
   }
 

@@ -337,7 +337,8 @@ test "whatever the doors and enemies do, a route is kept, or is the shortest the
       (closed, rooms) = knowledge(scene, was.room, believed)
       known = Obstacles { doors: closed.keys(), rooms }
       deeds = scene.musician.act(scene.backstage, scene.enemies)
-      (goal, taken) = (scene.musician.goal, scene.route_from(was.spot))
+      goal = if deeds.last() is some(:gives_up(_)) { was.goal } else { scene.musician.goal }
+      taken = scene.route_from(was.spot)
       best = route.shortest(plan, was.spot, goal, known)
       has_left =
         shunned.any(room => scene.rooms_in_sight(was.room).has(room) and not rooms.has(room))
@@ -363,7 +364,9 @@ test "whatever the doors and enemies do, a route is kept, or is the shortest the
           believed.retain(door => not opened.has(door))
           roadies += 1
         } else {
-          expect deeds.last() is some(:gives_up(_)) and taken is none
+          next = plan.rooms[scene.musician.wanted_room(scene.backstage)].seat(0)
+          expect deeds.last() is some(:gives_up(_)) and scene.musician.turn == was.next_turn()
+          expect length(taken) == length(route.shortest(plan, was.spot, next, known))
           give_ups += 1
         }
       } else if is_kept {
