@@ -1,4 +1,5 @@
 // A Session runs the view with no terminal.
+import ./arena { Room, room_height }
 import ./band { Group }
 import ./game { Quarrel }
 import ./rehearsal
@@ -273,6 +274,46 @@ test "the roster marks each bond that's known" {
       }
     }
   }
+}
+
+// What's drawn on the floor of a room.
+fn floor_text(screen: Str, room: Room) -> Text {
+  rows = screen.lines()[1 + room.top..][..room_height]
+  rows
+    .flat_map(row => copy row.char_list()[room.left * 2 - 1..][..room.width * 2 + 1])
+    .map(each => "{each}")
+    .join("")
+}
+
+test "the hearts of a peace don't hide those who made it" {
+  var player = Player.new(1)
+  for action in rehearsal.play(player.app.game).actions {
+    player.app.act(action)
+    :meeting(scene) = copy player.app.page else continue
+    floor = floor_text(player.screen(), player.app.game.backstage.arena.rooms[scene.room])
+    for each in player.app.game.musicians {
+      if each.room == scene.room {
+        expect floor.contains(player.app.game.cast.initial(each.member))
+      }
+    }
+
+    player.app.close_page()
+  }
+}
+
+test "a musician who shares a tile with three others is still drawn" {
+  var game = rehearsal.fair_game(7), crowds = 0
+  for action in rehearsal.play(game).actions {
+    _ = game.act(action)
+    here = game.musicians.filter(each => each.spot == game.backstage.manager)
+    if here.size < 3 { continue }
+    var player = Player.of(game)
+    floor = floor_text(player.screen(), game.backstage.arena.rooms[here[0].room])
+    expect here.all(each => floor.contains(game.cast.initial(each.member)))
+    crowds += 1
+  }
+
+  expect crowds > 0
 }
 
 test "the player is offered only fair evenings, at the start and for another band" {
