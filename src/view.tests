@@ -1,5 +1,6 @@
 // A Session runs the view with no terminal.
-import ./arena { Room, room_height }
+import extra/tui { Frame }
+import ./arena { Room, Spot, room_height }
 import ./band { Group }
 import ./game { Quarrel }
 import ./rehearsal
@@ -14,9 +15,11 @@ fn Player.of(game: Game, seed: Int = 1) -> Player {
   player
 }
 
-fn Player.screen(edit self) -> Text {
-  @session.render((edit provider) => with ui.View = edit provider { show(edit @app) }).text()
+fn Player.frame(edit self) -> Frame {
+  @session.render((edit provider) => with ui.View = edit provider { show(edit @app) })
 }
+
+fn Player.screen(edit self) -> Text { @frame().text() }
 
 // Types the keys, and returns what's then on the screen.
 fn Player.press(edit self, keys: Str) -> Text {
@@ -314,6 +317,47 @@ test "a musician who shares a tile with three others is still drawn" {
   }
 
   expect crowds > 0
+}
+
+// Whether the glyph is in that spot's row and room. The style tells it from a letter of a name.
+fn is_drawn(rows: [List<Run>], game: Game, spot: Spot, glyph: Str, style: Style) -> Bool {
+  room = game.backstage.arena.rooms[game.backstage.arena.room_at(spot)]
+  cells = rows[1 + spot.y].flat_map(run => run.text.char_list().map(each => ("{each}", run.style)))
+  cells[room.left * 2 - 1..][..room.width * 2 + 1].has((Text(glyph), style))
+}
+
+fn Player.check_everyone_is_drawn(edit self) {
+  (rows, game) = (@frame().runs(), @app.game)
+  manager = game.backstage.manager
+  urn = if game.backstage.urn is :standing(spot) { spot } else { manager }
+  expect is_drawn(rows, game, manager, "@", palette.strong)
+  expect is_drawn(rows, game, urn, "u", palette.coffee)
+  for each in game.musicians {
+    expect is_drawn(
+      rows,
+      game,
+      each.spot,
+      game.cast.initial(each.member),
+      palette.member(each.member),
+    )
+  }
+}
+
+// The stand-in gathers crowds and makes peace, and a manager who waits sees quarrels.
+test "everyone is on the map all evening, and so is the urn" (seed: u32, is_idle: Bool) {
+  var player = Player.new(seed)
+  actions = if is_idle {
+    List.filled(600, Action.wait)
+  } else {
+    rehearsal.play(player.app.game).actions
+  }
+
+  for action in actions {
+    player.app.act(action)
+    if player.app.page is :showtime { return }
+    player.check_everyone_is_drawn()
+    player.app.close_page()
+  }
 }
 
 test "the player is offered only fair evenings, at the start and for another band" {
