@@ -1,23 +1,28 @@
 // Draws the arena. A tile is two columns wide, so that it looks about square.
 import extra/tui { Frame, Style }
-import ./arena { Arena, Room, Spot, arena_height, arena_width, room_height }
+import ./arena { Arena, Room, RoomId, Spot, arena_height, arena_width, room_height }
 import ./backstage { Backstage, DoorState }
 import ./game { Game }
 import ./palette
 
 pub const map_columns = arena_width * 2 - 1
 
-pub fn draw(edit frame: Frame, game: Game) {
+// Fills the top row of a room, to show that something has happened there.
+pub data Mark { room: RoomId, glyph: Text, style: Style }
+
+// The figures are drawn last, so that nothing hides them.
+pub fn draw(edit frame: Frame, game: Game, mark: Mark? = none) {
   draw_walls(edit frame, game.backstage.arena)
   for room in game.backstage.arena.rooms { draw_name(edit frame, game, room) }
   draw_doors(edit frame, game.backstage)
   draw_routes(edit frame, game)
-  draw_figures(edit frame, figures(game))
+  if mark is some(shown) { draw_mark(edit frame, game.backstage.arena, shown) }
+  draw_figures(edit frame, game.backstage.arena, figures(game))
 }
 
-// Fills the top row of a room with a mark, to show where something has happened.
-pub fn mark_room(edit frame: Frame, room: Room, mark: Str, style: Style) {
-  frame.put(room.left * 2 - 1, room.top, " {mark}".repeat(room.width) + " ", style)
+fn draw_mark(edit frame: Frame, plan: Arena, mark: Mark) {
+  room = plan.rooms[mark.room]
+  frame.put(room.left * 2 - 1, room.top, " {mark.glyph}".repeat(room.width) + " ", mark.style)
 }
 
 // A piece of wall, by the sides on which it goes on.
@@ -121,14 +126,30 @@ fn figures(game: Game) -> List<Figure> {
   all + [Figure { spot: urn, glyph: "u", style: palette.coffee }]
 }
 
-// Those who share a tile are drawn side by side, as far as there's room.
-fn draw_figures(edit frame: Frame, all: [Figure]) {
+// Those who share a tile are drawn side by side, in the nearest free columns of their room.
+fn draw_figures(edit frame: Frame, plan: Arena, all: [Figure]) {
   var taken = Set<(Int, Int)>()
   for figure in all {
     (middle, row) = (figure.spot.x * 2, figure.spot.y)
-    columns = [middle, middle + 1, middle - 1]
-    column = columns.first_where(each => not taken.has((each, row))) else continue
+    room = plan.rooms[plan.room_at(figure.spot)]
+    columns = List.filled_by(room.width * 2 + 1, at => room.left * 2 - 1 + at)
+    free = columns.filter(each => not taken.has((each, row)))
+    column = free.min_by(each => ((each - middle).abs(), each < middle))
+      else panic("the narrowest room has a column for every figure")
     taken.add((column, row))
     frame.put(column, row, figure.glyph, figure.style)
+  }
+}
+
+test "the band, the manager and the urn can all be drawn on any one tile" (seed: u32) {
+  game = Game.new(seed)
+  plan = game.backstage.arena
+  for room in plan.rooms {
+    for x in room.left..room.left + room.width {
+      var frame = Frame.new((map_columns, arena_height))
+      crowd = figures(game).map(each => Figure { ..each, spot: Spot { x, y: room.top } })
+      draw_figures(edit frame, plan, crowd)
+      expect crowd.all(each => frame.text().contains(each.glyph))
+    }
   }
 }

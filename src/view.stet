@@ -5,7 +5,7 @@ import ./app { App }
 import ./arena { arena_height }
 import ./cast { Cast, instruments }
 import ./game { Action, Game }
-import ./map_view { map_columns }
+import ./map_view { Mark, map_columns }
 import ./musician { Musician }
 import ./notebook { Bond }
 import ./pages
@@ -126,16 +126,13 @@ fn leaving_page(edit app: App) {
 
 // Only Enter closes it, so that a key that's held down can't skip it.
 fn meeting_page(edit app: App, scene: Scene) {
-  ui.canvas(height: :fixed(arena_height), (edit frame) => {
-    map_view.draw(edit frame, app.game)
-    map_view.mark_room(
-      edit frame,
-      app.game.backstage.arena.rooms[scene.room],
-      if scene.is_happy { "♥" } else { "!" },
-      mood(scene),
-    )
-  })
+  mark = Mark {
+    room: scene.room,
+    glyph: if scene.is_happy { "♥" } else { "!" },
+    style: mood(scene),
+  }
 
+  ui.canvas(height: :fixed(arena_height), (edit frame) => map_view.draw(edit frame, app.game, mark))
   scene_panel(app.game.cast, scene)
   key_line([("Enter", "go on")])
   if ui.is_pressed(:enter) { app.close_page() }
