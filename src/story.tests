@@ -21,6 +21,16 @@ test "where someone is going is told only once their habits are known" {
   expect status(known, known.musicians[guest]) == "Off to Workshop, then coffee"
 }
 
+test "what someone gives up on is told only once their habits are known" {
+  (stranger, guest) = with_guest()
+  event = Event.deed(guest, :gives_up(:haunt(:workshop)))
+  expect tell(stranger, event).ends_with(" is tired of waiting, and gives up.")
+
+  var known = copy stranger
+  _ = known.act(:talk)
+  expect tell(known, event).ends_with(" is tired of waiting, and gives up on Workshop.")
+}
+
 test "a musician speaks well of a friend, and accuses an enemy" {
   game = Game.new(1)
   names = game.cast.names
