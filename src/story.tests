@@ -31,6 +31,16 @@ test "what someone gives up on is told only once their habits are known" {
   expect tell(known, event).ends_with(" is tired of waiting, and gives up on Workshop.")
 }
 
+// Anyone can see a musician go for the urn, so that's the one deed that may speak of coffee.
+test "nothing that a stranger does is told with the place that they want" (
+  member: Member,
+  deed: Deed,
+  want: Want,
+) {
+  if deed is :spots_urn and want is :coffee { return }
+  expect not tell(Game.new(1), :deed(member, deed)).contains(place(want))
+}
+
 test "a musician speaks well of a friend, and accuses an enemy" {
   game = Game.new(1)
   names = game.cast.names
