@@ -25,7 +25,9 @@ fn tell_deed(game: Game, member: Member, deed: Deed) -> Text {
     :avoids(enemy) => "sees {game.cast.names[enemy]}, and won't go that way"
     :finds_door_closed => "finds a door closed"
     :calls_roadie(_) => "loses patience, and has a roadie clear the way"
-    :gives_up(want) => "is tired of waiting, and gives up on {place(want)}"
+    :gives_up(want) if game.notebook.knows_habits(member) =>
+      "is tired of waiting, and gives up on {place(want)}"
+    :gives_up(_) => "is tired of waiting, and gives up"
   }
 }
 
