@@ -280,6 +280,25 @@ test "a chat takes half a minute, teaches the manager something, and holds the m
   expect game.musicians[guest.member] == guest and game.musicians != before.musicians
 }
 
+test "a musician who's chatting when their enemy walks in hasn't forgiven them yet" {
+  var game = Game.new(3), cases = 0
+  for action in rehearsal.play(game).actions {
+    var trial = copy game
+    _ = game.act(action)
+    for member in 0..band_size { _ = trial.notebook.chat_with(member) }
+    [:chat(member, topic), .., :peace(peace, _)] =
+      (trial.act(:talk) catch _ { continue }) else continue
+    if member != peace.one and member != peace.other { continue }
+    enemy = if member == peace.one { peace.other } else { peace.one }
+    line = story.tell(trial, :chat(member, topic))
+    if not line.contains(game.cast.names[enemy]) { continue }
+    expect line.contains(game.cast.grudge(member, enemy).charge)
+    cases += 1
+  }
+
+  expect cases > 0
+}
+
 test "the manager props or closes the door in reach, and doing so again lets it swing" {
   var game = Game.new(1)
   (action, state) =
