@@ -299,6 +299,14 @@ test "a musician who's chatting when their enemy walks in hasn't forgiven them y
   expect cases > 0
 }
 
+// An event is told when the action is over, and by then a feud may have ended.
+test "no later peace changes the words for something that has happened" (events: List<Event>) {
+  start = Game.new(1)
+  var later = copy start
+  for peace in start.band.peace_order() { _ = later.band.meet(peace.group()) }
+  for event in events { expect story.tell(later, event) == story.tell(start, event) }
+}
+
 test "the manager props or closes the door in reach, and doing so again lets it swing" {
   var game = Game.new(1)
   (action, state) =
