@@ -130,7 +130,7 @@ fn Game.talk(edit self) -> List<Event> {
   here = @musicians.filter(each => each.room == @backstage.manager_room())
   nearest =
     here.min_by(each => each.spot.distance(@backstage.manager)) else fail Refusal.nobody_here
-  chat = Event.chat(nearest.member, @notebook.chat_with(nearest.member))
+  chat = Event.chat(nearest.member, @notebook.chat_with(@band, nearest.member))
   [chat] + @pass(chat_time, held: nearest.member)
 }
 

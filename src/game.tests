@@ -161,7 +161,7 @@ fn Tick.check(self) {
 // The others take several steps during a chat, so this plays it again a tick at a time.
 fn check_chat(before: Game, after: Game, member: Member, events: [Event]) {
   var game = copy before
-  var replayed: List<Event> = [:chat(member, game.notebook.chat_with(member))]
+  var replayed: List<Event> = [:chat(member, game.notebook.chat_with(game.band, member))]
   while before.time_left - game.time_left < 30s and not game.is_over() {
     was = copy game
     news = game.pass(tick, held: member)
@@ -253,7 +253,7 @@ test "a musician who's shut in has the door opened after eight minutes" {
 test "someone who gives up, and wants the room that they're in, isn't said to be cut off from it" {
   var game = Game.new(11)
   for door in 0..game.backstage.doors.size { game.backstage.set_door(door, :propped) }
-  for member in 0..band_size { _ = game.notebook.chat_with(member) }
+  for member in 0..band_size { _ = game.notebook.chat_with(game.band, member) }
   loop {
     for event in game.act(:wait) {
       :deed(member, :gives_up(_)) = event else continue
@@ -285,7 +285,7 @@ test "a musician who's chatting when their enemy walks in hasn't forgiven them y
   for action in rehearsal.play(game).actions {
     var trial = copy game
     _ = game.act(action)
-    for member in 0..band_size { _ = trial.notebook.chat_with(member) }
+    for member in 0..band_size { _ = trial.notebook.chat_with(trial.band, member) }
     [:chat(member, topic), .., :peace(peace, _)] =
       (trial.act(:talk) catch _ { continue }) else continue
     if member != peace.one and member != peace.other { continue }
@@ -304,7 +304,10 @@ test "no later peace changes the words for something that has happened" (events:
   start = Game.new(1)
   var later = copy start
   for peace in start.band.peace_order() { _ = later.band.meet(peace.group()) }
-  for event in events { expect story.tell(later, event) == story.tell(start, event) }
+  for event in events {
+    if event is :chat(member, :enemy(other)) and other == member { continue }
+    expect story.tell(later, event) == story.tell(start, event)
+  }
 }
 
 test "the manager props or closes the door in reach, and doing so again lets it swing" {

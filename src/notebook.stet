@@ -4,7 +4,7 @@ import ./band { Band, Group, Member, band_size }
 pub type Bond = unknown | trust | feud
 
 // What a musician talks about.
-pub type Topic = habits | bandmate(Member) | old_times
+pub type Topic = habits | friend(Member) | enemy(Member) | old_times
 
 pub type Notebook {
   bonds: [[Bool; band_size]; band_size] = [[false; band_size]; band_size],
@@ -34,7 +34,10 @@ pub fn Notebook.note_company(edit self, present: Group) {
 }
 
 // Each chat tells the manager one new thing, for as long as there is one.
-pub fn Notebook.chat_with(edit self, member: Member) -> Topic {
+pub fn Notebook.chat_with(edit self, band: Band, member: Member) -> Topic {
+  claim if result is :friend(other) { band.trusts(member, other) }
+  claim if result is :enemy(other) { not band.trusts(member, other) }
+
   if not @habits[member] {
     @habits[member] = true
     return :habits
@@ -43,7 +46,7 @@ pub fn Notebook.chat_with(edit self, member: Member) -> Topic {
   for other in 0..band_size {
     if other != member and not @bonds[member][other] {
       @note_bond(member, other)
-      return :bandmate(other)
+      return if band.trusts(member, other) { :friend(other) } else { :enemy(other) }
     }
   }
 
@@ -75,10 +78,11 @@ pub fn Notebook.go_betweens(self, band: Band, a: Member, b: Member) -> List<Memb
 }
 
 test "five chats tell all that one musician knows, and spare another from repeating it" {
+  band = Band.new([0, 1, 2, 3, 4])
   var notebook = Notebook.new()
-  topics = List.filled_by(6, _ => notebook.chat_with(1))
-  expect topics == [:habits, :bandmate(0), :bandmate(2), :bandmate(3), :bandmate(4), :old_times]
-  expect notebook.chat_with(0) == :habits and notebook.chat_with(0) == :bandmate(2)
+  topics = List.filled_by(6, _ => notebook.chat_with(band, 1))
+  expect topics == [:habits, :friend(0), :friend(2), :enemy(3), :enemy(4), :old_times]
+  expect notebook.chat_with(band, 0) == :habits and notebook.chat_with(band, 0) == :enemy(2)
 }
 
 test "a go-between is suggested only once both friendships are known" {

@@ -38,9 +38,8 @@ fn speech(game: Game, member: Member, topic: Topic) -> Text {
       aside = if who.drinks_coffee() { "" } else { " I never touch coffee." }
       "My room, then {place(who.routine[1].want)}, then {place(who.routine[2].want)}.{aside}"
     }
-    :bandmate(other) if game.band.trusts(member, other) =>
-      "{game.cast.names[other]} is all right. We trust each other."
-    :bandmate(other) => "{game.cast.names[other]} {game.cast.grudge(member, other).charge}."
+    :friend(other) => "{game.cast.names[other]} is all right. We trust each other."
+    :enemy(other) => "{game.cast.names[other]} {game.cast.grudge(member, other).charge}."
     :old_times => "Did I ever tell you about the first tour? Well, I'll tell you again."
   }
 }

@@ -45,14 +45,14 @@ test "a musician speaks well of a friend, and accuses an enemy" {
   game = Game.new(1)
   names = game.cast.names
   peace = game.band.peace_order()[0]
-  expect tell(game, :chat(peace.one, :bandmate(peace.go_between)))
+  expect tell(game, :chat(peace.one, :friend(peace.go_between)))
     == "{names[peace.one]}: \"{names[peace.go_between]} is all right. We trust each other.\""
-  expect tell(game, :chat(peace.one, :bandmate(peace.other)))
+  expect tell(game, :chat(peace.one, :enemy(peace.other)))
     .contains("{names[peace.other]} {game.cast.grudge(peace.one, peace.other).charge}")
 }
 
 test "whatever is said fits on one line" (seed: u32, member: Member, topic: Topic) {
-  if topic == :bandmate(member) { return }
+  if topic == :enemy(member) { return }
   expect tell(Game.new(seed), :chat(member, topic)).char_count() <= 79
 }
 
