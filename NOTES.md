@@ -4,11 +4,17 @@
 - **Does every peace have to unlock a feud that was locked?** That can't hold to the end, since with
   two feuds left both already have a go-between. Here a peace turns a feud into trust, so that each
   of the pair can vouch for the other. Half of the feuds start with no go-between, and the first
-  peace always gives one of them one.
+  peace always gives one of them one. The second may unlock nothing: if trust runs A-B-C-D-E, then
+  after B and D make up, a peace between A and C leaves A and E without a go-between.
 - **Is the route chosen afresh at every step?** No. Someone who turned away from an enemy would turn
   back as soon as the enemy was out of sight. A route is the shortest when it's chosen, and is kept
   until it's blocked, the goal moves, the musician learns that a door was closed or opened, or they
   see that an enemy has left a room that they were avoiding.
+- **Should a musician remember an enemy who's out of sight?** Only for the route that they're on. So
+  now and then someone turns back and forth between two enemies, and never loses patience.
+- **Should every avoidance be shown?** Only leaving a route is. Someone who sets off, or follows the
+  urn, with an enemy already in sight waits or goes round with no line in the log, and the feud stays
+  unknown. Showing that too would explain the wait, and make grudges quicker to learn.
 - **Does "an order that works" include the arena and the clock?** It's taken to. An evening is offered
   only if it can be won from its start with 45 minutes to spare, and isn't won by doing nothing.
 
@@ -35,13 +41,18 @@
   they know to be closed, and no others. If an enemy would block every way even so, they give up and
   go on to their next habit.
 - A coffee drinker who sees the urn skips to that habit, unless their last coffee break ended under 4
-  minutes ago. A stay is counted from arrival, and coffee only while the urn is put down.
+  minutes ago. Giving up on coffee, or a quarrel on the way to it, ends a break too. A stay is counted
+  from arrival, and coffee only while the urn is put down.
+- A musician's waits are counted in their own turns, so they stop for a quarrel and for their chat.
 - The manager's step takes 3 seconds, or 6 with the urn, and a musician's takes 6. A chat takes 30. An
   action that's refused takes none.
 - The manager passes closed doors, can't take the urn into a dressing room, and reaches a door or the
   urn from 2 tiles away in the same room. Missing a door by one tile is a step sideways toward it.
 - The player always sees where everyone is. A first chat reveals habits, and each later one a single
-  relationship. Seeing two people share a room, or one avoid another, reveals theirs too.
-- The log doesn't repeat its last line, but Space still stops for news that's in the same words.
+  relationship. Seeing two people share a room, or one leave a route to avoid another, reveals
+  theirs too. Until the first chat, the log names nothing that a musician wants but the urn.
+- The log doesn't repeat its last line, but Space still stops for news that's in the same words. It
+  can't be scrolled, and has four lines on the smallest screen, so a busy chat can push out what was
+  said. What was learned is still in the roster and the notebook.
 - The game is won as soon as the last feud ends. Otherwise the largest group who all trust each other
   plays the show. Nothing is saved.

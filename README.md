@@ -55,6 +55,7 @@ And apart from any evening:
 - Every band, after any meetings at all, has an order of meetings that ends all of its feuds. This is
   about relationships, and not the arena or the clock.
 - The notebook works out a go-between exactly when both friendships are known and real.
+- A chat never makes a friend out to be an enemy, or an enemy a friend. Its words are only tested.
 
 The proofs are about calls that return, so they don't rule out a panic. They stop short of the keys
 and the screen, and rely on the check of the floor plan below. They share a few small helpers with
