@@ -366,3 +366,64 @@ test "the player is offered only fair evenings, at the start and for another ban
   app.next_band()
   expect app.game == rehearsal.fair_game(app.seed)
 }
+
+// A player who has started the program with this seed, on the smallest screen.
+fn Player.start(seed: Int) -> Player {
+  var player = Player { app: App.new(seed), session: ui.Session.new((79, 24)) }
+  _ = player.screen()
+  player
+}
+
+// Presses Space this many times, and lets the clock stop by itself after each.
+fn Player.watch(edit self, times: Int = 1) -> Text {
+  for _ in 0..times {
+    _ = @press(" ")
+    while @app.is_watching { @sit(watching_tick) }
+  }
+
+  @screen()
+}
+
+// The lines between the roster and the keys.
+fn log_on(screen: Str) -> List<Text> {
+  lines = screen.lines()
+  lines[1 + arena_height + 5..lines.size - 1]
+    .map(line => Text(line.trim()))
+    .filter(line => not line.is_empty())
+}
+
+fn roster_row(screen: Str, name: Str) -> Text {
+  screen.lines()[1 + arena_height..][..5].first_where(line => line.starts_with(name))
+    else panic("they're in the band")
+}
+
+test "someone who can't get to the urn for an enemy is seen to avoid them, once" {
+  var player = Player.start(57)
+  _ = player.press("hhp")
+  screen = player.watch(5)
+  expect screen.contains("1:50:48")
+  expect log_on(screen).last_items(2)
+    == ["Vic spots the urn, and has to have a coffee.", "Vic sees Pearl, and won't go that way."]
+  expect roster_row(screen, "Vic").contains("×P") and roster_row(screen, "Pearl").contains("×V")
+
+  // Pearl can see Vic too, but he isn't in her way.
+  told = copy player.app.log
+  expect player.watch().contains("1:47:06")
+  expect player.app.log == told + ["Pearl is on the move."]
+}
+
+test "someone who sets off the long way round an enemy is seen to avoid them, once" {
+  var player = Player.start(32)
+  _ = player.press("uhhkkhu")
+  screen = player.watch(4)
+  expect screen.contains("1:47:12")
+  expect log_on(screen).last_items(2)
+    == ["Kit is on the move.", "Kit sees Pearl, and won't go that way."]
+
+  // He has taken the first of his 15 steps.
+  kit = player.app.game.cast.names.find("Kit") else panic("he's in the band")
+  expect player.app.game.musicians[kit].route.map(steps => Int(steps.size)) == 14
+
+  later = player.watch()
+  expect later.contains("1:46:00") and log_on(later).last() == "Effie is on the move."
+}
