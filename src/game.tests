@@ -151,11 +151,31 @@ fn Tick.check_notebook(self) {
   }
 }
 
+// If someone is left without a route, and would have walked on but for their enemies, then the
+// manager knows of their feud with someone whom they can see.
+fn Tick.check_waits_are_explained(self) {
+  // A roadie changes the doors partway through a tick, so it isn't clear who saw what.
+  if @events.any(event => event is :deed(_, :calls_roadie(_))) { return }
+  backstage = @after.backstage
+  for member, now in @after.musicians {
+    var alone = copy @before.musicians[member]
+    if now.route is not none or now == alone { continue }
+    _ = alone.act(backstage, [])
+    if alone.spot == now.spot { continue }
+    expect any other in 0..band_size {
+      room = if other < member { @room_reached(other) } else { @before.musicians[other].room }
+      backstage.is_in_sight(now.room, room)
+        and @after.notebook.bond(@before.band, member, other) is :feud
+    }
+  }
+}
+
 fn Tick.check(self) {
   check_nobody_is_with_an_enemy(@after)
   check_only_a_peace_ends_a_feud(@before, @after, @events)
   @check_steps()
   @check_notebook()
+  @check_waits_are_explained()
 }
 
 // The others take several steps during a chat, so this plays it again a tick at a time.

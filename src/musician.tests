@@ -146,11 +146,12 @@ test "someone who waits too long for an enemy to leave gives up" (seed: u32) {
 }
 
 // The manager carries the urn to the hall outside the musician's door.
-fn Scene.bring_urn(edit self) {
+fn Scene.bring_urn(edit self) { @carry_urn_to(@backstage.arena.doors[@own_door()].other) }
+
+fn Scene.carry_urn_to(edit self, room: RoomId) {
   plan = copy @backstage.arena
-  hall = plan.rooms[plan.doors[@own_door()].other]
-  @backstage.toggle_urn()
-  for step in route.shortest(plan, @backstage.manager, hall.seat(1), Obstacles {})
+  if @backstage.urn is not :carried { @backstage.toggle_urn() }
+  for step in route.shortest(plan, @backstage.manager, plan.rooms[room].seat(1), Obstacles {})
       else panic("there's a way") {
     way = Direction.all.first_where(each => plan.step(@backstage.manager, each) == step)
       else panic("it's a step")
@@ -447,4 +448,113 @@ test "a door on the way to something that they no longer want doesn't put them o
   scene.musician.begin(0)
   scene.run(pace)
   expect not scene.musician.obstacles.doors.is_empty() and not scene.deeds.has(:finds_door_closed)
+}
+
+// Works a door, or moves the urn or one of three enemies, mostly close to the musician.
+fn Scene.stir(edit self, edit rng: random.Rng) {
+  plan = copy @backstage.arena
+  near = @backstage.doors_of(@musician.room)
+  id = if rng.below(4) > 0 { near[rng.below(near.size)] } else { rng.below(plan.doors.size) }
+  room = plan.doors[id].beyond(@musician.room) else plan.doors[id].one
+  match rng.below(6) {
+    0 => @backstage.set_door(id, :closed)
+    1 => @backstage.set_door(id, if rng.below(4) > 0 { :propped } else { :swinging })
+    2 => if plan.rooms[room].purpose is not :dressing(_) { @carry_urn_to(room) }
+    else => {
+      member: Member = 1 + rng.below(3)
+      @enemies.retain(enemy => enemy.member != member)
+      @enemies.push(Enemy { member, room })
+      @enemies.sort_by(enemy => enemy.member)
+    }
+  }
+}
+
+// The route that a musician chose, and the one that they'd have chosen with no enemy in sight.
+data Choice { taken: List<Step>?, direct: List<Step>? }
+
+// The first in the roster of those in the first room on this way that has any.
+fn first_met(steps: List<Step>?, in_sight: [Enemy]) -> Member? {
+  step = try (steps else []).first_where(each => in_sight.any(enemy => enemy.room == each.room))
+  in_sight.filter(enemy => enemy.room == step.room).map(enemy => enemy.member).min()
+}
+
+// The routes that were chosen in the turn that took the musician on from `was`.
+fn Scene.choices(self, was: Musician, deeds: [Deed]) -> List<Choice> {
+  (plan, goal, taken) = (@backstage.arena, @musician.goal, @route_from(was.spot))
+  (closed, rooms) = knowledge(self, was.room, Set.of(was.obstacles.doors))
+  doors = Obstacles { doors: closed.keys() }
+  if deeds.any(deed => deed is :calls_roadie(_) | :gives_up(_)) {
+    wanted = plan.rooms[was.wanted_room(@backstage)].seat(0)
+    left_closed = if deeds.any(deed => deed is :gives_up(_)) { doors } else { Obstacles {} }
+    return [
+      Choice { taken: none, direct: route.shortest(plan, was.spot, wanted, doors) },
+      Choice { taken, direct: route.shortest(plan, was.spot, goal, left_closed) },
+    ]
+  }
+
+  has_left = was.shunned.any(room => @rooms_in_sight(was.room).has(room) and not rooms.has(room))
+  has_news = goal != was.goal or closed != Set.of(was.obstacles.doors) or has_left
+  if taken is not none and taken == was.route and not has_news { return [] }
+  [Choice { taken, direct: route.shortest(plan, was.spot, goal, doors) }]
+}
+
+test "an enemy is named if they cost a musician steps or block their route, and only once" {
+  var waits = 0, detours = 0, after_giving_up = 0, after_roadies = 0, repeats = 0
+  for seed in 0..24 {
+    var scene = Scene.new(seed), rng = random.new(seed)
+    scene.musician.routine[2].want = if seed % 2 == 0 { :coffee } else { :haunt(:dock) }
+    for door in 0..scene.backstage.doors.size { scene.backstage.set_door(door, :propped) }
+
+    // Those who've been named since the way was last clear, and who was to blame at the last
+    // choice.
+    var named = List<Member>(), last_blamed: Member? = none
+    for turn in 0..1200 {
+      // Quiet spells let their patience run out.
+      while turn % 200 < 100 and rng.below(3) == 0 { scene.stir(edit rng) }
+      scene.enemies.retain(enemy => enemy.room != scene.musician.room)
+      was = copy scene.musician
+      in_sight = scene.enemies.filter(enemy => scene.rooms_in_sight(was.room).has(enemy.room))
+      deeds = scene.musician.act(scene.backstage, scene.enemies)
+      told = deeds.filter_map(deed => if deed is :avoids(member) { member } else { none })
+      expect Set.of(told).size == told.size
+      named.extend(told)
+
+      var allowed = List<Member>()
+      if scene.musician.goal == was.goal and not deeds.has(:finds_door_closed) {
+        if first_met(was.route, in_sight) is some(member) {
+          expect told.first() == member
+          allowed.push(member)
+        }
+      }
+
+      for at, choice in scene.choices(was, deeds) {
+        is_delayed = length(choice.taken) != length(choice.direct)
+        blamed = if is_delayed { first_met(choice.direct, in_sight) } else { none }
+        if blamed is some(member) {
+          expect named.has(member)
+          if blamed == last_blamed { repeats += 1 } else { allowed.push(member) }
+          if told.has(member) and blamed != last_blamed {
+            if choice.taken is none { waits += 1 } else { detours += 1 }
+            if at == 1 and deeds.any(deed => deed is :gives_up(_)) { after_giving_up += 1 }
+            if at == 1 and deeds.any(deed => deed is :calls_roadie(_)) { after_roadies += 1 }
+          }
+        }
+
+        last_blamed = blamed
+        named.retain(member => in_sight.any(enemy => enemy.member == member))
+        if choice.taken == choice.direct { named.retain(member => at == 0 and told.has(member)) }
+      }
+
+      expect told.all(member => allowed.has(member))
+      if scene.musician.room == scene.musician.wanted_room(scene.backstage) {
+        (named, last_blamed) = ([], none)
+      }
+
+      for deed in deeds {
+        if deed is :calls_roadie(doors) { scene.backstage.unlock(doors) }
+      }
+    }
+  }
+
+  expect waits > 50 and detours > 50 and after_giving_up > 0 and after_roadies > 0 and repeats > 50
 }
