@@ -12,9 +12,6 @@
   see that an enemy has left a room that they were avoiding.
 - **Should a musician remember an enemy who's out of sight?** Only for the route that they're on. So
   now and then someone turns back and forth between two enemies, and never loses patience.
-- **Should every avoidance be shown?** Only leaving a route is. Someone who sets off, or follows the
-  urn, with an enemy already in sight waits or goes round with no line in the log, and the feud stays
-  unknown. Showing that too would explain the wait, and make grudges quicker to learn.
 - **Does "an order that works" include the arena and the clock?** It's taken to. An evening is offered
   only if it can be won from its start with 45 minutes to spare, and isn't won by doing nothing.
 
@@ -26,6 +23,8 @@
 4. A musician takes the shortest route they know, and never walks in on an enemy they can see.
 5. Nobody walks through a wall, and no musician through a door that I've closed.
 6. I can reach every room of every arena, and a dressing room is its owner's alone.
+7. When an enemy in sight makes a musician wait or go the long way, I'm told who, and I'm never told
+   of a feud that isn't real.
 
 ## Other rules
 - Any two musicians either trust each other or have a feud. At the start, trust links all five in a
@@ -40,6 +39,17 @@
 - With no route, a musician waits for 8 minutes. Then a roadie opens the doors on their way that
   they know to be closed, and no others. If an enemy would block every way even so, they give up and
   go on to their next habit.
+- A musician is seen to avoid an enemy whenever they leave a route because of one. So they are when
+  they choose a route, for any reason, and the enemies in sight make it longer than it would be, or
+  leave none where there would be one. That names the enemy in the first room that they shun on the
+  way that they'd otherwise take, and of several there, the first in the roster.
+- An enemy who costs no step isn't named, unless a route is left because of them, and nor is one
+  where closed doors would leave no way anyhow. Once a roadie is called, closed doors don't count.
+- Except on leaving a route, an enemy isn't named again while the musician goes on waiting for them
+  or going round them, even after the urn moves or they give up on one habit for the next. That ends
+  when they get to the room that they want, are sent home, or choose a route with that enemy out of
+  sight or no longer in the way. If another enemy comes to be the first in the way, they're named
+  too: at once during a wait, and on a detour when a route is next chosen.
 - A coffee drinker who sees the urn skips to that habit, unless their last coffee break ended under 4
   minutes ago. Giving up on coffee, or a quarrel on the way to it, ends a break too. A stay is counted
   from arrival, and coffee only while the urn is put down.
@@ -49,8 +59,8 @@
 - The manager passes closed doors, can't take the urn into a dressing room, and reaches a door or the
   urn from 2 tiles away in the same room. Missing a door by one tile is a step sideways toward it.
 - The player always sees where everyone is. A first chat reveals habits, and each later one a single
-  relationship. Seeing two people share a room, or one leave a route to avoid another, reveals
-  theirs too. Until the first chat, the log names nothing that a musician wants but the urn.
+  relationship. Seeing two people share a room, or one avoid another, reveals theirs too.
+  Until the first chat, the log names nothing that a musician wants but the urn.
 - The log doesn't repeat its last line, but Space still stops for news that's in the same words. It
   can't be scrolled, and has four lines on the smallest screen, so a busy chat can push out what was
   said. What was learned is still in the roster and the notebook.

@@ -16,7 +16,8 @@ pub const patience = 8m
 // How long after a coffee it takes for the sight of the urn to tempt them again.
 pub const coffee_lasts = 4m
 
-// Where one of a musician's enemies really is, whether or not that can be seen.
+// Where one of a musician's enemies really is, whether or not that can be seen. A list of them is
+// in the roster's order.
 pub data Enemy { member: Member, room: RoomId }
 
 // Something that a musician can be seen to do.
@@ -45,6 +46,8 @@ pub type Musician {
   obstacles: Obstacles = Obstacles {},
   // The rooms where they could see an enemy when they chose their route.
   shunned: List<RoomId> = [],
+  // The enemies whom they've been seen to avoid, and are still waiting for or going round.
+  avoided: List<Member> = [],
 }
 
 pub fn Musician.new(member: Member, routine: Routine, backstage: Backstage) -> Musician {
@@ -103,7 +106,7 @@ pub fn Musician.act(edit self, backstage: Backstage, enemies: [Enemy]) -> List<D
   // shorter than the step that they took and the rest of their route.
   claim if @route is some(rest) {
     taken = if @spot == old @spot { 0 } else { 1 }
-    has_lost_patience = result.last() is some(:calls_roadie(_) | :gives_up(_))
+    has_lost_patience = any deed in result { deed is :calls_roadie(_) | :gives_up(_) }
     if keeps_route(old self, self, backstage) and not has_lost_patience {
       @shunned == old @shunned
         and old @route is some(steps)
@@ -119,7 +122,7 @@ pub fn Musician.act(edit self, backstage: Backstage, enemies: [Enemy]) -> List<D
   claim @spot != old @spot
     or @spot == @goal
     or @route is none
-    or result.last() is some(:calls_roadie(_))
+    or any deed in result { deed is :calls_roadie(_) }
 
   // The harm: a roadie never opens a door that isn't on their way.
   claim every door: DoorId {
@@ -148,12 +151,16 @@ pub fn Musician.act(edit self, backstage: Backstage, enemies: [Enemy]) -> List<D
     deeds.push(:spots_urn)
   }
 
-  if @choose_route(backstage, enemies) is some(deed) { deeds.push(deed) }
+  deeds.append(@choose_route(backstage, enemies))
   @patience_left = if @route is none { @patience_left - pace } else { patience }
   if @patience_left <= 0s {
     deed = @lose_patience(backstage)
-    if deed is :calls_roadie(_) { return deeds + [deed] }
     deeds.push(deed)
+
+    // A roadie would have opened the doors on any way.
+    closed: List<DoorId> = if deed is :calls_roadie(_) { [] } else { @obstacles.doors }
+    if @blame(backstage, enemies, closed) is some(enemy) { deeds.push(:avoids(enemy)) }
+    if deed is :calls_roadie(_) { return deeds }
   }
 
   if edit @route is some(steps) and not steps.is_empty() {
@@ -161,6 +168,7 @@ pub fn Musician.act(edit self, backstage: Backstage, enemies: [Enemy]) -> List<D
     (@spot, @room) = (step.to, step.room)
   }
 
+  if @room == @wanted_room(backstage) { @avoided.clear() }
   deeds
 }
 
@@ -171,7 +179,7 @@ pub fn Musician.storm_off(edit self, backstage: Backstage) {
   @begin(0)
   @room = backstage.arena.room_for(:dressing(@member))
   @spot = backstage.arena.rooms[@room].seat(@member)
-  (@goal, @route) = (@spot, some([]))
+  (@goal, @route, @avoided) = (@spot, some([]), [])
 }
 
 pub fn Musician.next_turn(self) -> Size { (@turn + 1) % @routine.size }
@@ -264,8 +272,8 @@ fn Musician.look(self, backstage: Backstage, enemies: [Enemy]) -> Obstacles {
 
 // They keep to a route when an enemy goes out of sight, or they would turn back at the first
 // corner, but not once they see that the enemy has left. Returns what made them leave their route,
-// if it was blocked.
-fn Musician.choose_route(edit self, backstage: Backstage, enemies: [Enemy]) -> Deed? {
+// if it was blocked, and then anyone new whom they have to wait for or go round.
+fn Musician.choose_route(edit self, backstage: Backstage, enemies: [Enemy]) -> List<Deed> {
   proved require @is_placed(backstage.arena)
 
   claim @room == old @room and @is_placed(backstage.arena) and @may_go_to(backstage.arena, @goal)
@@ -275,7 +283,7 @@ fn Musician.choose_route(edit self, backstage: Backstage, enemies: [Enemy]) -> D
   }
 
   claim @goal == backstage.arena.rooms[@wanted_room(backstage)].seat(@member)
-  claim result is not some(:calls_roadie(_))
+  claim every deed in result { deed is :avoids(_) | :finds_door_closed }
   claim if keeps_route(old self, self, backstage) {
     @route == old @route and @shunned == old @shunned
   } else if @route is some(steps) {
@@ -292,21 +300,67 @@ fn Musician.choose_route(edit self, backstage: Backstage, enemies: [Enemy]) -> D
     none
   }
 
-  setback = if goal == @goal and blocked is some(step) {
-    some(reason_against(step, seen, enemies))
-  } else {
-    none
+  var deeds = List<Deed>()
+  if goal == @goal and blocked is some(step) {
+    setback = reason_against(step, seen, enemies)
+    if setback is :avoids(enemy) { @avoided.push_unique(enemy) }
+    deeds.push(setback)
   }
 
   has_news = if @route is none { seen != @obstacles } else { seen.doors != @obstacles.doors }
   has_cleared =
     @shunned.any(room => backstage.is_in_sight(@room, room) and not seen.rooms.has(room))
-  if goal != @goal or blocked is not none or has_news or has_cleared {
+  must_choose = goal != @goal or blocked is not none or has_news or has_cleared
+  if must_choose {
     (@route, @shunned) = (@find_way(backstage, goal, seen), seen.rooms)
   }
 
   (@goal, @obstacles) = (goal, seen)
-  setback
+
+  // While they wait, one enemy can take another's place with no change to the obstacles.
+  if (must_choose or @route is none) and @blame(backstage, enemies, seen.doors) is some(enemy) {
+    deeds.push(:avoids(enemy))
+  }
+
+  deeds
+}
+
+// Compares the route that they've just chosen with the one that only the `closed` doors would
+// leave. If it's worse, returns the first enemy on that way, unless they were avoiding that one
+// already.
+fn Musician.blame(edit self, backstage: Backstage, enemies: [Enemy], closed: [DoorId]) -> Member? {
+  in_sight = enemies.filter(enemy => @obstacles.rooms.has(enemy.room))
+  if in_sight.is_empty() {
+    @avoided.clear()
+    return none
+  }
+
+  direct = route.shortest(backstage.arena, @spot, @goal, Obstacles { doors: closed })
+  @avoided = @avoided.filter(
+    member => in_sight.any(
+      enemy => enemy.member == member and @is_kept_out_of(enemy.room, backstage, direct)
+    )
+  )
+
+  if not is_shorter(direct, @route) { return none }
+  step = try (try direct).first_where(each => @obstacles.rooms.has(each.room))
+  enemy = try in_sight.first_where(each => each.room == step.room)
+  if @avoided.has(enemy.member) { return none }
+  @avoided.push(enemy.member)
+  enemy.member
+}
+
+// The room is on the direct way, or they'd have a better route if it were clear.
+fn Musician.is_kept_out_of(self, room: RoomId, backstage: Backstage, direct: List<Step>?) -> Bool {
+  if direct is some(steps) and steps.any(step => step.room == room) { return true }
+  rest = Obstacles { ..@obstacles, rooms: @obstacles.rooms.filter(each => each != room) }
+  is_shorter(route.shortest(backstage.arena, @spot, @goal, rest), @route)
+}
+
+// Any route is shorter than none.
+fn is_shorter(one: List<Step>?, other: List<Step>?) -> Bool {
+  steps = one else return false
+  if other is some(longer) { steps.size < longer.size } else { true }
 }
 
 fn Musician.find_way(self, backstage: Backstage, goal: Spot, obstacles: Obstacles) -> List<Step>? {

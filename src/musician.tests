@@ -1,5 +1,5 @@
 import random
-import ./arena { Direction }
+import ./arena { Direction, Hall }
 import ./backstage { DoorState }
 
 // It has no coffee, since the urn would tempt them off any route through Catering.
@@ -338,7 +338,8 @@ test "whatever the doors and enemies do, a route is kept, or is the shortest the
       (closed, rooms) = knowledge(scene, was.room, believed)
       known = Obstacles { doors: closed.keys(), rooms }
       deeds = scene.musician.act(scene.backstage, scene.enemies)
-      goal = if deeds.last() is some(:gives_up(_)) { was.goal } else { scene.musician.goal }
+      last = deeds.last_where(deed => deed is not :avoids(_))
+      goal = if last is some(:gives_up(_)) { was.goal } else { scene.musician.goal }
       taken = scene.route_from(was.spot)
       best = route.shortest(plan, was.spot, goal, known)
       has_left =
@@ -346,10 +347,13 @@ test "whatever the doors and enemies do, a route is kept, or is the shortest the
       has_news = goal != was.goal or closed != believed or has_left
       believed = copy closed
 
-      // They're seen to be put out only if the way to the same goal is blocked.
-      is_blocked = (was.route else []).any(step => not known.allow(step))
-      expect deeds.any(deed => deed is :avoids(_) | :finds_door_closed)
-        == (is_blocked and goal == was.goal)
+      // They find a door closed only if that's what first blocks the way to the same goal.
+      blocked = (was.route else []).first_where(step => not known.allow(step))
+      is_blocked = blocked is not none
+      is_put_out = is_blocked and goal == was.goal
+      is_by_enemy = blocked is some(step) and rooms.has(step.room)
+      expect deeds.has(:finds_door_closed) == (is_put_out and not is_by_enemy)
+      if is_put_out and is_by_enemy { expect deeds.has(:avoids(3)) }
 
       is_kept = not has_news and not is_blocked and was.route is not none
       if not is_kept { shunned = copy rooms }
@@ -360,13 +364,13 @@ test "whatever the doors and enemies do, a route is kept, or is the shortest the
         waited = 0s
         if route.shortest(plan, was.spot, goal, Obstacles { rooms }) is some(way) {
           opened = way.filter_map(step => step.door).filter(door => closed.has(door))
-          expect deeds.last() == :calls_roadie(opened) and taken == way
+          expect last == :calls_roadie(opened) and taken == way
           scene.backstage.unlock(opened)
           believed.retain(door => not opened.has(door))
           roadies += 1
         } else {
           next = plan.rooms[scene.musician.wanted_room(scene.backstage)].seat(0)
-          expect deeds.last() is some(:gives_up(_)) and scene.musician.turn == was.next_turn()
+          expect last is some(:gives_up(_)) and scene.musician.turn == was.next_turn()
           expect length(taken) == length(route.shortest(plan, was.spot, next, known))
           give_ups += 1
         }
@@ -399,7 +403,8 @@ test "nobody goes a longer way than one that was clear when they last saw it" (s
     (closed, rooms) = knowledge(scene, was.room, believed)
     doubtful = doubtful.filter(room => not scene.rooms_in_sight(was.room).has(room)) + rooms
     believed = closed
-    if scene.musician.act(scene.backstage, scene.enemies).last() is some(:calls_roadie(doors)) {
+    for deed in scene.musician.act(scene.backstage, scene.enemies) {
+      :calls_roadie(doors) = deed else continue
       scene.backstage.unlock(doors)
       believed.retain(door => not doors.has(door))
     }
@@ -557,4 +562,93 @@ test "an enemy is named if they cost a musician steps or block their route, and 
   }
 
   expect waits > 50 and detours > 50 and after_giving_up > 0 and after_roadies > 0 and repeats > 50
+}
+
+// The musician is about to set off, and can see these enemies in the hall outside their door.
+fn hemmed_in(members: [Member]) -> Scene {
+  var scene = Scene.new(long_way_seed)
+  scene.backstage.set_door(scene.own_door(), :propped)
+  scene.put_outside(members)
+  scene
+}
+
+fn Scene.put_outside(edit self, members: [Member]) {
+  room = @backstage.arena.doors[@own_door()].other
+  @enemies = members.map(member => Enemy { member, room })
+}
+
+test "a long wait names each enemy once, as they come to be the first in the roster there" {
+  var scene = hemmed_in([2, 3])
+  scene.run(2m)
+  expect scene.deeds == [:sets_off(:haunt(:stage)), :avoids(2)]
+
+  // 1 comes and goes, and then 4 takes the place of 3 between two of the musician's turns.
+  crowds: List<List<Member>> = [[1, 2, 3], [2, 3], [3], [4]]
+  for crowd in crowds {
+    scene.put_outside(crowd)
+    scene.run(1m)
+  }
+
+  scene.run(patience)
+  expect scene.deeds[2..] == [:avoids(1), :avoids(3), :avoids(4), :gives_up(:haunt(:stage))]
+}
+
+test "a wait isn't told again when the urn moves, but a later wait for the same enemy is" {
+  var scene = hemmed_in([3])
+  scene.musician.routine[2].want = :coffee
+  scene.bring_urn()
+  scene.run(1m)
+  scene.carry_urn_to(scene.stage())
+  scene.run(1m)
+  expect scene.deeds == [:spots_urn, :avoids(3)]
+
+  scene.musician.storm_off(scene.backstage)
+  scene.run(1m)
+  expect scene.deeds[2..] == [:sets_off(:haunt(:stage)), :avoids(3)]
+}
+
+test "an enemy isn't named if closed doors would leave no way anyhow" {
+  var scene = hemmed_in([3])
+  for door in scene.backstage.doors_of(scene.enemies[0].room) {
+    if door != scene.own_door() { scene.backstage.set_door(door, :closed) }
+  }
+
+  scene.run(5m)
+  expect scene.musician.route is none and scene.deeds == [:sets_off(:haunt(:stage))]
+}
+
+// The musician follows the urn to the Crossover. Its only open doors lead to the halls on each
+// side, with an enemy in each, and the urn then goes from one end of the arena to the other.
+fn between_two_enemies(seed: Int) -> List<Deed> {
+  var scene = Scene.new(seed)
+  plan = copy scene.backstage.arena
+  scene.musician.routine[0].want = :coffee
+  scene.carry_urn_to(plan.room_for(:hall(:crossover)))
+  scene.run(10m)
+  for id in scene.backstage.doors_of(scene.musician.room) {
+    scene.backstage.set_door(id, if plan.joins_halls(plan.doors[id]) { :propped } else { :closed })
+  }
+
+  scene.enemies = [
+    Enemy { member: 2, room: plan.room_for(:hall(:tunnel)) },
+    Enemy { member: 3, room: plan.room_for(:hall(:gallery)) },
+  ]
+
+  for _ in 0..3 {
+    for hall in [Hall.west_hall, Hall.east_hall] {
+      scene.carry_urn_to(plan.room_for(:hall(hall)))
+      scene.run(30s)
+    }
+  }
+
+  scene.deeds
+}
+
+test "an enemy is named again only if they've been out of the way in between" {
+  // In this arena either hall would do to get to either end, so the wait is for both all along.
+  expect between_two_enemies(3) == [:avoids(2), :avoids(3)]
+
+  // In this one, each is no use for the other end.
+  expect between_two_enemies(1)
+    == [:avoids(2), :avoids(3), :avoids(2), :avoids(3), :avoids(2), :avoids(3)]
 }
