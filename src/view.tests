@@ -427,3 +427,15 @@ test "someone who sets off the long way round an enemy is seen to avoid them, on
   later = player.watch()
   expect later.contains("1:46:00") and log_on(later).last() == "Effie is on the move."
 }
+
+test "a chat's words stay on the smallest screen, with the newest of the news that followed" {
+  var player = Player.start(4)
+  screen = player.press("jhhhjjjhhhhjhhhhhj" + "t".repeat(21))
+  expect screen.contains("1:48:36")
+  expect log_on(screen) == [
+    "Kit: \"Did I ever tell you about the first tour? Well, I'll tell you again.\"",
+    "Effie is on the move.",
+    "Zed sees Effie, and won't go that way.",
+    "Effie sees Cleo, and won't go that way.",
+  ]
+}
