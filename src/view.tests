@@ -1,8 +1,9 @@
 // A Session runs the view with no terminal.
+import random
 import extra/tui { Frame }
 import ./arena { Room, Spot, room_height }
 import ./band { Group }
-import ./game { Quarrel }
+import ./game { Event, Quarrel }
 import ./rehearsal
 
 type Player { app: App, session: ui.Session }
@@ -438,4 +439,63 @@ test "a chat's words stay on the smallest screen, with the newest of the news th
     "Zed sees Effie, and won't go that way.",
     "Effie sees Cleo, and won't go that way.",
   ]
+}
+
+// Has a chat on a screen with `room` lines of log, and returns whether its news overflowed them.
+fn Player.check_chat(edit self, words: Text, room: Size) -> Bool {
+  @session.resize((79, 20 + room))
+  said_at = @app.log.size - if @app.log.last() == words { 1 } else { 0 }
+  var screen = @press("t")
+  if @app.page is :meeting(_) { screen = @press("\r") }
+  expect screen.contains(words)
+  if @app.game.is_over() {
+    expect screen.count(", with ") >= @app.game.band.feuds().size
+    return false
+  }
+
+  // The rest of the room goes to the newest news. Reading the notes or waiting changes none of it.
+  log = copy @app.log
+  is_crowded = log.size - said_at > room
+  expected = if is_crowded { [words] + log.last_items(room - 1) } else { log.last_items(room) }
+  while @app.log == log and @app.page is :arena {
+    expect log_on(@press("n\r")) == expected
+    if not is_crowded { return false }
+    _ = @press(".")
+  }
+
+  @app.close_page()
+  if @app.page is :arena { expect log_on(@screen()) == @app.log.last_items(room) }
+  is_crowded
+}
+
+// It plays at random, and tries each chat that would be busy or end the evening. A meeting cuts
+// many short, so it tries only some of the quiet ones among those.
+test "whatever happens during a chat, its words can be read until there's more news" {
+  set_time_limit(120s)
+  var crowded = 0, cut_short = 0, at_showtime = 0
+  for seed in 0..60 {
+    var player = Player.new(seed), rng = random.new(seed), action = Action.wait
+    while player.app.page is not :showtime {
+      var ahead = copy player.app.game
+      events: List<Event> = ahead.act(:talk) catch _ { [] }
+      is_cut_short = events.any(event => event.is_meeting())
+      if events.size > 3 or ahead.is_over() or (is_cut_short and seed < 5) {
+        for room in 4..=5 {
+          var trial = copy player
+          if trial.check_chat(story.tell(ahead, events[0]), room) { crowded += 1 }
+        }
+
+        if is_cut_short { cut_short += 1 } else if ahead.is_over() { at_showtime += 1 }
+      }
+
+      if action is not :walk(_) or rng.below(5) == 0 {
+        action = action_keys[rng.below(action_keys.size)].1
+      }
+
+      player.app.act(action)
+      player.app.close_page()
+    }
+  }
+
+  expect crowded > 5 and cut_short > 5 and at_showtime > 5
 }
