@@ -25,6 +25,7 @@
 6. I can reach every room of every arena, and a dressing room is its owner's alone.
 7. When an enemy in sight makes a musician wait or go the long way, I'm told who, and I'm never told
    of a feud that isn't real.
+8. I can always read what a musician has just said to me.
 
 ## Other rules
 - Any two musicians either trust each other or have a feud. At the start, trust links all five in a
@@ -62,7 +63,9 @@
   relationship. Seeing two people share a room, or one avoid another, reveals theirs too.
   Until the first chat, the log names nothing that a musician wants but the urn.
 - The log doesn't repeat its last line, but Space still stops for news that's in the same words. It
-  can't be scrolled, and has four lines on the smallest screen, so a busy chat can push out what was
-  said. What was learned is still in the roster and the notebook.
+  can't be scrolled, and has four lines on the smallest screen.
+- After a chat, and after Enter if a meeting cut it short, the log has its words and as much of the
+  newest other news as fits. The next line that's added may push them out. If the evening ends during
+  a chat, its words are shown under the stage.
 - The game is won as soon as the last feud ends. Otherwise the largest group who all trust each other
   plays the show. Nothing is saved.

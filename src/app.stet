@@ -20,6 +20,8 @@ pub type App {
   pub readonly is_watching: Bool = false,
   // What has happened, oldest first.
   pub readonly log: List<Text> = [],
+  // Where the last chat's words are in `log`, until a later action adds to it or ends the evening.
+  said_at: Size? = none,
   // Why the last action was refused, if it was.
   pub readonly warning: Text = "",
 }
@@ -49,17 +51,30 @@ fn App.play(edit self, action: Action) -> Bool {
   }
 
   @close_page()
+  told = @log.size
   for event in events {
     line = story.tell(@game, event)
     if @log.last() != line { @log.push(line) }
     match event {
       :peace(peace, room) => @page = :meeting(scenes.peace(@game, peace, room))
       :quarrel(quarrel) => @page = :meeting(scenes.quarrel(@game, quarrel))
-      :deed(_, _) | :chat(_, _) => {}
+      :chat(_, _) => @said_at = @log.size - 1
+      :deed(_, _) => {}
     }
   }
 
+  if action is not :talk and (@log.size > told or @game.is_over()) { @said_at = none }
   not events.is_empty()
+}
+
+// What a musician has just said, if nothing has been told since that chat.
+pub fn App.last_words(self) -> Str? { @log[try @said_at] }
+
+// The newest lines of the log that fit. What has just been said keeps the top row if it has to.
+pub fn App.latest_lines(self, rows: Size) -> List<Text> {
+  var lines = copy @log.last_items(rows)
+  if rows > 0 and @said_at is some(at) and at < @log.size - rows { lines[0] = @log[at] }
+  lines
 }
 
 pub fn App.toggle_watching(edit self) { (@warning, @is_watching) = ("", not @is_watching) }

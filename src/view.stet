@@ -139,7 +139,13 @@ fn meeting_page(edit app: App, scene: Scene) {
 }
 
 fn showtime_page(edit app: App) {
-  ui.canvas(height: :fixed(stage_view.rows), (edit frame) => stage_view.draw(edit frame, app.game))
+  // If the evening ended during a chat, its words take the place of the crowd's back row.
+  rows = stage_view.rows - if app.last_words() is none { 0 } else { 1 }
+  ui.canvas(height: :fixed(rows), (edit frame) => stage_view.draw(edit frame, app.game))
+  if app.last_words() is some(words) {
+    ui.styled_text(palette.with_names(app.game.cast, words, palette.plain), wraps: false)
+  }
+
   scene_panel(app.game.cast, scenes.showtime(app.game))
   key_line([("r", "try seed {app.seed} again"), ("b", "another band"), ("q", "quit")])
   if ui.is_pressed(:char('r')) { app.try_again() }
@@ -215,7 +221,7 @@ fn roster_line(game: Game, who: Musician) {
 // The latest lines that fit, with the newest at the bottom.
 fn log(app: App) {
   ui.canvas((edit frame) => {
-    lines = app.log.last_items(frame.rows)
+    lines = app.latest_lines(frame.rows)
     for at, line in lines {
       style = if at == lines.size - 1 { palette.plain } else { palette.faint }
       frame.put_row(0, frame.rows - lines.size + at, palette.with_names(app.game.cast, line, style))

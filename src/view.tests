@@ -499,3 +499,15 @@ test "whatever happens during a chat, its words can be read until there's more n
 
   expect crowded > 5 and cut_short > 5 and at_showtime > 5
 }
+
+test "words that were said before the last action aren't repeated at showtime" {
+  var player = Player.new(8)
+  while not player.app.game.is_over() {
+    player.app.act(if player.app.game.time_left > 30s { :talk } else { :wait })
+    if not player.app.warning.is_empty() { player.app.act(:wait) }
+    player.app.close_page()
+  }
+
+  words = copy player.app.log.last() else panic("there was a chat")
+  expect words.contains("first tour") and not player.screen().contains(words)
+}
