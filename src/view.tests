@@ -511,3 +511,12 @@ test "words that were said before the last action aren't repeated at showtime" {
   words = copy player.app.log.last() else panic("there was a chat")
   expect words.contains("first tour") and not player.screen().contains(words)
 }
+
+test "the urn tempts a musician again four minutes after their coffee break, and no sooner" {
+  var player = Player.start(35)
+  for time in ["1:54:00", "1:53:00", "1:50:00", "1:48:30", "1:48:00", "1:44:30"] {
+    expect player.watch().lines()[0].ends_with(time)
+  }
+
+  expect log_on(player.screen()).last() == "Finn spots the urn, and has to have a coffee."
+}
