@@ -652,3 +652,43 @@ test "an enemy is named again only if they've been out of the way in between" {
   expect between_two_enemies(1)
     == [:avoids(2), :avoids(3), :avoids(2), :avoids(3), :avoids(2), :avoids(3)]
 }
+
+test "however a coffee break ends, the urn tempts from the fortieth turn after it" {
+  var on_time = Map<Text, Int>()
+  for seed in 0..40 {
+    var scene = Scene.new(seed), rng = random.new(seed)
+    scene.musician.routine[0].stay = 6m
+    scene.musician.routine[2].want = :coffee
+    for door in 0..scene.backstage.doors.size { scene.backstage.set_door(door, :propped) }
+
+    // How long ago the last break ended, in their own turns, and how.
+    var since = 1h, ending = ""
+    for turn in 0..1200 {
+      while turn % 200 < 100 and rng.below(3) == 0 { scene.stir(edit rng) }
+      if rng.below(200) == 0 {
+        if scene.musician.want() is :coffee { (since, ending) = (0s, "quarrel") }
+        scene.musician.storm_off(scene.backstage)
+      }
+
+      // The manager often brings the urn back into sight just before the time is up.
+      outside = scene.backstage.arena.doors[scene.own_door()].other
+      if since == 3m and scene.musician.want() is :own_room { scene.carry_urn_to(outside) }
+      if scene.backstage.urn is :carried and rng.below(4) == 0 { scene.backstage.toggle_urn() }
+
+      was = copy scene.musician
+      deeds = scene.musician.act(scene.backstage, scene.enemies)
+      since += 6s
+      if was.want() is :coffee and deeds.any(deed => deed is :sets_off(_)) {
+        (since, ending) = (0s, "finished")
+      }
+
+      wants_it_already = was.want() is :coffee or deeds.has(:sets_off(:coffee))
+      can_see_urn = scene.rooms_in_sight(was.room).has(scene.backstage.urn_room())
+      expect deeds.has(:spots_urn) == (since >= 4m and can_see_urn and not wants_it_already)
+      if deeds.has(:spots_urn) and since == 4m { on_time.increment(ending) }
+      if deeds.has(:gives_up(:coffee)) { (since, ending) = (0s, "gave up") }
+    }
+  }
+
+  expect on_time.size == 3
+}
