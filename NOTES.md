@@ -26,6 +26,7 @@
 7. When an enemy in sight makes a musician wait or go the long way, I'm told who, and I'm never told
    of a feud that isn't real.
 8. I can always read what a musician has just said to me.
+9. The urn tempts nobody sooner than four minutes after their last coffee break.
 
 ## Other rules
 - Any two musicians either trust each other or have a feud. At the start, trust links all five in a
@@ -52,8 +53,8 @@
   sight or no longer in the way. If another enemy comes to be the first in the way, they're named
   too: at once during a wait, and on a detour when a route is next chosen.
 - A coffee drinker who sees the urn skips to that habit, unless their last coffee break ended under 4
-  minutes ago. Giving up on coffee, or a quarrel on the way to it, ends a break too. A stay is counted
-  from arrival, and coffee only while the urn is put down.
+  minutes ago, which is 40 of their own turns. Giving up on coffee, or a quarrel on the way to it, ends
+  a break too. A stay is counted from arrival, and coffee only while the urn is put down.
 - A musician's waits are counted in their own turns, so they stop for a quarrel and for their chat.
 - The manager's step takes 3 seconds, or 6 with the urn, and a musician's takes 6. A chat takes 30. An
   action that's refused takes none.

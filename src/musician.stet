@@ -136,6 +136,9 @@ pub fn Musician.act(edit self, backstage: Backstage, enemies: [Enemy]) -> List<D
     if @room != old @room and backstage.is_in_sight(old @room, enemy.room) { @room != enemy.room }
   }
 
+  // This comes first, so that the turn in which a coffee break ends doesn't count toward it.
+  @sated_for = max(@sated_for - pace, 0s)
+
   var deeds = List<Deed>()
   if @is_content(backstage) {
     @stay_left -= pace
@@ -145,7 +148,6 @@ pub fn Musician.act(edit self, backstage: Backstage, enemies: [Enemy]) -> List<D
     }
   }
 
-  @sated_for = max(@sated_for - pace, 0s)
   if @temptation(backstage) is some(turn) {
     @begin(turn)
     deeds.push(:spots_urn)

@@ -176,7 +176,7 @@ test "the urn tempts through a propped door, and is followed until it's put down
 
   // It's still in sight of the dressing room, but they've only just had a cup.
   scene.musician.stay_left = 1h
-  scene.run(coffee_lasts - pace * 2)
+  scene.run(4m - pace)
   expect scene.musician.want() is :own_room
   scene.run(pace)
   expect scene.musician.want() is :coffee
