@@ -1,19 +1,7 @@
 # Notes
 
 ## Open questions
-- **Does every peace have to unlock a feud that was locked?** That can't hold to the end, since with
-  two feuds left both already have a go-between. Here a peace turns a feud into trust, so that each
-  of the pair can vouch for the other. Half of the feuds start with no go-between, and the first
-  peace always gives one of them one. The second may unlock nothing: if trust runs A-B-C-D-E, then
-  after B and D make up, a peace between A and C leaves A and E without a go-between.
-- **Is the route chosen afresh at every step?** No. Someone who turned away from an enemy would turn
-  back as soon as the enemy was out of sight. A route is the shortest when it's chosen, and is kept
-  until it's blocked, the goal moves, the musician learns that a door was closed or opened, or they
-  see that an enemy has left a room that they were avoiding.
-- **Should a musician remember an enemy who's out of sight?** Only for the route that they're on. So
-  now and then someone turns back and forth between two enemies, and never loses patience.
-- **Does "an order that works" include the arena and the clock?** It's taken to. An evening is offered
-  only if it can be won from its start with 45 minutes to spare, and isn't won by doing nothing.
+None.
 
 ## Rules that must always hold
 1. A feud ends only when the pair meet with someone they both trust, and a peace is never undone.
@@ -31,6 +19,10 @@
 ## Other rules
 - Any two musicians either trust each other or have a feud. At the start, trust links all five in a
   chain, in a random order, and the other six pairs have feuds.
+- A peace turns a feud into trust, so that each of the pair can vouch for the other. There is always a
+  next peace to make, but a peace needn't unlock a new feud.
+- An order that works includes the arena and the clock. An evening is offered only if it can be won
+  from its start with 45 minutes to spare, and isn't won by doing nothing.
 - Those in one room are at a meeting, and a hall is a room. The manager doesn't count as present.
 - A meeting is held each time someone comes in, so the go-between has to be there before the second
   of the pair. Musicians move one at a time, in the roster's order.
@@ -38,9 +30,14 @@
   dressing room, whatever doors are closed, and they start their routine again. The rest stand still.
 - A musician sees their own room, the rooms behind its propped doors, and the doors of all those.
   They know the floor plan and where the urn is, and remember each door as they last saw it.
-- With no route, a musician waits for 8 minutes. Then a roadie opens the doors on their way that
-  they know to be closed, and no others. If an enemy would block every way even so, they give up and
-  go on to their next habit.
+- A route is the shortest when it's chosen. It's kept until it's blocked, the goal moves, the musician
+  learns that a door was closed or opened, or they see that an enemy has left a room that they were
+  avoiding.
+- A musician remembers an unseen enemy only for the route that they're on. So now and then someone
+  turns back and forth between two enemies, and never loses patience.
+- With no route, a musician waits for 8 minutes, counting the turn in which they find that there's
+  none. Then a roadie opens the doors on their way that they know to be closed, and no others. If an
+  enemy would block every way even so, they give up and go on to their next habit.
 - A musician is seen to avoid an enemy whenever they leave a route because of one. So they are when
   they choose a route, for any reason, and the enemies in sight make it longer than it would be, or
   leave none where there would be one. That names the enemy in the first room that they shun on the
