@@ -50,6 +50,8 @@ These hold for each turn that a musician takes. That they get their turns is onl
   one, given what they know, and are left without a route only if there's none. What they want, and
   when their patience runs out, is only tested.
 - A roadie opens no door that isn't on their route.
+- The urn doesn't tempt them until four minutes of their own turns after a coffee break, however it
+  ended. That it does tempt them then is only tested.
 
 And apart from any evening:
 - Every band, after any meetings at all, has an order of meetings that ends all of its feuds. This is

@@ -136,6 +136,12 @@ pub fn Musician.act(edit self, backstage: Backstage, enemies: [Enemy]) -> List<D
     if @room != old @room and backstage.is_in_sight(old @room, enemy.room) { @room != enemy.room }
   }
 
+  // The end of a coffee break starts four minutes, which run down by no more than a turn at a time.
+  // The urn tempts them only once those are up.
+  claim if old @want() is :coffee and @turn != old @turn { @sated_for == 4m }
+  claim @sated_for == 4m or @sated_for >= old @sated_for - 6s
+  claim if result.has(:spots_urn) { old @sated_for <= 6s and old @want() is not :coffee }
+
   // This comes first, so that the turn in which a coffee break ends doesn't count toward it.
   @sated_for = max(@sated_for - pace, 0s)
 
@@ -177,6 +183,7 @@ pub fn Musician.act(edit self, backstage: Backstage, enemies: [Enemy]) -> List<D
 // After a quarrel they go straight to their own room, and start their routine again.
 pub fn Musician.storm_off(edit self, backstage: Backstage) {
   claim @member == old @member and @is_placed(backstage.arena) and @is_home(backstage.arena)
+  claim @sated_for == if old @want() is :coffee { 4m } else { old @sated_for }
 
   @begin(0)
   @room = backstage.arena.room_for(:dressing(@member))
