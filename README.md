@@ -50,6 +50,10 @@ These hold for each turn that a musician takes. That they get their turns is onl
   one, given what they know, and are left without a route only if there's none. What they want, and
   when their patience runs out, is only tested.
 - A roadie opens no door that isn't on their route.
+- If enemies leave them no route, or make the one that they choose longer, they're seen to avoid an
+  enemy in sight, or have been since they last walked into a room that they wanted. They're never seen
+  to avoid someone out of sight. Which enemy is named, that it's said just once, and that an enemy who
+  is no hindrance isn't named, are only tested.
 - The urn doesn't tempt them until four minutes of their own turns after a coffee break, however it
   ended. That it does tempt them then is only tested.
 

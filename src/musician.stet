@@ -3,7 +3,7 @@ part musician_rules
 
 import ./arena { Arena, DoorId, RoomId, Spot, Step }
 import ./backstage { Backstage }
-import ./band { Member }
+import ./band { Member, band_size }
 import ./habits { Habit, Routine, Want }
 import ./route { Obstacles, has_way, is_cut_off, is_shortest, is_walk }
 
@@ -136,6 +136,25 @@ pub fn Musician.act(edit self, backstage: Backstage, enemies: [Enemy]) -> List<D
     if @room != old @room and backstage.is_in_sight(old @room, enemy.room) { @room != enemy.room }
   }
 
+  // Whoever they're seen to avoid is an enemy whom they can see.
+  claim every deed in result {
+    if deed is :avoids(member) { is_seen(member, enemies, @obstacles) }
+  }
+
+  // The harm: if they wait, or choose a longer way than the doors alone would leave, then an enemy
+  // in sight is named, now or earlier in the same wait or detour.
+  claim if @route is none or not keeps_route(old self, self, backstage) {
+    has_roadie = any deed in result { deed is :calls_roadie(_) }
+    closed = if has_roadie { Obstacles {} } else { Obstacles { doors: @obstacles.doors } }
+    is_unbeaten(backstage.arena, old @spot, self, closed) or any member in 0..band_size {
+      is_seen(member, enemies, @obstacles)
+        and (result.has(:avoids(member)) or (old @avoided).has(member))
+    }
+  }
+
+  claim every member in @avoided { result.has(:avoids(member)) or (old @avoided).has(member) }
+  claim if @room != old @room and @room == @wanted_room(backstage) { @avoided.is_empty() }
+
   // The end of a coffee break starts four minutes, which run down by no more than a turn at a time.
   // The urn tempts them only once those are up.
   claim if old @want() is :coffee and @turn != old @turn { @sated_for == 4m }
@@ -166,7 +185,7 @@ pub fn Musician.act(edit self, backstage: Backstage, enemies: [Enemy]) -> List<D
     deeds.push(deed)
 
     // A roadie would have opened the doors on any way.
-    closed: List<DoorId> = if deed is :calls_roadie(_) { [] } else { @obstacles.doors }
+    closed = if deed is :calls_roadie(_) { Obstacles {} } else { @closed_doors() }
     if @blame(backstage, enemies, closed) is some(enemy) { deeds.push(:avoids(enemy)) }
     if deed is :calls_roadie(_) { return deeds }
   }
@@ -212,10 +231,11 @@ fn Musician.lose_patience(edit self, backstage: Backstage) -> Deed {
 
   claim @is_placed(backstage.arena)
   claim @spot == old @spot and @obstacles.rooms == old @obstacles.rooms
-  claim @shunned == @obstacles.rooms
+  claim @shunned == @obstacles.rooms and @avoided == old @avoided
   claim if result is :calls_roadie(doors) {
     @route is some(steps)
       and is_shortest(backstage.arena, @spot, @goal, @obstacles, steps)
+      and is_shortest(backstage.arena, @spot, @goal, Obstacles { rooms: @obstacles.rooms }, steps)
       and @goal == old @goal
       and @turn == old @turn
       and (every door in doors {
@@ -292,7 +312,13 @@ fn Musician.choose_route(edit self, backstage: Backstage, enemies: [Enemy]) -> L
   }
 
   claim @goal == backstage.arena.rooms[@wanted_room(backstage)].seat(@member)
-  claim every deed in result { deed is :avoids(_) | :finds_door_closed }
+  claim every deed in result {
+    deed is :finds_door_closed or (deed is :avoids(member) and is_seen(member, enemies, @obstacles))
+  }
+
+  claim every member in @avoided { result.has(:avoids(member)) or (old @avoided).has(member) }
+  claim keeps_route(old self, self, backstage)
+    or is_delay_explained(self, backstage.arena, enemies, Obstacles { doors: @obstacles.doors })
   claim if keeps_route(old self, self, backstage) {
     @route == old @route and @shunned == old @shunned
   } else if @route is some(steps) {
@@ -327,7 +353,8 @@ fn Musician.choose_route(edit self, backstage: Backstage, enemies: [Enemy]) -> L
   (@goal, @obstacles) = (goal, seen)
 
   // While they wait, one enemy can take another's place with no change to the obstacles.
-  if (must_choose or @route is none) and @blame(backstage, enemies, seen.doors) is some(enemy) {
+  if (must_choose or @route is none)
+      and @blame(backstage, enemies, @closed_doors()) is some(enemy) {
     deeds.push(:avoids(enemy))
   }
 
@@ -337,27 +364,46 @@ fn Musician.choose_route(edit self, backstage: Backstage, enemies: [Enemy]) -> L
 // Compares the route that they've just chosen with the one that only the `closed` doors would
 // leave. If it's worse, returns the first enemy on that way, unless they were avoiding that one
 // already.
-fn Musician.blame(edit self, backstage: Backstage, enemies: [Enemy], closed: [DoorId]) -> Member? {
-  in_sight = enemies.filter(enemy => @obstacles.rooms.has(enemy.room))
-  if in_sight.is_empty() {
+fn Musician.blame(edit self, backstage: Backstage, enemies: [Enemy], closed: Obstacles) -> Member? {
+  proved require every room in @obstacles.rooms {
+    any enemy in enemies { enemy.room == room }
+  }
+
+  proved require closed.rooms.is_empty()
+    and is_unbeaten(backstage.arena, @spot, self, Obstacles { ..closed, rooms: @obstacles.rooms })
+
+  claim identical(self, Musician { ..old self, avoided: @avoided })
+  claim if result is some(member) { is_seen(member, enemies, @obstacles) }
+  claim every member in @avoided { result == member or (old @avoided).has(member) }
+  claim is_delay_explained(self, backstage.arena, enemies, closed)
+
+  if @obstacles.rooms.is_empty() {
     @avoided.clear()
     return none
   }
 
-  direct = route.shortest(backstage.arena, @spot, @goal, Obstacles { doors: closed })
+  in_sight = enemies.filter(enemy => @obstacles.rooms.has(enemy.room))
+  direct = route.shortest(backstage.arena, @spot, @goal, closed)
   @avoided = @avoided.filter(
     member => in_sight.any(
       enemy => enemy.member == member and @is_kept_out_of(enemy.room, backstage, direct)
     )
   )
 
+  steps = try direct
+  spec known = Obstacles { ..closed, rooms: @obstacles.rooms }
+  spec most = if @route is some(own) { own.size - 1 } else { steps.size }
+  proof route.detour_has_a_cause(backstage.arena, @spot, @goal, closed, known, steps, most)
+
   if not is_shorter(direct, @route) { return none }
-  step = try (try direct).first_where(each => @obstacles.rooms.has(each.room))
+  step = try steps.first_where(each => @obstacles.rooms.has(each.room))
   enemy = try in_sight.first_where(each => each.room == step.room)
   if @avoided.has(enemy.member) { return none }
   @avoided.push(enemy.member)
   enemy.member
 }
+
+fn Musician.closed_doors(self) -> Obstacles { Obstacles { doors: @obstacles.doors } }
 
 // The room is on the direct way, or they'd have a better route if it were clear.
 fn Musician.is_kept_out_of(self, room: RoomId, backstage: Backstage, direct: List<Step>?) -> Bool {

@@ -57,3 +57,26 @@ spec fn keeps_route(was: Musician, now: Musician, backstage: Backstage) -> Bool 
     and was.route is some(steps)
     and every step in steps { now.obstacles.allow(step) }
 }
+
+spec fn is_seen(member: Member, enemies: [Enemy], known: Obstacles) -> Bool {
+  any enemy in enemies { enemy.member == member and known.rooms.has(enemy.room) }
+}
+
+// Given these obstacles, there's no shorter way from `from` than the step that they've taken, if
+// any, and the rest of their route. If they have no route, there's no way at all.
+spec fn is_unbeaten(plan: Arena, from: Spot, who: Musician, obstacles: Obstacles) -> Bool {
+  rest = who.route else return is_cut_off(plan, from, who.goal, obstacles)
+  taken = if who.spot == from { 0 } else { 1 }
+  not has_way(plan, from, who.goal, obstacles, taken + rest.size - 1)
+}
+
+// Either the closed doors account for their route, or they've been seen to avoid someone in sight.
+spec fn is_delay_explained(
+  who: Musician,
+  plan: Arena,
+  enemies: [Enemy],
+  closed: Obstacles,
+) -> Bool {
+  is_unbeaten(plan, who.spot, who, closed)
+    or any member in who.avoided { is_seen(member, enemies, who.obstacles) }
+}

@@ -196,3 +196,54 @@ pub proof fn obstacles_never_help(
     }
   }
 }
+
+proof fn more_steps_never_hurt(
+  plan: Arena,
+  from: Spot,
+  goal: Spot,
+  obstacles: Obstacles,
+  fewer: Int,
+  more: Int,
+) {
+  require fewer <= more
+  decreases fewer
+
+  claim if has_way(plan, from, goal, obstacles, fewer) {
+    has_way(plan, from, goal, obstacles, more)
+  }
+
+  if fewer > 0 {
+    prove every next: Spot {
+      if has_way(plan, next, goal, obstacles, fewer - 1) {
+        has_way(plan, next, goal, obstacles, more - 1)
+      }
+    } by {
+      more_steps_never_hurt(plan, next, goal, obstacles, fewer - 1, more - 1)
+    }
+  }
+}
+
+// If `more` obstacles leave no way of `most` steps where `fewer` leave one, then the shortest is
+// within that many, and one of them is on it.
+pub proof fn detour_has_a_cause(
+  plan: Arena,
+  start: Spot,
+  goal: Spot,
+  fewer: Obstacles,
+  more: Obstacles,
+  direct: [Step],
+  most: Int,
+) {
+  require is_shortest(plan, start, goal, fewer, direct)
+
+  claim if has_way(plan, start, goal, fewer, most) { direct.size <= most }
+  claim if direct.size <= most and not has_way(plan, start, goal, more, most) {
+    any step in direct { not more.allow(step) }
+  }
+
+  if most < direct.size {
+    more_steps_never_hurt(plan, start, goal, fewer, most, direct.size - 1)
+  } else if every step in direct { more.allow(step) } {
+    walk_is_a_way(plan, start, goal, more, direct, most)
+  }
+}
