@@ -38,6 +38,7 @@ These hold for every game and every action, at `Game.act`, which the keys call.
   closed door. The exception is that those with an enemy at a quarrel are put back in their rooms.
 - A door changes only when the manager works it, or a roadie opens it. That the manager's door ends
   up as they asked is only tested.
+- A musician is never seen to avoid a friend.
 - No meeting happens in a room whose doors are all propped or closed.
 - The manager is never in a wall, the urn is never in a dressing room, and the clock never passes
   zero. An action that's refused changes nothing.
@@ -78,7 +79,7 @@ the code, such as which tile is next to which and whether an obstacle bars a ste
 - Every room can be reached, and there's a way round each door between halls.
 - Which actions are allowed, how long each takes, and what the manager can reach.
 - Habits, the pull of the urn, patience, what the manager learns, and who plays the show.
-- The keys, the words and the screen.
+- The keys, the words and the screen, including that a chat's words can be read.
 
 Tests also check the proved rules in their own way: routes against a slow, plain search, a musician
 against a model of what they know, and whole evenings a tick at a time.

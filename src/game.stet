@@ -89,6 +89,9 @@ pub fn Game.act(edit self, action: Action) -> List<Event> {
   // The harm: no meeting happens in a room whose doors are all propped or closed.
   claim if succeeds { is_surprise(@backstage, result.last()) }
 
+  // The harm: nobody is seen to avoid a friend.
+  claim if succeeds { avoids_only_enemies(old @band, result) }
+
   // The harm: a friendship is never lost, and a feud never ends without a go-between in the room.
   claim every a in 0..band_size {
     every b in 0..band_size {
@@ -126,6 +129,7 @@ fn Game.talk(edit self) -> List<Event> {
   claim if succeeds { have_walked(old self, self, result.last(), 5) }
   claim if succeeds { only_roadies_worked(old @backstage, @backstage, result) }
   claim if succeeds { is_surprise(@backstage, result.last()) }
+  claim if succeeds { avoids_only_enemies(old @band, result) }
 
   here = @musicians.filter(each => each.room == @backstage.manager_room())
   nearest =
@@ -141,12 +145,14 @@ fn Game.pass(edit self, time: Duration, held: Member? = none) -> List<Event> {
   claim is_meeting_right(old @band, self, result.last()) and is_surprise(@backstage, result.last())
   claim have_walked(old self, self, result.last(), (time / tick + 1) / 2)
   claim only_roadies_worked(old @backstage, @backstage, result)
+  claim avoids_only_enemies(old @band, result)
 
   var events = List<Event>()
   spec var turns = 0
   for ticks in 0..time / tick {
     invariant @band == old @band and every event in events { not event.is_meeting() }
     invariant only_roadies_worked(old @backstage, @backstage, events) and @time_left > 0s
+    invariant avoids_only_enemies(@band, events)
 
     // The musicians get a turn on every other tick, and take one step in it at most.
     invariant have_walked(old self, self, none, turns) and turns >= 0
@@ -178,6 +184,7 @@ fn Game.move_musicians(edit self, held: Member?, edit events: List<Event>) -> Ev
   claim has_only_deeds_added(old events, events)
     and only_roadies_worked(old @backstage, @backstage, events)
   claim if result is some(event) { event.is_meeting() } else { @time_left == old @time_left }
+  claim if avoids_only_enemies(old @band, old events) { avoids_only_enemies(old @band, events) }
 
   for member in 0..band_size {
     invariant every other in 0..band_size { has_stepped(old self, self, none, other) }
@@ -210,6 +217,7 @@ fn Game.move(edit self, member: Member, edit events: List<Event>) -> Event? {
   claim has_only_deeds_added(old events, events)
     and only_roadies_worked(old @backstage, @backstage, events)
   claim if result is some(event) { event.is_meeting() } else { @time_left == old @time_left }
+  claim if avoids_only_enemies(old @band, old events) { avoids_only_enemies(old @band, events) }
 
   from = @musicians[member].room
   enemies = @enemies_of(member)
@@ -259,6 +267,9 @@ fn carry_out(
 ) {
   claim has_only_deeds_added(old events, events)
   claim only_roadies_worked(old backstage, backstage, events)
+  claim every event in events[(old events).size..] {
+    event is :deed(who, deed) and who == member and deeds.has(deed)
+  }
 
   for deed in deeds {
     if deed is :calls_roadie(doors) { backstage.unlock(doors) }

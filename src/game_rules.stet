@@ -96,3 +96,9 @@ spec fn only_roadies_worked(before: Backstage, now: Backstage, events: [Event]) 
 spec fn has_only_deeds_added(before: [Event], now: [Event]) -> Bool {
   before.is_prefix_of(now) and every at in before.size..now.size { now[at] is :deed(_, _) }
 }
+
+spec fn avoids_only_enemies(band: Band, events: [Event]) -> Bool {
+  every event in events {
+    if event is :deed(member, :avoids(other)) { not band.trusts(member, other) }
+  }
+}
