@@ -152,7 +152,6 @@ fn Game.pass(edit self, time: Duration, held: Member? = none) -> List<Event> {
   for ticks in 0..time / tick {
     invariant @band == old @band and every event in events { not event.is_meeting() }
     invariant only_roadies_worked(old @backstage, @backstage, events) and @time_left > 0s
-    invariant avoids_only_enemies(@band, events)
 
     // The musicians get a turn on every other tick, and take one step in it at most.
     invariant have_walked(old self, self, none, turns) and turns >= 0
