@@ -38,9 +38,9 @@ None.
 - With no route, a musician waits for 8 minutes, counting the turn in which they find that there's
   none. Then a roadie opens the doors on their way that they know to be closed, and no others. If an
   enemy would block every way even so, they give up and go on to their next habit.
-- A musician is seen to avoid an enemy whenever they leave a route because of one. So they are when
-  they choose a route, for any reason, and the enemies in sight make it longer than it would be, or
-  leave none where there would be one. That names the enemy in the first room that they shun on the
+- The log names an enemy whenever a musician leaves a route because of them. It also names one when a
+  musician chooses a route, for any reason, and the enemies in sight make it longer than it would be,
+  or leave none where there would be one. That's the enemy in the first room that they shun on the
   way that they'd otherwise take, and of several there, the first in the roster.
 - An enemy who costs no step isn't named, unless a route is left because of them, and nor is one
   where closed doors would leave no way anyhow. Once a roadie is called, closed doors don't count.
@@ -58,8 +58,8 @@ None.
 - The manager passes closed doors, can't take the urn into a dressing room, and reaches a door or the
   urn from 2 tiles away in the same room. Missing a door by one tile is a step sideways toward it.
 - The player always sees where everyone is. A first chat reveals habits, and each later one a single
-  relationship. Seeing two people share a room, or one avoid another, reveals theirs too.
-  Until the first chat, the log names nothing that a musician wants but the urn.
+  relationship. Seeing two people share a room, or one avoid another, reveals theirs too. Until the
+  first chat, the log names nothing that a musician wants but the urn.
 - The log doesn't repeat its last line, but Space still stops for news that's in the same words. It
   can't be scrolled, and has four lines on the smallest screen.
 - After a chat, and after Enter if a meeting cut it short, the log has its words and as much of the
