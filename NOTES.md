@@ -15,6 +15,10 @@ None.
    of a feud that isn't real.
 8. I can always read what a musician has just said to me.
 9. The urn tempts nobody sooner than four minutes after their last coffee break.
+10. Once a musician is in the room that they promised, they stay the full 15 minutes, unless I let
+    them go or send them elsewhere, or a quarrel sends them home.
+11. Nobody does me a favour that they don't owe, so I get five, and at most one more for each peace.
+12. A promise never takes anyone through a closed door, or in on an enemy whom they can see.
 
 ## Other rules
 - Any two musicians either trust each other or have a feud. At the start, trust links all five in a
@@ -50,14 +54,32 @@ None.
   sight or no longer in the way. If another enemy comes to be the first in the way, they're named
   too: at once during a wait, and on a detour when a route is next chosen.
 - A coffee drinker who sees the urn skips to that habit, unless their last coffee break ended under 4
-  minutes ago, which is 40 of their own turns. Giving up on coffee, or a quarrel on the way to it, ends
-  a break too. A stay is counted from arrival, and coffee only while the urn is put down.
+  minutes ago, which is 40 of their own turns, or they have a promise to keep. Giving up on coffee, a
+  quarrel on the way to it, or making a promise ends a break too. A stay is counted from arrival, and
+  coffee only while the urn is put down.
 - A musician's waits are counted in their own turns, so they stop for a quarrel and for their chat.
+- Each musician starts owing me one favour, and never owes more. After a peace, the go-between whom
+  the log thanks owes me one again, even if the peace cuts short the chat in which I spent theirs.
+- I ask the musician whom I'd talk to. It's refused if nobody's there, or else if we haven't chatted,
+  or else if they owe no favour and have no promise to keep.
+- The list offers the seven rooms that aren't halls or dressing rooms, in the map's reading order, if
+  they owe a favour, and letting them go if they have a promise. It stops the clock, which stays
+  stopped if I cancel. Only its own keys work while it's open.
+- A choice takes effect at once, and is a chat in which they tell me nothing new. Choosing a room
+  spends the favour, and replaces any promise with fresh time and patience, even for the same room.
+- A musician with a promise drops their habit, goes to the room as they would for a habit, and stays
+  for 15 minutes. The log says when they walk in, but not if they were there already.
+- Someone whom I ask or let go chooses their route in their first turn after the chat, and until then
+  isn't shown to have one or to be cut off. If they were bound for that room already, their goal
+  hasn't moved, so they keep their route, or their wait.
+- A promise ends when the stay is up, they give up on the way or I let them go, and they then take up
+  the habit after the one that they dropped. It also ends if a quarrel sends them home. I never get
+  that favour back.
 - The manager's step takes 3 seconds, or 6 with the urn, and a musician's takes 6. A chat takes 30. An
   action that's refused takes none.
 - The manager passes closed doors, can't take the urn into a dressing room, and reaches a door or the
   urn from 2 tiles away in the same room. Missing a door by one tile is a step sideways toward it.
-- The player always sees where everyone is. A first chat reveals habits, and each later one a single
+- The player always sees where everyone is. A first chat reveals habits, and each later talk a single
   relationship. Seeing two people share a room, or one avoid another, reveals theirs too. Until the
   first chat, the log names nothing that a musician wants but the urn.
 - The log doesn't repeat its last line, but Space still stops for news that's in the same words. It
