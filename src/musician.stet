@@ -1,7 +1,7 @@
 // What one musician wants, what they know, and which way they go.
 part musician_rules
 
-import ./arena { Arena, DoorId, RoomId, Spot, Step }
+import ./arena { Arena, DoorId, Haunt, RoomId, Spot, Step }
 import ./backstage { Backstage }
 import ./band { Member, band_size }
 import ./habits { Habit, Routine, Want }
@@ -16,6 +16,9 @@ pub const patience = 8m
 // How long after a coffee it takes for the sight of the urn to tempt them again.
 pub const coffee_lasts = 4m
 
+// How long they stay in a room where they've promised to wait.
+pub const promised_stay = 15m
+
 // Where one of a musician's enemies really is, whether or not that can be seen. A list of them is
 // in the roster's order.
 pub data Enemy { member: Member, room: RoomId }
@@ -28,12 +31,16 @@ pub type Deed =
   | finds_door_closed
   | calls_roadie(List<DoorId>)  // They want these doors opened.
   | gives_up(Want)
+  | arrives(Haunt)  // They walk into the room that they promised.
 
 pub type Musician {
   pub readonly member: Member,
   pub readonly routine: Routine,
-  // The position in `routine` of what they want now.
+  // The position in `routine` of what they want now, or of the habit that they dropped for a
+  // promise.
   pub readonly turn: Size = 0,
+  // Where they've promised to wait.
+  pub readonly promise: Haunt? = none,
   pub readonly stay_left: Duration,
   pub readonly spot: Spot,
   pub readonly room: RoomId,
@@ -60,7 +67,9 @@ pub fn Musician.new(member: Member, routine: Routine, backstage: Backstage) -> M
   Musician { member, routine, stay_left: routine[0].stay, spot, room, goal: spot }
 }
 
-pub fn Musician.want(self) -> Want { @routine[@turn].want }
+pub fn Musician.want(self) -> Want {
+  if @promise is some(haunt) { :haunt(haunt) } else { @routine[@turn].want }
+}
 
 pub fn Musician.drinks_coffee(self) -> Bool { @routine.any(habit => habit.want is :coffee) }
 
@@ -192,6 +201,10 @@ pub fn Musician.act(edit self, backstage: Backstage, enemies: [Enemy]) -> List<D
 
   if edit @route is some(steps) and not steps.is_empty() {
     step = steps.remove(0)
+    if @promise is some(haunt) and step.room != @room and step.room == @wanted_room(backstage) {
+      deeds.push(:arrives(haunt))
+    }
+
     (@spot, @room) = (step.to, step.room)
   }
 
@@ -210,16 +223,42 @@ pub fn Musician.storm_off(edit self, backstage: Backstage) {
   (@goal, @route, @avoided) = (@spot, some([]), [])
 }
 
+// They drop their habit, or an earlier promise, to go and wait in that room.
+pub fn Musician.promise_to_wait(edit self, haunt: Haunt, backstage: Backstage) {
+  @drop_want()
+  (@promise, @stay_left) = (haunt, promised_stay)
+  @drop_stale_route(backstage)
+}
+
+// They take up the habit after the one that they dropped for their promise.
+pub fn Musician.let_go(edit self, backstage: Backstage) {
+  @begin(@next_turn())
+  @drop_stale_route(backstage)
+}
+
+// They won't choose a route until their next turn, and mustn't seem to be on the old one meanwhile,
+// or to be cut off from a room that they haven't tried for.
+fn Musician.drop_stale_route(edit self, backstage: Backstage) {
+  goal = backstage.arena.rooms[@wanted_room(backstage)].seat(@member)
+  if goal != @goal { (@goal, @route) = (@spot, some([])) }
+}
+
 pub fn Musician.next_turn(self) -> Size { (@turn + 1) % @routine.size }
 
 fn Musician.begin(edit self, turn: Size) {
+  @drop_want()
+  (@turn, @stay_left) = (turn, @routine[turn].stay)
+}
+
+// Ends the coffee break or the promise that they're on, and any wait for it.
+fn Musician.drop_want(edit self) {
   if @want() is :coffee { @sated_for = coffee_lasts }
-  (@turn, @stay_left, @patience_left) = (turn, @routine[turn].stay, patience)
+  (@promise, @patience_left) = (none, patience)
 }
 
 // The sight of the urn makes a coffee drinker skip to that part of their routine.
 fn Musician.temptation(self, backstage: Backstage) -> Size? {
-  if @want() is :coffee or @sated_for > 0s { return none }
+  if @want() is :coffee or @sated_for > 0s or @promise is not none { return none }
   turn = try @routine.find_where(habit => habit.want is :coffee)
   if backstage.is_in_sight(@room, backstage.urn_room()) { turn } else { none }
 }

@@ -692,3 +692,123 @@ test "however a coffee break ends, the urn tempts from the fortieth turn after i
 
   expect on_time.size == 3
 }
+
+// Runs until the musician is in the room that they want.
+fn Scene.arrive(edit self) {
+  for _ in 0..200 {
+    if @musician.is_content(@backstage) { return }
+    @run(pace)
+  }
+
+  panic("they didn't get there")
+}
+
+test "a promise is kept for 15 minutes from arrival, and then the next habit follows" (
+  seed: u32,
+  haunt: Haunt,
+) {
+  var scene = Scene.new(seed)
+  scene.musician.promise_to_wait(haunt, scene.backstage)
+  scene.arrive()
+  for _ in 0..150 {
+    expect scene.backstage.arena.rooms[scene.musician.room].purpose == :haunt(haunt)
+    expect scene.deeds == [:arrives(haunt)]
+    scene.run(pace)
+  }
+
+  expect scene.deeds == [:arrives(haunt), :sets_off(:haunt(:stage))]
+  expect scene.musician.promise is none and scene.musician.stay_left == 2m
+}
+
+test "someone who is in the room already doesn't arrive, and stays 15 minutes from the promise" {
+  var scene = on_the_way()
+  scene.arrive()
+  scene.run(1m)
+  scene.musician.promise_to_wait(:stage, scene.backstage)
+  scene.run(15m - pace)
+  expect scene.deeds == [:sets_off(:haunt(:stage))]
+  scene.run(pace)
+  expect scene.deeds[1..] == [:sets_off(:haunt(:dock))]
+}
+
+// A step through a door covers two tiles, so this isn't true of every floor plan that could be
+// drawn.
+test "to leave a room is never as quick a way to a seat in it" (seed: u32, member: Member) {
+  var rng = random.new(seed)
+  plan = Arena.generate(edit rng)
+  for haunt in Haunt.all {
+    id = plan.room_for(:haunt(haunt))
+    seat = plan.rooms[id].seat(member)
+    for door in plan.doors {
+      for way in Direction.all {
+        inside = door.spot.next(way)
+        if plan.tile(inside) != :floor(id) { continue }
+        out = Direction.all
+            .filter_map(each => plan.step(inside, each))
+            .first_where(step => step.room != id and door.spot.distance(step.to) == 1)
+          else panic("a door has two sides")
+        back = length(route.shortest(plan, out.to, seat, Obstacles {})) else panic("there's a way")
+        expect 1 + back > inside.distance(seat)
+      }
+    }
+  }
+}
+
+test "the urn doesn't tempt someone with a promise, on the way or there" (seed: u32) {
+  var scene = Scene.new(seed)
+  scene.musician.routine[2].want = :coffee
+  scene.bring_urn()
+  scene.backstage.set_door(scene.own_door(), :propped)
+  scene.musician.promise_to_wait(:stage, scene.backstage)
+  scene.arrive()
+  scene.carry_urn_to(scene.stage())
+  scene.run(15m - pace)
+  expect scene.deeds == [:arrives(:stage)]
+  scene.run(pace)
+  expect scene.deeds[1..] == [:sets_off(:haunt(:stage)), :spots_urn]
+}
+
+test "a coffee break ends when the promise is made, and not again when the promise ends" {
+  var scene = Scene.new(1)
+  scene.musician.routine[1].want = :coffee
+  scene.run(1m)
+  scene.musician.promise_to_wait(:stage, scene.backstage)
+  expect scene.musician.sated_for == 4m
+  scene.run(1m)
+  match each(0..3) {
+    0 => scene.musician.promise_to_wait(:dock, scene.backstage)
+    1 => scene.musician.let_go(scene.backstage)
+    else => scene.musician.storm_off(scene.backstage)
+  }
+
+  expect scene.musician.sated_for == 3m
+}
+
+test "each promise brings fresh patience, and giving up leads to the habit after the dropped one" {
+  var scene = hemmed_in([3])
+  scene.run(5m)
+  scene.musician.promise_to_wait(:lounge, scene.backstage)
+  scene.run(5m)
+  haunt = each(Haunt.lounge, Haunt.press)
+  scene.musician.promise_to_wait(haunt, scene.backstage)
+  scene.run(8m - pace)
+  expect scene.deeds == [:sets_off(:haunt(:stage)), :avoids(3)]
+  scene.run(pace)
+  expect scene.deeds[2..] == [:gives_up(:haunt(haunt))]
+  expect scene.musician.promise is none and scene.musician.want() == :haunt(:dock)
+}
+
+test "a promise or its end drops the old route or wait at once, unless the goal is the same" {
+  var scene = if each(true, false) { Scene.new(long_way_seed) } else { hemmed_in([3]) }
+  scene.run(1m)
+  was = copy scene.musician.route
+  expect was != some([])
+  scene.musician.promise_to_wait(:stage, scene.backstage)
+  expect scene.musician.route == was
+
+  var other = copy scene.musician
+  other.promise_to_wait(:lounge, scene.backstage)
+  scene.musician.let_go(scene.backstage)
+  expect other.route == some([]) and scene.musician.route == some([])
+  expect scene.musician.promise is none and scene.musician.want() == :haunt(:dock)
+}

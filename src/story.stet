@@ -28,6 +28,8 @@ fn tell_deed(game: Game, member: Member, deed: Deed) -> Text {
     :gives_up(want) if game.notebook.knows_habits(member) =>
       "is tired of waiting, and gives up on {place(want)}"
     :gives_up(_) => "is tired of waiting, and gives up"
+    :arrives(haunt) if game.notebook.knows_habits(member) => "gets to {haunt.title}, as promised"
+    :arrives(_) => "gets there, as promised"
   }
 }
 
