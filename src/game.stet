@@ -31,6 +31,8 @@ pub type Game {
   pub readonly cast: Cast,
   pub readonly musicians: List<Musician>,
   pub readonly notebook: Notebook = Notebook.new(),
+  // Says of each member whether they owe the manager a favour.
+  pub readonly owes_favour: [Bool; band_size] = [true; band_size],
   pub readonly quarrels: Int = 0,
   pub readonly time_left: Duration = evening,
 }
@@ -247,7 +249,10 @@ fn Game.move(edit self, member: Member, edit events: List<Event>) -> Event? {
 
   match @band.meet(present) {
     :calm => none
-    :peace(peace) => :peace(peace, room)
+    :peace(peace) => {
+      @owes_favour[peace.go_between] = true
+      :peace(peace, room)
+    }
     :quarrel(one, other) => {
       break_up(edit @musicians, @band, @backstage, present)
       @quarrels += 1

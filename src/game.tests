@@ -363,3 +363,17 @@ test "a chat is with the nearest musician, and never with one in the next room" 
 
   expect crowds > 0
 }
+
+test "a peace leaves its go-between owing a favour, and nobody else" {
+  var game = Game.new(each(0..4)), peaces = 0
+  expect game.owes_favour == [true; 5]
+  for action in rehearsal.play(game).actions {
+    game.owes_favour = [false; 5]
+    last = game.act(action).last()
+    thanked: Member? = if last is some(:peace(peace, _)) { peace.go_between } else { none }
+    for member in 0..band_size { expect game.owes_favour[member] == (thanked == member) }
+    if thanked is not none { peaces += 1 }
+  }
+
+  expect peaces == 6
+}

@@ -183,10 +183,12 @@ table bond_mark(bond: Bond) -> (Str, Style) {
   :feud    => ("×", palette.bad)
 }
 
-// Who they are, how they get on with each of the others, and what they're doing.
+// Who they are, whether they owe a favour, how they get on with each of the others, and what
+// they're doing. The longest fills the smallest screen.
 fn roster_line(game: Game, who: Musician) {
   var runs: List<Run> = [
-    Run { text: game.cast.names[who.member].pad_end(7), style: palette.member(who.member) },
+    Run { text: game.cast.names[who.member].pad_end(6), style: palette.member(who.member) },
+    Run { text: if game.owes_favour[who.member] { "★ " } else { "  " }, style: palette.strong },
     Run { text: instruments[who.member].pad_end(7), style: palette.faint },
   ]
 
@@ -207,7 +209,7 @@ fn roster_line(game: Game, who: Musician) {
 
   is_known = game.notebook.knows_habits(who.member)
   runs.push(Run {
-    text: " {story.status(game, who)}",
+    text: story.status(game, who),
     style: if is_known { palette.plain } else { palette.faint },
   })
 

@@ -520,3 +520,8 @@ test "the urn tempts a musician again four minutes after their coffee break, and
 
   expect log_on(player.screen()).last() == "Finn spots the urn, and has to have a coffee."
 }
+
+test "everyone starts with a star" {
+  var player = Player.start(13)
+  expect player.screen().lines()[1 + arena_height..][..5].all(row => row.count("★") == 1)
+}
