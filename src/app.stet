@@ -46,7 +46,7 @@ fn App.play(edit self, action: Action) -> Bool {
 
   // allow(slow-guard): the check looks at just 25 relationships.
   events = @game.act(action) catch refusal {
-    @warning = refusal.message
+    @warning = story.explain(@game, refusal)
     return false
   }
 
@@ -63,7 +63,7 @@ fn App.play(edit self, action: Action) -> Bool {
     }
   }
 
-  if action is not :talk and (@log.size > told or @game.is_over()) { @said_at = none }
+  if not action.is_chat() and (@log.size > told or @game.is_over()) { @said_at = none }
   not events.is_empty()
 }
 

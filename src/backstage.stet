@@ -1,6 +1,7 @@
 // The manager, and the things in the arena that the manager can change: the doors and the urn.
 import random { Rng }
 import ./arena { Arena, Direction, Door, DoorId, RoomId, Spot, Step }
+import ./band { Member }
 
 pub type DoorState =
   | swinging  // Anyone can walk through it, but nobody can see through it.
@@ -10,13 +11,15 @@ pub type DoorState =
 pub type Urn = carried | standing(Spot)
 
 // Why the manager can't do something.
-pub table Refusal | message: Str {
-  wall            | "There's a wall in the way."
-  urn_too_wide    | "The urn won't fit through a dressing room's door."
-  no_door         | "There's no door within reach."
-  no_urn          | "The urn isn't within reach."
-  nobody_here     | "There's nobody in this room to talk to."
-}
+pub type Refusal =
+  | wall
+  | urn_too_wide
+  | no_door
+  | no_urn
+  | nobody_here
+  | stranger(Member)  // The manager hasn't chatted with them.
+  | no_favour(Member)
+  | no_promise(Member)
 
 // How many tiles away a door can be worked, or the urn picked up.
 const reach = 2

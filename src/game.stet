@@ -2,7 +2,7 @@
 part game_rules, proofs/game
 
 import random
-import ./arena { Direction, DoorId, RoomId, Spot }
+import ./arena { Direction, DoorId, Haunt, RoomId, Spot }
 import ./backstage { Backstage, Refusal }
 import ./band { Band, Group, Member, Peace, after_meeting, band_size }
 import ./cast { Cast }
@@ -18,7 +18,12 @@ pub const tick = 3s
 pub const chat_time = 30s
 pub const quarrel_time = 5m
 
-pub type Action = walk(Direction) | prop_door | close_door | move_urn | talk | wait
+pub type Action = walk(Direction) | prop_door | close_door | move_urn | talk | ask(Request) | wait
+
+// What the manager can ask of a musician.
+pub type Request = wait_in(Haunt) | let_go
+
+pub fn Action.is_chat(self) -> Bool { self is :talk | :ask(_) }
 
 pub type Event = deed(Member, Deed) | chat(Member, Topic) | peace(Peace, RoomId) | quarrel(Quarrel)
 
@@ -78,7 +83,7 @@ pub fn Game.act(edit self, action: Action) -> List<Event> {
 
   // No musician passes a wall or a closed door, and only the manager or a roadie works a door.
   claim if succeeds {
-    have_walked(old self, self, result.last(), if action is :talk { 5 } else { 1 })
+    have_walked(old self, self, result.last(), if action is :talk | :ask(_) { 5 } else { 1 })
   }
 
   claim if succeeds {
@@ -115,6 +120,7 @@ pub fn Game.act(edit self, action: Action) -> List<Event> {
     :close_door => @backstage.toggle_door(:closed)
     :move_urn => @backstage.toggle_urn()
     :talk => return @talk()
+    :ask(request) => return @ask(request)
     :wait => {}
   }
 
@@ -122,7 +128,26 @@ pub fn Game.act(edit self, action: Action) -> List<Event> {
   @pass(if is_hauling { tick * 2 } else { tick })
 }
 
-// The nearest musician in the manager's room stands still for a chat, while the others carry on.
+// The nearest musician in the manager's room.
+fn Game.listener(self) -> Member {
+  here = @musicians.filter(each => each.room == @backstage.manager_room())
+  nearest =
+    here.min_by(each => each.spot.distance(@backstage.manager)) else fail Refusal.nobody_here
+  nearest.member
+}
+
+// The listener, if there's anything that the manager can ask of them.
+pub fn Game.whom_to_ask(self) -> Member {
+  member = @listener()
+  if not @notebook.knows_habits(member) { fail Refusal.stranger(member) }
+  if not @owes_favour[member] and @musicians[member].promise is none {
+    fail Refusal.no_favour(member)
+  }
+
+  member
+}
+
+// The listener stands still for a chat, while the others carry on.
 fn Game.talk(edit self) -> List<Event> {
   proved require @time_left > 0s
 
@@ -133,11 +158,42 @@ fn Game.talk(edit self) -> List<Event> {
   claim if succeeds { is_surprise(@backstage, result.last()) }
   claim if succeeds { avoids_only_enemies(old @band, result) }
 
-  here = @musicians.filter(each => each.room == @backstage.manager_room())
-  nearest =
-    here.min_by(each => each.spot.distance(@backstage.manager)) else fail Refusal.nobody_here
-  chat = Event.chat(nearest.member, @notebook.chat_with(@band, nearest.member))
-  [chat] + @pass(chat_time, held: nearest.member)
+  member = @listener()
+  chat = Event.chat(member, @notebook.chat_with(@band, member))
+  [chat] + @pass(chat_time, held: member)
+}
+
+// The request takes effect first, so a meeting that cuts the chat short finds it made.
+fn Game.ask(edit self, request: Request) -> List<Event> {
+  proved require @time_left > 0s
+
+  claim if fails { identical(self, old self) }
+  claim if succeeds { is_meeting_right(old @band, self, result.last()) }
+  claim if succeeds { have_walked(old self, self, result.last(), 5) }
+  claim if succeeds { only_roadies_worked(old @backstage, @backstage, result) }
+  claim if succeeds { is_surprise(@backstage, result.last()) }
+  claim if succeeds { avoids_only_enemies(old @band, result) }
+
+  member = @whom_to_ask()
+  chat = Event.chat(member, @grant(member, request))
+  [chat] + @pass(chat_time, held: member)
+}
+
+// Returns what the musician says.
+fn Game.grant(edit self, member: Member, request: Request) -> Topic {
+  match request {
+    :wait_in(haunt) => {
+      if not @owes_favour[member] { fail Refusal.no_favour(member) }
+      @owes_favour[member] = false
+      @musicians[member].promise_to_wait(haunt, @backstage)
+      :promise(haunt)
+    }
+    :let_go => {
+      if @musicians[member].promise is none { fail Refusal.no_promise(member) }
+      @musicians[member].let_go(@backstage)
+      :let_go
+    }
+  }
 }
 
 // Everyone stops for a meeting, so there's at most one, and it's the last of the events.

@@ -1,5 +1,6 @@
 import ./backstage { DoorState }
 import ./rehearsal
+import ./route { Obstacles }
 import ./story
 
 test "a step takes twice as long with the urn, and a refused action takes no time" {
@@ -179,16 +180,30 @@ fn Tick.check(self) {
 }
 
 // The others take several steps during a chat, so this plays it again a tick at a time.
-fn check_chat(before: Game, after: Game, member: Member, events: [Event]) {
+fn check_chat(before: Game, after: Game, action: Action, member: Member, events: [Event]) {
   var game = copy before
-  var replayed: List<Event> = [:chat(member, game.notebook.chat_with(game.band, member))]
+  topic = if action is :ask(request) {
+    game.grant(member, request)
+  } else {
+    game.notebook.chat_with(game.band, member)
+  }
+
+  // A request teaches the manager nothing, and moves nobody.
+  held = copy game.musicians[member]
+  expect if action is :talk {
+    held == before.musicians[member]
+  } else {
+    game.notebook == before.notebook and held.spot == before.musicians[member].spot
+  }
+
+  var replayed: List<Event> = [:chat(member, topic)]
   while before.time_left - game.time_left < 30s and not game.is_over() {
     was = copy game
     news = game.pass(tick, held: member)
     Tick { before: was, after: game, events: news }.check()
     replayed.extend(news)
     if news.any(event => event.is_meeting()) { break }
-    expect game.musicians[member] == before.musicians[member]
+    expect game.musicians[member] == held
   }
 
   expect game == after and replayed == events
@@ -204,7 +219,7 @@ fn Game.act_and_check(edit self, action: Action) {
 
   expect 0s <= @time_left < before.time_left
   if events.first() is some(:chat(member, _)) {
-    check_chat(before, self, member, events)
+    check_chat(before, self, action, member, events)
   } else {
     Tick { before, after: self, events }.check()
   }
@@ -216,7 +231,7 @@ fn Game.act_and_check(edit self, action: Action) {
   // A meeting cuts an action short.
   took = before.time_left - @time_left - 5m * quarrels
   full = match action {
-    :talk => 30s
+    :talk | :ask(_) => 30s
     :walk(_) if @backstage.urn is :carried => 6s
     else => 3s
   }
@@ -376,4 +391,196 @@ test "a peace leaves its go-between owing a favour, and nobody else" {
   }
 
   expect peaces == 6
+}
+
+// A promise in the manager's own books: the room, the habit that was dropped for it, and the turns
+// that they've had in that room.
+data Promise { haunt: Haunt, dropped: Size, turns: Int = 0 }
+
+// A plain model of favours and promises, which goes by what the manager sees and is told.
+type Ledger {
+  owed: Set<Member> = Set.of([0, 1, 2, 3, 4]),
+  met: Set<Member> = Set(),
+  promises: List<Promise?> = List.filled(band_size, none),
+  // How often each thing has happened.
+  tally: Map<Text, Int> = Map(),
+}
+
+fn Ledger.refusal(self, listener: Member?, request: Request) -> Refusal? {
+  member = listener else return :nobody_here
+  if not @met.has(member) { return :stranger(member) }
+  if request is :let_go and @promises[member] is not none { return none }
+  if not @owed.has(member) { return :no_favour(member) }
+  if request is :let_go { :no_promise(member) } else { none }
+}
+
+fn Ledger.hear(edit self, game: Game, member: Member, topic: Topic) {
+  @met.add(member)
+  if topic is :promise(haunt) {
+    if @promises[member] is not none { @tally.increment("replaced") }
+    dropped = @promises[member]?.dropped else game.musicians[member].turn
+    @promises[member] = Promise { haunt, dropped }
+    @owed.retain(each => each != member)
+  }
+
+  if topic is :let_go { @end(game, member, "let go") }
+}
+
+fn Ledger.end(edit self, game: Game, member: Member, how: Str) {
+  promise = @promises[member].take() else panic("there was no promise")
+  expect game.musicians[member].turn
+    == if how == "sent home" { 0 } else { (promise.dropped + 1) % 3 }
+  @tally.increment(how)
+}
+
+// Whether the member had a turn in this tick. Those after whoever starts a meeting miss theirs.
+fn Tick.gave_turn(self, member: Member) -> Bool {
+  room = match @events.last() {
+    some(:peace(_, room)) => room
+    some(:quarrel(quarrel)) => quarrel.room
+    else => return @after.time_left.round_up(pace) < @before.time_left.round_up(pace)
+  }
+
+  @before.musicians[member..].any(each => each.room != room and @room_reached(each.member) == room)
+}
+
+fn Ledger.follow(edit self, step: Tick, held: Member?) {
+  for member in 0..band_size {
+    promise = copy @promises[member] else continue
+    room = step.before.backstage.arena.room_for(:haunt(promise.haunt))
+    was_there = step.before.musicians[member].room == room
+    turns = promise.turns
+      + if was_there and held != member and step.gave_turn(member) { 1 } else { 0 }
+    @promises[member] = Promise { ..promise, turns }
+    deeds = step.events.filter_map(event => if event is :deed(who, deed) and who == member {
+      deed
+    } else {
+      none
+    })
+
+    has_given_up = deeds.has(:gives_up(:haunt(promise.haunt)))
+    is_there = step.room_reached(member) == room
+    expect deeds.any(deed => deed is :sets_off(_)) == (turns == 150)
+    expect deeds.has(:arrives(promise.haunt)) == (is_there and not was_there and not has_given_up)
+    if turns < 150 {
+      expect not deeds.has(:spots_urn)
+      if was_there { expect is_there and not has_given_up }
+    }
+
+    if step.was_sent_home(member) {
+      @end(step.after, member, "sent home")
+    } else if deeds.has(:spots_urn) {
+      @promises[member] = none  // Their stay is up, and they've skipped on to coffee.
+    } else if turns == 150 or has_given_up {
+      @end(step.after, member, if has_given_up { "gave up" } else { "kept" })
+    } else if step.events.last() is some(:quarrel(quarrel)) and quarrel.present.has[member] {
+      @tally.increment("outlasted a quarrel")
+    }
+  }
+
+  if step.events.last() is some(:peace(peace, _)) {
+    if not @owed.has(peace.go_between) { @tally.increment("owed again") }
+    @owed.add(peace.go_between)
+  }
+}
+
+fn Game.listener_if_any(self) -> Member? {
+  @listener() catch _ { none }
+}
+
+// Acts, and holds the game to the books a tick at a time.
+fn Ledger.act(edit self, edit game: Game, action: Action) {
+  var (replay, trial) = (copy game, copy game)
+  listener = game.listener_if_any()
+  var refused: Refusal? = none
+  _ = trial.act(action) catch refusal { refused = refusal }
+  game.act_and_check(action)
+  if action is :ask(request) { expect refused == @refusal(listener, request) }
+  if refused is not none { return }
+
+  if action.is_chat() and listener is some(member) {
+    topic = if action is :ask(request) {
+      replay.grant(member, request)
+    } else {
+      replay.notebook.chat_with(replay.band, member)
+    }
+
+    @hear(replay, member, topic)
+    while replay.time_left > game.time_left {
+      before = copy replay
+      events = replay.pass(tick, held: member)
+      @follow(Tick { before, after: replay, events }, member)
+    }
+  } else {
+    before = copy replay
+    events = replay.act(action)
+    @follow(Tick { before, after: replay, events }, none)
+  }
+
+  for each in game.musicians {
+    expect game.owes_favour[each.member] == @owed.has(each.member)
+    expect each.promise == @promises[each.member]?.haunt
+  }
+}
+
+// Walks up to the member, working a door now and then, and tries to ask them for this.
+fn Ledger.visit(
+  edit self,
+  edit game: Game,
+  member: Member,
+  request: Request,
+  edit rng: random.Rng,
+) {
+  plan = copy game.backstage.arena
+  while not game.is_over() {
+    if game.listener_if_any() == member {
+      @act(edit game, :ask(request))
+      if @met.has(member) { return }
+      @act(edit game, :talk)
+      continue
+    }
+
+    (here, goal) = (game.backstage.manager, game.musicians[member].spot)
+    some([step, ..]) = route.shortest(plan, here, goal, Obstacles {}) else return
+    way = Direction.all.first_where(each => plan.step(here, each) == step) else panic("it's a step")
+    @act(edit game, match rng.below(20) {
+      0 | 1 => :prop_door
+      2 => :close_door
+      else => :walk(way)
+    })
+  }
+}
+
+// The manager asks three who could make a peace to one room, and then plays at random for a while.
+test "favours and promises go by the books all evening, and break no other rule" {
+  set_time_limit(120s)
+  var tally = Map<Text, Int>()
+  for seed in 0..80 {
+    var game = Game.new(seed), rng = random.new(seed), heading = Direction.left, ledger = Ledger {}
+    while not game.is_over() {
+      (peace, haunt) = (game.band.peace_order()[0], Haunt.all[rng.below(7)])
+      for member in [peace.go_between, peace.one, peace.other, rng.below(band_size)] {
+        ledger.visit(
+          edit game,
+          member,
+          if rng.below(6) == 0 { :let_go } else { :wait_in(haunt) },
+          edit rng,
+        )
+      }
+
+      for _ in 0..rng.below(200) {
+        action = if rng.below(50) == 0 {
+          Action.ask(:wait_in(haunt))
+        } else {
+          random_action(edit rng, edit heading)
+        }
+
+        if not game.is_over() { ledger.act(edit game, action) }
+      }
+    }
+
+    for what, times in ledger.tally { tally.get_or_insert(what, 0) += times }
+  }
+
+  expect tally.size == 7 and tally.all((_, times) => times > 2)
 }

@@ -1,10 +1,11 @@
 // What the manager has found out about the band.
+import ./arena { Haunt }
 import ./band { Band, Group, Member, band_size }
 
 pub type Bond = unknown | trust | feud
 
 // What a musician talks about.
-pub type Topic = habits | friend(Member) | enemy(Member) | old_times
+pub type Topic = habits | friend(Member) | enemy(Member) | old_times | promise(Haunt) | let_go
 
 pub type Notebook {
   bonds: [[Bool; band_size]; band_size] = [[false; band_size]; band_size],

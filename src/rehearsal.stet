@@ -45,7 +45,7 @@ fn Attempt.act(edit self, action: Action) -> List<Event> {
   @actions.push(action)
 
   // allow(slow-guard): the check looks at just 25 relationships.
-  @end.act(action) catch refusal { panic("the stand-in was refused: {refusal.message}") }
+  @end.act(action) catch refusal { panic("the stand-in was refused: {refusal}") }
 }
 
 // Makes the quickest peace that it can, again and again, until the game is over.

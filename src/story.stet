@@ -1,4 +1,5 @@
 // Puts the game into words. It gives away only what the manager knows.
+import ./backstage { Refusal }
 import ./band { Member }
 import ./game { Event, Game }
 import ./habits { Want }
@@ -43,6 +44,22 @@ fn speech(game: Game, member: Member, topic: Topic) -> Text {
     :friend(other) => "{game.cast.names[other]} is all right. We trust each other."
     :enemy(other) => "{game.cast.names[other]} {game.cast.grudge(member, other).charge}."
     :old_times => "Did I ever tell you about the first tour? Well, I'll tell you again."
+    :promise(haunt) => "{haunt.title}? All right, I'll wait there."
+    :let_go => "About time."
+  }
+}
+
+pub fn explain(game: Game, refusal: Refusal) -> Text {
+  names = game.cast.names
+  match refusal {
+    :wall => "There's a wall in the way."
+    :urn_too_wide => "The urn won't fit through a dressing room's door."
+    :no_door => "There's no door within reach."
+    :no_urn => "The urn isn't within reach."
+    :nobody_here => "There's nobody in this room to talk to."
+    :stranger(member) => "Talk to {names[member]} before you ask a favour."
+    :no_favour(member) => "{names[member]} owes you no favour."
+    :no_promise(member) => "{names[member]} has no promise to keep."
   }
 }
 
