@@ -1,6 +1,7 @@
 // The state of the interface, and what the player can do to it.
 import random
-import ./game { Action, Game }
+import ./band { Member }
+import ./game { Action, Game, Request }
 import ./rehearsal
 import ./scenes { Scene }
 import ./story
@@ -8,7 +9,7 @@ import ./story
 // The seeds that the program chooses are short enough to note down.
 pub const seed_count = 1_000_000
 
-pub type Page = arena | meeting(Scene) | showtime | help | notebook | leaving
+pub type Page = arena | asking(Member) | meeting(Scene) | showtime | help | notebook | leaving
 
 pub type App {
   pub readonly seed: Int,
@@ -38,6 +39,22 @@ pub fn App.next_band(edit self) {
 }
 
 pub fn App.act(edit self, action: Action) { _ = @play(action) }
+
+// Lists what can be asked of the musician who'd be talked to, or says why nothing can.
+pub fn App.start_asking(edit self) {
+  (@warning, @is_watching) = ("", false)
+  member = @game.whom_to_ask() catch refusal {
+    @warning = story.explain(@game, refusal)
+    return
+  }
+
+  @open_page(:asking(member))
+}
+
+pub fn App.ask(edit self, request: Request) {
+  @close_page()
+  @act(:ask(request))
+}
 
 // Returns whether there's any news. The log's size wouldn't say, since it doesn't repeat a line.
 fn App.play(edit self, action: Action) -> Bool {

@@ -99,6 +99,11 @@ pub fn Arena.room_for(self, purpose: Purpose) -> RoomId {
   @rooms.find_where(room => room.purpose == purpose) else panic("an arena has every room")
 }
 
+// In the map's reading order, which is the order of `rooms`.
+pub fn Arena.haunts(self) -> List<Haunt> {
+  @rooms.filter_map(room => if room.purpose is :haunt(haunt) { haunt } else { none })
+}
+
 // The room isn't someone else's dressing room.
 pub spec fn Arena.admits(self, member: Member, room: RoomId) -> Bool {
   room < @rooms.size and not (@rooms[room].purpose is :dressing(owner) and owner != member)

@@ -81,14 +81,15 @@ pub fn status(game: Game, who: Musician) -> Text {
     return "Can't get to {place(who.want())}; will wait {minutes(who.patience_left)}"
   }
 
-  next = place(who.routine[who.next_turn()].want)
+  sequel = if who.promise is none {
+    "then {place(who.routine[who.next_turn()].want)}"
+  } else {
+    "as promised"
+  }
+
   if not who.is_content(game.backstage) {
     is_following = who.want() is :coffee and game.backstage.urn is :carried
-    return if is_following {
-      "Following the urn"
-    } else {
-      "Off to {place(who.want())}, then {next}"
-    }
+    return if is_following { "Following the urn" } else { "Off to {place(who.want())}, {sequel}" }
   }
 
   pastime = match who.want() {
@@ -97,5 +98,5 @@ pub fn status(game: Game, who: Musician) -> Text {
     :haunt(haunt) => "At {haunt.title}"
   }
 
-  "{pastime} for {minutes(who.stay_left)}, then {next}"
+  "{pastime} for {minutes(who.stay_left)}, {sequel}"
 }

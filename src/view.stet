@@ -2,7 +2,8 @@
 import extra/term_ui as ui
 import extra/tui { Key, Run, Style }
 import ./app { App }
-import ./arena { arena_height }
+import ./arena { Haunt, arena_height }
+import ./band { Member }
 import ./cast { Cast, instruments }
 import ./game { Action, Game }
 import ./map_view { Mark, map_columns }
@@ -35,6 +36,8 @@ const action_keys: List<(Key, Action)> = [
   (:char('.'), :wait),
 ]
 
+const room_keys = "1234567"
+
 // This runs again after every key or timer, so it changes the state only inside a handler.
 pub fn show(edit app: App) {
   ui.with_size((columns, rows) => {
@@ -57,6 +60,7 @@ fn page(edit app: App) {
   header(app.game)
   match copy app.page {
     :arena => arena_page(edit app)
+    :asking(member) => asking_page(edit app, member)
     :meeting(scene) => meeting_page(edit app, scene)
     :showtime => showtime_page(edit app)
     :help => {
@@ -71,9 +75,13 @@ fn page(edit app: App) {
   }
 }
 
+fn map_and_roster(game: Game) {
+  ui.canvas(height: :fixed(arena_height), (edit frame) => map_view.draw(edit frame, game))
+  for each in game.musicians { roster_line(game, each) }
+}
+
 fn arena_page(edit app: App) {
-  ui.canvas(height: :fixed(arena_height), (edit frame) => map_view.draw(edit frame, app.game))
-  for each in app.game.musicians { roster_line(app.game, each) }
+  map_and_roster(app.game)
   log(app)
   if app.is_watching {
     key_line([("space", "stop the clock, which runs until something happens")])
@@ -97,11 +105,47 @@ fn arena_page(edit app: App) {
     if ui.is_pressed(key) { app.act(action) }
   }
 
+  if ui.is_pressed(:char('a')) { app.start_asking() }
   if ui.is_pressed(:char(' ')) { app.toggle_watching() }
   if app.is_watching and ui.every("clock", watching_tick) { app.watch() }
   if ui.is_pressed(:char('n')) { app.open_page(:notebook) }
   if ui.is_pressed(:char('?')) { app.open_page(:help) }
   if ui.is_pressed(:char('q')) { app.open_page(:leaving) }
+}
+
+// The list of what can be asked takes the log's place.
+fn asking_page(edit app: App, member: Member) {
+  map_and_roster(app.game)
+  name = copy app.game.cast.names[member]
+  haunts: List<Haunt> = if app.game.owes_favour[member] {
+    app.game.backstage.arena.haunts()
+  } else {
+    []
+  }
+
+  has_promise = app.game.musicians[member].promise is not none
+  ui.column(height: :fill, () => {
+    heading = if haunts.is_empty() {
+      "{name} has a promise to keep, and owes you no favour."
+    } else {
+      "Call in a favour, and ask {name} to wait in:"
+    }
+
+    ui.styled_text(palette.with_names(app.game.cast, heading, palette.plain), wraps: false)
+    if not haunts.is_empty() {
+      key_line(List.filled_by(haunts.size, at => (room_keys[at..=at], haunts[at].title)))
+    }
+
+    if has_promise { key_line([("0", "Let {name} go")]) }
+  })
+
+  key_line([("Esc or a", "cancel")])
+  for at, haunt in haunts {
+    if ui.is_pressed(:char(Char(room_keys[at]))) { app.ask(:wait_in(haunt)) }
+  }
+
+  if has_promise and ui.is_pressed(:char('0')) { app.ask(:let_go) }
+  if ui.is_pressed(:escape) or ui.is_pressed(:char('a')) { app.close_page() }
 }
 
 // The keys for a page that's only there to be read.
