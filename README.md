@@ -1,8 +1,8 @@
 # Five Separate Dressing Rooms
 
 A terminal game. You manage a band that hasn't spoken in twenty years, and the show starts in two
-hours. Learn who trusts whom, then use the doors and the coffee urn to keep enemies apart until you
-can bring them together with someone they both trust.
+hours. Learn who trusts whom, then use the doors, the coffee urn and a few favours to keep enemies
+apart until you can bring them together with someone they both trust.
 
     stet build
     tmp/main             # a new band and arena
@@ -19,6 +19,7 @@ only as you act.
 |-|-|
 | arrows, or h j k l | Walk. You're the `@`, and each musician is their initial. |
 | t | Talk to the nearest musician in your room. You learn something, and they stand still. |
+| a | Ask them a favour, once you've talked: 1 to 7 choose a room to wait in, 0 lets them go, and Esc cancels. |
 | u | Lift or put down the urn, `u`. Four of the five will follow it once they've seen it. |
 | p | Prop the highlighted door, `/`, so that it can be seen through. Again lets it swing, `▒`. |
 | c | Close it, `#`, so that musicians go round or wait. Again lets it swing. |
@@ -27,6 +28,10 @@ only as you act.
 
 Nobody walks in on an enemy they can see. So a propped door keeps two people apart, and a swinging
 one lets you bring them together.
+
+Each musician starts out owing you one favour, `★`, and the go-between of a peace owes you one again.
+Someone who promises to wait in a room makes their own way there, ignores the urn and stays for 15
+minutes. If they give up on the way, or a quarrel sends them home, the favour is still spent.
 
 ## What's proved
 These hold for every game and every action, at `Game.act`, which the keys call.

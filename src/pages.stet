@@ -6,7 +6,7 @@ import ./band { Member }
 import ./game { Game, quarrel_time }
 import ./habits { Habit }
 import ./map_view { door_glyph, door_style }
-import ./musician { Musician, patience }
+import ./musician { Musician, patience, promised_stay }
 import ./palette
 import ./scenes
 import ./story
@@ -31,6 +31,18 @@ pub fn help() {
         "",
         palette.plain,
         "Talk to someone in your room, to learn about them or stall them.",
+      )
+      help_line(
+        "a",
+        "★",
+        palette.strong,
+        "Ask one who owes a favour to wait in a room, or let them go.",
+      )
+      help_line(
+        "",
+        "",
+        palette.plain,
+        "They stay {promised_stay / 1m} minutes. The go-between of a peace owes one again.",
       )
       help_line(
         "u",

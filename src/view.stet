@@ -86,17 +86,21 @@ fn arena_page(edit app: App) {
   if app.is_watching {
     key_line([("space", "stop the clock, which runs until something happens")])
   } else if app.warning.is_empty() {
-    key_line([
-      ("←↑↓→", "walk"),
-      ("p", "prop"),
-      ("c", "close"),
-      ("u", "urn"),
-      ("t", "talk"),
-      ("space", "wait"),
-      ("n", "notes"),
-      ("?", "help"),
-      ("q", "quit"),
-    ])
+    key_line(
+      [
+        ("←↑↓→", "walk"),
+        ("p", "prop"),
+        ("c", "close"),
+        ("u", "urn"),
+        ("t", "talk"),
+        ("a", "ask"),
+        ("space", "wait"),
+        ("n", "notes"),
+        ("?", "help"),
+        ("q", "quit"),
+      ],
+      gap: 1,
+    )
   } else {
     ui.label(app.warning, style: palette.bad)
   }
@@ -280,11 +284,11 @@ fn clock(time: Duration) -> Text {
   "{seconds / 3600}:{(seconds / 60 % 60).zero_pad(2)}:{(seconds % 60).zero_pad(2)}"
 }
 
-fn key_line(keys: [(Str, Str)]) {
+fn key_line(keys: [(Str, Str)], gap: Size = 2) {
   var runs = List<Run>()
   for (key, meaning) in keys {
     runs.push(Run { text: key, style: palette.strong })
-    runs.push(Run { text: " {meaning}  ", style: palette.faint })
+    runs.push(Run { text: " {meaning}" + " ".repeat(gap), style: palette.faint })
   }
 
   ui.styled_text(runs, wraps: false)

@@ -678,3 +678,12 @@ test "the list has the seven rooms in the order that their names are read on the
   places = player.app.game.backstage.arena.haunts().filter_map(haunt => map.find_bytes(haunt.title))
   expect Set.of(places).size == 7 and places.is_sorted()
 }
+
+test "the key line and the help tell of asking, and fit on the smallest screen" {
+  var player = Player.start(13)
+  keys = copy player.screen().lines()[23]
+  expect keys.contains(" a ask ") and keys.trim().ends_with("q quit")
+  help = player.press("?")
+  expect help.contains("Ask one who owes a favour") and help.contains("They stay 15 minutes.")
+  expect help.contains("didn't invite.") and not help.contains("…")
+}
