@@ -4,6 +4,7 @@ import extra/tui { Frame }
 import ./arena { Room, Spot, room_height }
 import ./band { Group }
 import ./game { Event, Quarrel }
+import ./habits { Habit }
 import ./rehearsal
 
 type Player { app: App, session: ui.Session }
@@ -686,4 +687,50 @@ test "the key line and the help tell of asking, and fit on the smallest screen" 
   help = player.press("?")
   expect help.contains("Ask one who owes a favour") and help.contains("They stay 15 minutes.")
   expect help.contains("didn't invite.") and not help.contains("…")
+}
+
+test "a promise's words stay on the smallest screen, however much news follows in its chat" {
+  var player = Player.after(4, "jhhhjjjhhhhjhhhhhj" + "t".repeat(20))
+  told = player.app.log.size
+  _ = player.press("a1")
+  expect player.app.log.size - told > 4
+  expect player.log()[0].ends_with("? All right, I'll wait there.\"")
+  expect player.log()[1..] == player.app.log.last_items(3)
+}
+
+test "a promise that's made as the evening ends is shown under the stage" {
+  var player = Player.start(8)
+  while player.app.game.time_left > 30s {
+    player.app.act(:talk)
+    if not player.app.warning.is_empty() { player.app.act(:wait) }
+    player.app.close_page()
+  }
+
+  expect player.press("a1").contains("All right, I'll wait there.") and player.app.page is :showtime
+}
+
+test "the longest row of the roster fits on the smallest screen, star and all" {
+  game = Player.after(13, "kkkkt").app.game
+  finn = game.cast.names.find("Finn") else panic("he's in the band")
+  habits = [
+    Habit { want: :own_room, stay: 6s },
+    Habit { want: :haunt(:stage), stay: 6s },
+    Habit { want: :haunt(:dock), stay: 6s },
+  ]
+
+  // He drinks no coffee, and is shut out of his own room.
+  var backstage = copy game.backstage, who = Musician.new(finn, habits, game.backstage)
+  while who.turn != 2 { _ = who.act(backstage, []) }
+  home = backstage.arena.room_for(:dressing(finn))
+  backstage.set_door(
+    backstage.arena.doors.find_where(door => door.one == home) else panic("it has a door"),
+    :closed,
+  )
+  while who.route is not none { _ = who.act(backstage, []) }
+
+  var session = ui.Session.new((79, 1))
+  row = session
+    .render((edit provider) => with ui.View = edit provider { roster_line(game, who) })
+    .text()
+  expect row.contains("★") and row.contains("Can't get to their room; will wait 8m (no coffee)")
 }
