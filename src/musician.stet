@@ -76,6 +76,7 @@ pub fn Musician.drinks_coffee(self) -> Bool { @routine.any(habit => habit.want i
 // Everyone can smell the coffee, and so knows where the urn is.
 pub fn Musician.wanted_room(self, backstage: Backstage) -> RoomId {
   claim backstage.arena.admits(@member, result)
+  claim if @promise is some(haunt) { backstage.arena.rooms[result].purpose == :haunt(haunt) }
 
   match @want() {
     :own_room => backstage.arena.room_for(:dressing(@member))
@@ -86,6 +87,8 @@ pub fn Musician.wanted_room(self, backstage: Backstage) -> RoomId {
 
 // Coffee isn't poured while the urn is being carried.
 pub fn Musician.is_content(self, backstage: Backstage) -> Bool {
+  claim if @promise is not none { result == (@room == @wanted_room(backstage)) }
+
   @room == @wanted_room(backstage) and not (@want() is :coffee and backstage.urn is :carried)
 }
 
@@ -170,6 +173,27 @@ pub fn Musician.act(edit self, backstage: Backstage, enemies: [Enemy]) -> List<D
   claim @sated_for == 4m or @sated_for >= old @sated_for - 6s
   claim if result.has(:spots_urn) { old @sated_for <= 6s and old @want() is not :coffee }
 
+  // A promise is never made or changed by itself, and its stay runs down only in its room, by a
+  // turn at a time.
+  claim if @promise is some(haunt) {
+    old @promise == haunt and @stay_left == stay_after_turn(old self, backstage)
+  }
+
+  // It ends when the stay is up, and before that only if they give up. The urn doesn't tempt them.
+  claim if old @promise is some(haunt) {
+    if (old self).is_content(backstage) and old @stay_left <= 6s {
+      @promise is none
+    } else {
+      not result.has(:spots_urn) and (@promise is none) == result.has(:gives_up(:haunt(haunt)))
+    }
+  }
+
+  // They're seen to arrive just when they walk into the room that they promised.
+  claim every haunt: Haunt {
+    result.has(:arrives(haunt))
+      == (@promise == haunt and @room != old @room and @room == @wanted_room(backstage))
+  }
+
   // This comes first, so that the turn in which a coffee break ends doesn't count toward it.
   @sated_for = max(@sated_for - pace, 0s)
 
@@ -216,6 +240,7 @@ pub fn Musician.act(edit self, backstage: Backstage, enemies: [Enemy]) -> List<D
 pub fn Musician.storm_off(edit self, backstage: Backstage) {
   claim @member == old @member and @is_placed(backstage.arena) and @is_home(backstage.arena)
   claim @sated_for == if old @want() is :coffee { 4m } else { old @sated_for }
+  claim @promise is none
 
   @begin(0)
   @room = backstage.arena.room_for(:dressing(@member))
@@ -225,6 +250,9 @@ pub fn Musician.storm_off(edit self, backstage: Backstage) {
 
 // They drop their habit, or an earlier promise, to go and wait in that room.
 pub fn Musician.promise_to_wait(edit self, haunt: Haunt, backstage: Backstage) {
+  claim @promise == haunt and @stay_left == 15m and @patience_left == 8m and @turn == old @turn
+  claim @sated_for == if old @want() is :coffee { 4m } else { old @sated_for }
+
   @drop_want()
   (@promise, @stay_left) = (haunt, promised_stay)
   @drop_stale_route(backstage)
@@ -232,6 +260,9 @@ pub fn Musician.promise_to_wait(edit self, haunt: Haunt, backstage: Backstage) {
 
 // They take up the habit after the one that they dropped for their promise.
 pub fn Musician.let_go(edit self, backstage: Backstage) {
+  claim @promise is none and @turn == (old @turn + 1) % 3
+  claim @sated_for == if old @want() is :coffee { 4m } else { old @sated_for }
+
   @begin(@next_turn())
   @drop_stale_route(backstage)
 }

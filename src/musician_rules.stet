@@ -80,3 +80,8 @@ spec fn is_delay_explained(
   is_unbeaten(plan, who.spot, who, closed)
     or any member in who.avoided { is_seen(member, enemies, who.obstacles) }
 }
+
+// What's left of their stay after one more turn.
+spec fn stay_after_turn(who: Musician, backstage: Backstage) -> Duration {
+  if who.is_content(backstage) { who.stay_left - 6s } else { who.stay_left }
+}
