@@ -55,6 +55,10 @@ pub type Game {
   }
 
 pub fn Game.new(seed: Int) -> Game {
+  claim every member in 0..band_size {
+    result.owes_favour[member] and result.musicians[member].promise is none
+  }
+
   var rng = random.new(seed)
   backstage = Backstage.generate(edit rng)
   routines = habits.generate(edit rng)
@@ -98,6 +102,23 @@ pub fn Game.act(edit self, action: Action) -> List<Event> {
 
   // The harm: nobody is seen to avoid a friend.
   claim if succeeds { avoids_only_enemies(old @band, result) }
+
+  // Asking someone to wait spends their favour, a peace restores its go-between's, and nothing else
+  // changes what's owed.
+  claim if succeeds {
+    are_favours_right(old self, self, spender(action, result), result.last())
+  }
+
+  // The harm: nobody takes on a promise, or more time on one, except for a favour that they owed.
+  claim if succeeds {
+    every member in 0..band_size {
+      if spender(action, result) == member {
+        (old @owes_favour)[member]
+      } else {
+        promises_no_more(old self, self, member)
+      }
+    }
+  }
 
   // The harm: a friendship is never lost, and a feud never ends without a go-between in the room.
   claim every a in 0..band_size {
@@ -157,6 +178,7 @@ fn Game.talk(edit self) -> List<Event> {
   claim if succeeds { only_roadies_worked(old @backstage, @backstage, result) }
   claim if succeeds { is_surprise(@backstage, result.last()) }
   claim if succeeds { avoids_only_enemies(old @band, result) }
+  claim if succeeds { does_no_favour(old self, self, result.last()) }
 
   member = @listener()
   chat = Event.chat(member, @notebook.chat_with(@band, member))
@@ -173,6 +195,17 @@ fn Game.ask(edit self, request: Request) -> List<Event> {
   claim if succeeds { only_roadies_worked(old @backstage, @backstage, result) }
   claim if succeeds { is_surprise(@backstage, result.last()) }
   claim if succeeds { avoids_only_enemies(old @band, result) }
+  claim if succeeds {
+    result.first() is some(:chat(_, _))
+      and are_favours_right(old self, self, spender(:ask(request), result), result.last())
+      and every member in 0..band_size {
+        if spender(:ask(request), result) == member {
+          (old @owes_favour)[member]
+        } else {
+          promises_no_more(old self, self, member)
+        }
+      }
+  }
 
   member = @whom_to_ask()
   chat = Event.chat(member, @grant(member, request))
@@ -204,12 +237,14 @@ fn Game.pass(edit self, time: Duration, held: Member? = none) -> List<Event> {
   claim have_walked(old self, self, result.last(), (time / tick + 1) / 2)
   claim only_roadies_worked(old @backstage, @backstage, result)
   claim avoids_only_enemies(old @band, result)
+  claim does_no_favour(old self, self, result.last())
 
   var events = List<Event>()
   spec var turns = 0
   for ticks in 0..time / tick {
     invariant @band == old @band and every event in events { not event.is_meeting() }
     invariant only_roadies_worked(old @backstage, @backstage, events) and @time_left > 0s
+    invariant does_no_favour(old self, self, none)
 
     // The musicians get a turn on every other tick, and take one step in it at most.
     invariant have_walked(old self, self, none, turns) and turns >= 0
@@ -242,8 +277,10 @@ fn Game.move_musicians(edit self, held: Member?, edit events: List<Event>) -> Ev
     and only_roadies_worked(old @backstage, @backstage, events)
   claim if result is some(event) { event.is_meeting() } else { @time_left == old @time_left }
   claim if avoids_only_enemies(old @band, old events) { avoids_only_enemies(old @band, events) }
+  claim does_no_favour(old self, self, result)
 
   for member in 0..band_size {
+    invariant does_no_favour(old self, self, none)
     invariant every other in 0..band_size { has_stepped(old self, self, none, other) }
     invariant every later in member..band_size {
       @musicians[later].spot == (old @musicians)[later].spot
@@ -275,6 +312,7 @@ fn Game.move(edit self, member: Member, edit events: List<Event>) -> Event? {
     and only_roadies_worked(old @backstage, @backstage, events)
   claim if result is some(event) { event.is_meeting() } else { @time_left == old @time_left }
   claim if avoids_only_enemies(old @band, old events) { avoids_only_enemies(old @band, events) }
+  claim does_no_favour(old self, self, result)
 
   from = @musicians[member].room
   enemies = @enemies_of(member)
@@ -371,7 +409,7 @@ fn break_up(edit musicians: List<Musician>, band: Band, backstage: Backstage, pr
   claim every at, each in musicians {
     each.member == (old musicians)[at].member
       and if has_enemy_in(band, present, each.member) {
-        each.is_home(backstage.arena) and each.is_placed(backstage.arena)
+        each.is_home(backstage.arena) and each.is_placed(backstage.arena) and each.promise is none
       } else {
         each == (old musicians)[at]
       }

@@ -14,7 +14,7 @@ spec fn is_meeting_right(before: Band, now: Game, last: Event?) -> Bool {
       and before.judge(quarrel.present) == :quarrel(quarrel.one, quarrel.other)
       and every each in now.musicians {
         if has_enemy_in(before, quarrel.present, each.member) {
-          each.is_home(now.backstage.arena)
+          each.is_home(now.backstage.arena) and each.promise is none
         } else {
           quarrel.present.has[each.member] == (each.room == quarrel.room)
         }
@@ -101,4 +101,32 @@ spec fn avoids_only_enemies(band: Band, events: [Event]) -> Bool {
   every event in events {
     if event is :deed(member, :avoids(other)) { not band.trusts(member, other) }
   }
+}
+
+// The musician whom this action asked to wait somewhere, if it did.
+spec fn spender(action: Action, events: [Event]) -> Member? {
+  if action is :ask(:wait_in(_)) and events.first() is some(:chat(member, _)) {
+    member
+  } else {
+    none
+  }
+}
+
+spec fn are_favours_right(before: Game, now: Game, spent_by: Member?, last: Event?) -> Bool {
+  every member in 0..band_size {
+    is_thanked = last is some(:peace(peace, _)) and peace.go_between == member
+    now.owes_favour[member] == (is_thanked or (before.owes_favour[member] and spent_by != member))
+  }
+}
+
+// If the member has a promise, it's the one that they had before, with no more time on it.
+spec fn promises_no_more(before: Game, now: Game, member: Member) -> Bool {
+  (was, who) = (before.musicians[member], now.musicians[member])
+  who.promise is none or (who.promise == was.promise and who.stay_left <= was.stay_left)
+}
+
+// No favour was spent, and nobody promised anything.
+spec fn does_no_favour(before: Game, now: Game, last: Event?) -> Bool {
+  are_favours_right(before, now, none, last)
+    and every member in 0..band_size { promises_no_more(before, now, member) }
 }
