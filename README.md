@@ -45,6 +45,12 @@ These hold for every game and every action, at `Game.act`, which the keys call.
   up as they asked is only tested.
 - A musician is never seen to avoid a friend.
 - No meeting happens in a room whose doors are all propped or closed.
+- Everyone starts owing one favour. Asking someone to wait spends theirs, a peace restores its
+  go-between's, and nothing else changes what's owed. Nobody takes on a promise, or more time on one,
+  except by being asked for a favour that they owe.
+- A promise's 15 minutes run down by no more than a turn for each step that its musician could take.
+  It ends early only if they give up, a quarrel sends them home, or the manager asks something else
+  of them. That they never give up or step outside once they're in the room is only tested.
 - The manager is never in a wall, the urn is never in a dressing room, and the clock never passes
   zero. An action that's refused changes nothing.
 
@@ -62,6 +68,9 @@ These hold for each turn that a musician takes. That they get their turns is onl
   is no hindrance isn't named, are only tested.
 - The urn doesn't tempt them until four minutes of their own turns after a coffee break, however it
   ended. That it does tempt them then is only tested.
+- A promise's stay runs down only in the room that they promised, and the promise ends when it's up.
+  The urn doesn't tempt them before then. They're seen to arrive just when they walk into that room.
+  The rules above for routes, doors and enemies hold with a promise too.
 
 And apart from any evening:
 - Every band, after any meetings at all, has an order of meetings that ends all of its feuds. This is
@@ -83,11 +92,13 @@ the code, such as which tile is next to which and whether an obstacle bars a ste
 ## What's only tested
 - Every room can be reached, and there's a way round each door between halls.
 - Which actions are allowed, how long each takes, and what the manager can reach.
+- Whom a request goes to, that they promise the room that was chosen, and which habit follows.
 - Habits, the pull of the urn, patience, what the manager learns, and who plays the show.
 - The keys, the words and the screen, including that a chat's words can be read.
 
 Tests also check the proved rules in their own way: routes against a slow, plain search, a musician
-against a model of what they know, and whole evenings a tick at a time.
+against a model of what they know, favours and promises against a ledger, and whole evenings a tick
+at a time.
 
 ## The code
 | In src/ | What it has |

@@ -120,6 +120,21 @@ pub fn Game.act(edit self, action: Action) -> List<Event> {
     }
   }
 
+  // The harm: nobody but the one who's asked has a promise cut short.
+  claim if succeeds {
+    every member in 0..band_size {
+      (action is :ask(_) and is_speaker(result, member))
+        or keeps_promise(
+          old self,
+          self,
+          result,
+          result.last(),
+          member,
+          if action is :talk | :ask(_) { 5 } else { 1 },
+        )
+    }
+  }
+
   // The harm: a friendship is never lost, and a feud never ends without a go-between in the room.
   claim every a in 0..band_size {
     every b in 0..band_size {
@@ -179,6 +194,7 @@ fn Game.talk(edit self) -> List<Event> {
   claim if succeeds { is_surprise(@backstage, result.last()) }
   claim if succeeds { avoids_only_enemies(old @band, result) }
   claim if succeeds { does_no_favour(old self, self, result.last()) }
+  claim if succeeds { keep_promises(old self, self, result, result.last(), 5) }
 
   member = @listener()
   chat = Event.chat(member, @notebook.chat_with(@band, member))
@@ -205,6 +221,12 @@ fn Game.ask(edit self, request: Request) -> List<Event> {
           promises_no_more(old self, self, member)
         }
       }
+  }
+
+  claim if succeeds {
+    every member in 0..band_size {
+      is_speaker(result, member) or keeps_promise(old self, self, result, result.last(), member, 5)
+    }
   }
 
   member = @whom_to_ask()
@@ -238,6 +260,7 @@ fn Game.pass(edit self, time: Duration, held: Member? = none) -> List<Event> {
   claim only_roadies_worked(old @backstage, @backstage, result)
   claim avoids_only_enemies(old @band, result)
   claim does_no_favour(old self, self, result.last())
+  claim keep_promises(old self, self, result, result.last(), (time / tick + 1) / 2)
 
   var events = List<Event>()
   spec var turns = 0
@@ -245,6 +268,7 @@ fn Game.pass(edit self, time: Duration, held: Member? = none) -> List<Event> {
     invariant @band == old @band and every event in events { not event.is_meeting() }
     invariant only_roadies_worked(old @backstage, @backstage, events) and @time_left > 0s
     invariant does_no_favour(old self, self, none)
+    invariant keep_promises(old self, self, events, none, turns)
 
     // The musicians get a turn on every other tick, and take one step in it at most.
     invariant have_walked(old self, self, none, turns) and turns >= 0
@@ -278,9 +302,14 @@ fn Game.move_musicians(edit self, held: Member?, edit events: List<Event>) -> Ev
   claim if result is some(event) { event.is_meeting() } else { @time_left == old @time_left }
   claim if avoids_only_enemies(old @band, old events) { avoids_only_enemies(old @band, events) }
   claim does_no_favour(old self, self, result)
+  claim keep_promises(old self, self, events, result, 1)
 
   for member in 0..band_size {
     invariant does_no_favour(old self, self, none)
+    invariant every other in 0..band_size {
+      keeps_promise(old self, self, events, none, other, if other < member { 1 } else { 0 })
+    }
+
     invariant every other in 0..band_size { has_stepped(old self, self, none, other) }
     invariant every later in member..band_size {
       @musicians[later].spot == (old @musicians)[later].spot
@@ -313,6 +342,9 @@ fn Game.move(edit self, member: Member, edit events: List<Event>) -> Event? {
   claim if result is some(event) { event.is_meeting() } else { @time_left == old @time_left }
   claim if avoids_only_enemies(old @band, old events) { avoids_only_enemies(old @band, events) }
   claim does_no_favour(old self, self, result)
+  claim every other in 0..band_size {
+    keeps_promise(old self, self, events, result, other, if other == member { 1 } else { 0 })
+  }
 
   from = @musicians[member].room
   enemies = @enemies_of(member)
@@ -368,6 +400,8 @@ fn carry_out(
   claim every event in events[(old events).size..] {
     event is :deed(who, deed) and who == member and deeds.has(deed)
   }
+
+  claim every deed in deeds { events.has(:deed(member, deed)) }
 
   for deed in deeds {
     if deed is :calls_roadie(doors) { backstage.unlock(doors) }

@@ -125,6 +125,33 @@ spec fn promises_no_more(before: Game, now: Game, member: Member) -> Bool {
   who.promise is none or (who.promise == was.promise and who.stay_left <= was.stay_left)
 }
 
+spec fn is_speaker(events: [Event], member: Member) -> Bool {
+  events.first() is some(:chat(who, _)) and who == member
+}
+
+// If the member had a promise with more than this many turns to run, they still have it, and it has
+// run down by no more than those. The exceptions are giving up, and being sent home.
+spec fn keeps_promise(
+  before: Game,
+  now: Game,
+  events: [Event],
+  last: Event?,
+  member: Member,
+  turns: Int,
+) -> Bool {
+  (was, who) = (before.musicians[member], now.musicians[member])
+  haunt = was.promise else return true
+  least = was.stay_left.micros() - turns * 6_000_000
+  least <= 0
+    or (who.promise == haunt and who.stay_left.micros() >= least)
+    or events.has(:deed(member, :gives_up(:haunt(haunt))))
+    or (last is some(:quarrel(quarrel)) and has_enemy_in(now.band, quarrel.present, member))
+}
+
+spec fn keep_promises(before: Game, now: Game, events: [Event], last: Event?, turns: Int) -> Bool {
+  every member in 0..band_size { keeps_promise(before, now, events, last, member, turns) }
+}
+
 // No favour was spent, and nobody promised anything.
 spec fn does_no_favour(before: Game, now: Game, last: Event?) -> Bool {
   are_favours_right(before, now, none, last)
