@@ -305,7 +305,6 @@ fn Game.move_musicians(edit self, held: Member?, edit events: List<Event>) -> Ev
   claim keep_promises(old self, self, events, result, 1)
 
   for member in 0..band_size {
-    invariant does_no_favour(old self, self, none)
     invariant every other in 0..band_size {
       keeps_promise(old self, self, events, none, other, if other < member { 1 } else { 0 })
     }
