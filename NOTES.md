@@ -1,10 +1,12 @@
 # Notes
 
 ## Open questions
-None.
+- Should `z` take back an action that made a peace? The ticket for `z` says any action, but doesn't
+  mention peaces, and rule 1 says that a peace is never undone. For now rule 1 wins, and `z` is refused.
 
 ## Rules that must always hold
-1. A feud ends only when the pair meet with someone they both trust, and a peace is never undone.
+1. A feud ends only when the pair meet with someone they both trust, and a peace is never undone,
+   even by `z`.
 2. The same people with the same relationships always have the same meeting, wherever and whenever
    it is. Enemies never share a room without a peace or a quarrel.
 3. Every band can be reconciled, and no meeting that I arrange or bungle changes that.
@@ -19,6 +21,9 @@ None.
     them go or send them elsewhere, or a quarrel sends them home.
 11. Nobody does me a favour that they don't owe, so I get five, and at most one more for each peace.
 12. A promise never takes anyone through a closed door, or in on an enemy whom they can see.
+13. `z` takes back a whole action or changes nothing. After it, the evening plays on exactly as if I'd
+    never taken that action, so a stay, a favour or a chat that's taken back doesn't count above.
+14. If I never press `z`, it makes no difference to how any seed plays.
 
 ## Other rules
 - Any two musicians either trust each other or have a feud. At the start, trust links all five in a
@@ -87,5 +92,15 @@ None.
 - After a chat, and after Enter if a meeting cut it short, the log has its words and as much of the
   newest other news as fits. The next line that's added may push them out. If the evening ends during
   a chat, its words are shown under the stage.
+- `z` puts back the clock, everyone's places and plans, the doors, the urn, favours, my notes, the log
+  and the count of quarrels. It takes no time, and leaves the clock stopped even if it's refused.
+- An action is a step, `p`, `c`, `u`, `t`, a choice from the list, `.`, or one run of Space, however it
+  stopped. A key that stops a run and takes time is an action of its own.
+- What took no time isn't an action: a refusal, a cancelled list, another page, or a Space that's
+  stopped before the clock moves. If `z` itself stops such a Space, it takes back the action before.
+- "Taken back." shows where a refusal would, and for as long. `z` is refused with "There's nothing you
+  can take back." until the first action of a try, and after a `z` or a peace until the next action.
+- `z` does nothing in the list, on another page, at the show, or until Enter has closed a meeting. So
+  an action that ends the evening can't be taken back.
 - The game is won as soon as the last feud ends. Otherwise the largest group who all trust each other
   plays the show. Nothing is saved.
