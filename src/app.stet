@@ -11,6 +11,9 @@ pub const seed_count = 1_000_000
 
 pub type Page = arena | asking(Member) | meeting(Scene) | showtime | help | notebook | leaving
 
+// All of an App that an action changes, and that taking it back restores.
+type Snapshot { game: Game, log: List<Text>, said_at: Size? }
+
 pub type App {
   pub readonly seed: Int,
   // The game as it began, for another try.
@@ -19,12 +22,16 @@ pub type App {
   pub readonly page: Page = :arena,
   // While this is set, the clock runs by itself.
   pub readonly is_watching: Bool = false,
+  // Whether the clock has moved since Space was last pressed.
+  has_run_begun: Bool = false,
   // What has happened, oldest first.
   pub readonly log: List<Text> = [],
   // Where the last chat's words are in `log`, until a later action adds to it or ends the evening.
   said_at: Size? = none,
-  // Why the last action was refused, if it was.
+  // Why the last action was refused, or that it was taken back.
   pub readonly warning: Text = "",
+  // How things stood before the last action, if that can be taken back.
+  undo: Frozen<Snapshot>? = none,
 }
 
 pub fn App.new(seed: Int) -> App { App.of(seed, rehearsal.fair_game(seed)) }
@@ -38,7 +45,23 @@ pub fn App.next_band(edit self) {
   self = App.new(rng.below(seed_count))
 }
 
+fn App.snapshot(self) -> Frozen<Snapshot> {
+  Frozen.of(Snapshot { game: @game, log: @log, said_at: @said_at })
+}
+
 pub fn App.act(edit self, action: Action) { _ = @play(action) }
+
+pub fn App.take_back(edit self) {
+  if @page is not :arena { return }
+  @is_watching = false
+  before = @undo.take() else {
+    @warning = "There's nothing you can take back."
+    return
+  }
+
+  (@game, @log, @said_at) = (before.game, before.log, before.said_at)
+  @warning = "Taken back."
+}
 
 // Lists what can be asked of the musician who'd be talked to, or says why nothing can.
 pub fn App.start_asking(edit self) {
@@ -57,15 +80,19 @@ pub fn App.ask(edit self, request: Request) {
 }
 
 // Returns whether there's any news. The log's size wouldn't say, since it doesn't repeat a line.
-fn App.play(edit self, action: Action) -> Bool {
+fn App.play(edit self, action: Action, continues_run: Bool = false) -> Bool {
   if @page is not :arena { return false }
   (@warning, @is_watching) = ("", false)
+  before = if continues_run { @undo } else { @snapshot() }
 
   // allow(slow-guard): the check looks at just 25 relationships.
   events = @game.act(action) catch refusal {
     @warning = story.explain(@game, refusal)
     return false
   }
+
+  // A peace is never undone, so nor is the action that made it.
+  @undo = if events.last() is some(:peace(_, _)) { none } else { before }
 
   @close_page()
   told = @log.size
@@ -94,11 +121,14 @@ pub fn App.latest_lines(self, rows: Size) -> List<Text> {
   lines
 }
 
-pub fn App.toggle_watching(edit self) { (@warning, @is_watching) = ("", not @is_watching) }
+pub fn App.toggle_watching(edit self) {
+  (@warning, @is_watching, @has_run_begun) = ("", not @is_watching, false)
+}
 
-// Waits for one tick, and goes on watching unless there's news.
+// Waits for one tick, and goes on watching unless there's news. A run's ticks are all one action.
 pub fn App.watch(edit self) {
-  has_news = @play(:wait)
+  has_news = @play(:wait, continues_run: @has_run_begun)
+  @has_run_begun = true
   @is_watching = @page is :arena and not has_news
 }
 

@@ -110,6 +110,7 @@ fn arena_page(edit app: App) {
   }
 
   if ui.is_pressed(:char('a')) { app.start_asking() }
+  if ui.is_pressed(:char('z')) { app.take_back() }
   if ui.is_pressed(:char(' ')) { app.toggle_watching() }
   if app.is_watching and ui.every("clock", watching_tick) { app.watch() }
   if ui.is_pressed(:char('n')) { app.open_page(:notebook) }

@@ -2,6 +2,7 @@
 import random
 import extra/tui { Frame }
 import ./arena { Room, Spot, room_height }
+import ./backstage { DoorState }
 import ./band { Group }
 import ./game { Event, Quarrel }
 import ./habits { Habit }
@@ -733,4 +734,129 @@ test "the longest row of the roster fits on the smallest screen, star and all" {
     .render((edit provider) => with ui.View = edit provider { roster_line(game, who) })
     .text()
   expect row.contains("★") and row.contains("Can't get to their room; will wait 8m (no coffee)")
+}
+
+const taken_back = "Taken back."
+const nothing_to_take_back = "There's nothing you can take back."
+
+fn Player.bottom_line(edit self) -> Text { @screen().lines()[23].trim() }
+
+// Presses z, and returns what the bottom line then says.
+fn Player.take_back(edit self) -> Text {
+  _ = @press("z")
+  @bottom_line()
+}
+
+fn Player.room_name(self, spot: Spot) -> Text {
+  plan = @app.game.backstage.arena
+  @app.game.cast.room_name(plan.rooms[plan.room_at(spot)].purpose)
+}
+
+test "z takes back one step, and no more" {
+  var player = Player.start(13)
+  expect player.take_back() == nothing_to_take_back
+  _ = player.press("kk")
+  expect player.take_back() == taken_back and player.clock() == "1:59:57"
+
+  // The ticket says the Gallery, but that's the next hall along from where one k leads.
+  backstage = copy player.app.game.backstage
+  expect backstage == Player.after(13, "k").app.game.backstage
+  expect player.room_name(backstage.manager) == "Crossover"
+  expect backstage.manager.y
+    == backstage.arena.rooms[backstage.manager_room()].top + room_height - 1
+  expect player.take_back() == nothing_to_take_back and player.clock() == "1:59:57"
+}
+
+test "a favour that's taken back can be spent on another room" {
+  var player = Player.after(13, "kkkkta3z")
+  expect player.clock() == "1:59:18" and player.starred().has("Finn")
+  expect player.row("Finn").contains("Resting for 16m, then Dock")
+  expect player.log() == ["Finn: \"My room, then Dock, then coffee.\""]
+  _ = player.press("a2")
+  expect player.log().last() == "Finn: \"Dock? All right, I'll wait there.\""
+  expect player.clock() == "1:58:48" and not player.starred().has("Finn")
+}
+
+test "what a chat taught is forgotten when it's taken back, and can be learned again" {
+  var player = Player.after(13, "kkkktt")
+  expect player.row("Finn").contains("♥M")
+  _ = player.press("z")
+  expect player.row("Finn").contains("?M") and player.clock() == "1:59:18"
+  _ = player.press("t")
+  expect player.log().last() == "Finn: \"Mick is all right. We trust each other.\""
+  expect player.clock() == "1:58:48" and player.log().size == 2
+}
+
+fn Player.door(self) -> DoorState {
+  backstage = @app.game.backstage
+  backstage.doors[backstage.door_in_reach() else panic("there's a door in reach")]
+}
+
+test "z looks past a refusal, a cancelled list and another page" {
+  var player = Player.after(13, "kkkktc")
+  expect player.clock() == "1:59:15" and player.door() is :closed
+  expect player.press("u").contains("The urn isn't within reach.")
+  list = player.press("a")
+  expect player.press("z") == list
+  _ = player.press("\x1b")
+  _ = player.press("n\rz")
+  expect player.clock() == "1:59:18" and player.door() is :swinging
+}
+
+test "z takes back a whole run of Space, which then runs the same way again" {
+  var player = Player.after(13, "kkkktca3")
+  _ = player.watch(2)
+  expect player.clock() == "1:50:48" and player.door() is :swinging
+  _ = player.press("z")
+  expect player.clock() == "1:52:00" and player.door() is :closed
+  expect player.row("Finn").contains("Can't get to Press; will wait 2m")
+  expect player.log().last() == "Mick is on the move."
+  _ = player.watch()
+  expect player.clock() == "1:50:48"
+  expect player.log().last() == "Finn loses patience, and has a roadie clear the way."
+}
+
+test "a quarrel can be taken back once Enter has closed it, and then isn't counted" {
+  var player = Player.after(41, "u")
+  _ = player.watch(3)
+  _ = player.press("ta4")
+  quarrel = player.watch(2)
+  expect quarrel.contains("Quarrel") and player.clock() == "1:39:30"
+  expect player.press("z") == quarrel
+  _ = player.press("\r")
+  expect player.log().last() == "Kit and Finn quarrelled." and player.app.game.quarrels == 1
+
+  _ = player.press("z")
+  kit = player.app.game.cast.names.find("Kit") else panic("he's in the band")
+  expect player.clock() == "1:45:00" and player.app.game.quarrels == 0
+  expect player.room_name(player.app.game.musicians[kit].spot) == "Gallery"
+  expect player.row("Kit").contains("?F") and player.log().last() == "Finn is on the move."
+  expect player.watch() == quarrel
+}
+
+test "z takes back a run of Space that's still going, or that something else stopped" {
+  var player = Player.after(13, "k ")
+  player.sit(2s)
+  expect player.app.is_watching and player.clock() < "1:59:00"
+  _ = player.press(each("", " ", "n\r", "t", "a", "   "))
+  expect player.take_back() == taken_back
+  player.sit(1s)
+  expect player.clock() == "1:59:57"
+}
+
+test "a Space that's stopped before the clock moves isn't an action, even if z stops it" {
+  keys = each(" ", "  ")
+  var player = Player.after(13, "kk" + keys), idle = Player.after(13, keys)
+  expect player.take_back() == taken_back and idle.take_back() == nothing_to_take_back
+  player.sit(1s)
+  idle.sit(1s)
+  expect player.clock() == "1:59:57" and idle.clock() == "2:00:00"
+}
+
+test "z never undoes a peace, but does take back the action after one" {
+  var player = after_peace_in_the_dock()
+  game = copy player.app.game
+  expect player.take_back() == nothing_to_take_back and player.app.game == game
+  _ = player.press(".")
+  expect player.take_back() == taken_back and player.app.game == game
 }
