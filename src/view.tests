@@ -860,3 +860,117 @@ test "z never undoes a peace, but does take back the action after one" {
   _ = player.press(".")
   expect player.take_back() == taken_back and player.app.game == game
 }
+
+test "\"Taken back.\" stays for just as long as a refusal" {
+  keys = each("n\r", "?\r", "qn", "a\x1b", "  ", ".", "u")
+  var player = Player.after(13, "kkkkt.z"), refused = Player.after(13, "kkkktu")
+  warning = refused.bottom_line()
+  player.sit(1s)
+  expect player.bottom_line() == taken_back
+  _ = player.press(keys)
+  _ = refused.press(keys)
+  expect player.screen().contains(taken_back) == (keys is "n\r" | "?\r" | "qn")
+  expect player.screen().replace(taken_back, warning) == refused.screen()
+}
+
+test "z does nothing on another page" {
+  var player = Player.after(13, "kk")
+  page = player.press(each("n", "?", "q"))
+  expect player.press("z") == page
+  _ = player.press("\x1b")
+  expect player.clock() == "1:59:54" and player.take_back() == taken_back
+}
+
+test "z does nothing at the show, and can't reach back from another try or another band" {
+  var player = Player.new(1)
+  while player.app.page is not :showtime {
+    player.app.act(:wait)
+    player.app.close_page()
+  }
+
+  show = player.screen()
+  expect player.press("z") == show
+  _ = player.press(each("r", "b"))
+  expect player.take_back() == nothing_to_take_back and player.clock() == "2:00:00"
+}
+
+test "z brings back a chat's words that later news had pushed off the screen" {
+  var player = Player.after(4, "jhhhjjjhhhhjhhhhhj" + "t".repeat(21))
+  log = player.log()
+  _ = player.watch()
+  expect not player.press("\r").contains(log[0])
+  _ = player.press("z")
+  expect player.log() == log
+}
+
+// Types the keys, lets a Space run for up to `ticks` and then stops it, and closes any meeting.
+fn Player.play(edit self, keys: Str, ticks: Int) {
+  _ = @press(keys)
+  for _ in 0..ticks {
+    if @app.is_watching { @sit(watching_tick) }
+  }
+
+  if @app.is_watching { _ = @press(" ") }
+  if @app.page is :asking(_) { _ = @press("\x1b") }
+  if @app.page is :meeting(_) { _ = @press("\r") }
+}
+
+// The twin never presses z. It's given each action only once that's too late to take back. It goes
+// by the clock and the feuds alone to tell what's an action, and which can be taken back.
+test "an evening with z plays just as one in which those actions were never taken" {
+  set_time_limit(120s)
+  moves = ["h", "j", "k", "l", "p", "c", "u", "t", "t", "a1", "a4", "a0", ".", "n\r", " ", " "]
+  var undone = 0, quarrels = 0, favours = 0, peaces = 0
+  for seed in 0..5 {
+    var player = Player.new(seed), twin = Player.new(seed), rng = random.new(seed)
+    var pending: (Text, Int)? = none
+    while player.app.page is not :showtime {
+      before = copy player.app.game
+      if rng.below(4) == 0 {
+        expected = if pending.take() is none { nothing_to_take_back } else { taken_back }
+        expect player.take_back() == expected
+        expect player.app.game == twin.app.game and player.app.log == twin.app.log
+        expect player.screen().lines()[..23] == twin.screen().lines()[..23]
+        expect player.app.game.band == before.band
+        if expected == taken_back { undone += 1 }
+        if player.app.game.quarrels < before.quarrels { quarrels += 1 }
+        if player.app.game.owes_favour != before.owes_favour { favours += 1 }
+        continue
+      }
+
+      (keys, ticks) = (Text(moves[rng.below(moves.size)]), rng.below(4) * 20)
+      player.play(keys, ticks)
+      if player.app.game.time_left == before.time_left { continue }
+      if pending.take() is some((kept, kept_ticks)) { twin.play(kept, kept_ticks) }
+      if player.app.game.band == before.band {
+        pending = (keys, ticks)
+      } else {
+        twin.play(keys, ticks)
+        peaces += 1
+      }
+    }
+  }
+
+  expect undone > 100 and quarrels > 0 and favours > 0 and peaces > 0
+}
+
+test "z is refused after each of the peaces that win an evening" {
+  var player = Player.new(each(1, 2, 3)), peaces = 0
+  for action in rehearsal.play(player.app.game).actions {
+    player.app.act(action)
+    :meeting(scene) = copy player.app.page else continue
+    if not scene.is_happy {
+      player.app.close_page()
+      continue
+    }
+
+    game = copy player.app.game
+    expect player.screen() == player.press("z")
+    _ = player.press("\rz")
+    expect player.app.game == game
+    expect game.is_won() or player.bottom_line() == nothing_to_take_back
+    peaces += 1
+  }
+
+  expect peaces == 6
+}
