@@ -24,6 +24,7 @@ only as you act.
 | p | Prop the highlighted door, `/`, so that it can be seen through. Again lets it swing, `▒`. |
 | c | Close it, `#`, so that musicians go round or wait. Again lets it swing. |
 | Space, or . | Wait until something happens, or for a moment. |
+| z | Take back your last action, or a whole run of Space, unless it made a peace. It goes back only one. |
 | n, ?, q | Notes, help and quit. |
 
 Nobody walks in on an enemy they can see. So a propped door keeps two people apart, and a swinging

@@ -50,14 +50,14 @@ pub fn help() {
         palette.coffee,
         "Lift or put down the urn. Coffee drinkers who see it follow it.",
       )
-      door_line("", :swinging, "A swinging door hides whoever is behind it.")
-      door_line("p", :propped, "Prop a door, to show who or what is behind it.")
+      door_line("p", :propped, "Prop the highlighted door, to show who or what is behind it.")
       door_line(
         "c",
         :closed,
         "Close a door. They go round, or have it opened after {patience / 1m} minutes.",
       )
-      help_line("", "", palette.plain, "Press p or c again to let the highlighted door swing.")
+      door_line("", :swinging, "Press p or c again to let it swing, and hide who's behind it.")
+      help_line("z", "", palette.plain, "Take back your last action, unless it made a peace.")
       help_line(
         "n",
         "",

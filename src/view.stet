@@ -84,17 +84,20 @@ fn arena_page(edit app: App) {
   map_and_roster(app.game)
   log(app)
   if app.is_watching {
-    key_line([("space", "stop the clock, which runs until something happens")])
+    key_line([
+      ("space", "stop the clock, which runs until something happens"),
+      ("z", "take it back"),
+    ])
   } else if app.warning.is_empty() {
     key_line(
       [
         ("←↑↓→", "walk"),
-        ("p", "prop"),
-        ("c", "close"),
+        ("p/c", "door"),
         ("u", "urn"),
         ("t", "talk"),
         ("a", "ask"),
         ("space", "wait"),
+        ("z", "undo"),
         ("n", "notes"),
         ("?", "help"),
         ("q", "quit"),

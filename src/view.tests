@@ -974,3 +974,16 @@ test "z is refused after each of the peaces that win an evening" {
 
   expect peaces == 6
 }
+
+test "the key line and the help tell of z, and leave out no other key" {
+  var player = Player.start(13)
+  expect player.bottom_line()
+    == "←↑↓→ walk p/c door u urn t talk a ask space wait z undo n notes ? help q quit"
+  _ = player.press(" ")
+  expect player.bottom_line().ends_with("z take it back")
+
+  help = player.press("?")
+  for key in ["arrows", "t", "a", "u", "p", "c", "z", "n"] { expect help.contains("│ {key} ") }
+  expect help.contains("Take back your last action, unless it made a peace.")
+  expect help.contains("didn't invite.") and not help.contains("…")
+}
