@@ -53,7 +53,7 @@ These hold for every game and every action, at `Game.act`, which the keys call.
   It ends early only if they give up, a quarrel sends them home, or the manager asks something else
   of them. That they never give up or step outside once they're in the room is only tested.
 - The manager is never in a wall, the urn is never in a dressing room, and the clock never passes
-  zero. An action that's refused changes nothing.
+  zero. An action that's refused changes nothing, and any other takes time.
 
 These hold for each turn that a musician takes. That they get their turns is only tested.
 - They know of exactly the enemies in sight, and never walk in on one. They believe each door to be
@@ -72,6 +72,14 @@ These hold for each turn that a musician takes. That they get their turns is onl
 - A promise's stay runs down only in the room that they promised, and the promise ends when it's up.
   The urn doesn't tempt them before then. They're seen to arrive just when they walk into that room.
   The rules above for routes, doors and enemies hold with a promise too.
+
+These hold for taking back, in `App`, which the keys call.
+- An action that takes time can be taken back, unless it made a peace. That restores the whole game and
+  the log to just how they were, and leaves nothing more to take back. Otherwise `z` changes neither.
+- A refused action doesn't change what `z` would take back, and nor do the later ticks of a run, unless
+  one makes a peace. That each Space begins a new run, and that lists and pages don't count as actions,
+  is only tested.
+- Taking back never changes a relationship, so it never undoes a peace.
 
 And apart from any evening:
 - Every band, after any meetings at all, has an order of meetings that ends all of its feuds. This is
@@ -98,8 +106,8 @@ the code, such as which tile is next to which and whether an obstacle bars a ste
 - The keys, the words and the screen, including that a chat's words can be read.
 
 Tests also check the proved rules in their own way: routes against a slow, plain search, a musician
-against a model of what they know, favours and promises against a ledger, and whole evenings a tick
-at a time.
+against a model of what they know, favours and promises against a ledger, whole evenings a tick at
+a time, and evenings with `z` against twins in which those actions were never taken.
 
 ## The code
 | In src/ | What it has |
@@ -112,4 +120,4 @@ at a time.
 | game_rules, musician_rules, proofs/ | The terms that claims use, and the lemmas behind them |
 | rehearsal | The stand-in manager |
 | cast, story, scenes | Names and words |
-| app, view, pages, map_view, stage_view, palette, main | The screen and the keys |
+| app, view, pages, map_view, stage_view, palette, main | The screen, the keys and taking back |

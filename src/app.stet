@@ -33,6 +33,34 @@ pub type App {
   // How things stood before the last action, if that can be taken back.
   undo: Frozen<Snapshot>? = none,
 }
+  // There's never a way back to before a peace.
+  claim if @undo is some(before) { before.game.band == @game.band }
+
+spec fn App.is_at(self, snapshot: Snapshot) -> Bool {
+  identical(@game, snapshot.game) and @log == snapshot.log and @said_at == snapshot.said_at
+}
+
+// The evening is the same, and so is what can be taken back.
+spec fn App.is_same_evening(self, other: App) -> Bool {
+  identical(@game, other.game)
+    and @log == other.log
+    and @said_at == other.said_at
+    and identical(@undo, other.undo)
+}
+
+// What took no time changed nothing, and a peace can't be taken back. Anything else can be, to just
+// how things stood `earlier`, or to the start of the run that it continues.
+spec fn App.is_undo_right(self, earlier: App, continues_run: Bool) -> Bool {
+  if @game.time_left == earlier.game.time_left {
+    @is_same_evening(earlier)
+  } else if @game.band != earlier.game.band {
+    @undo is none
+  } else if continues_run {
+    identical(@undo, earlier.undo)
+  } else {
+    @undo is some(before) and earlier.is_at(before.value)
+  }
+}
 
 pub fn App.new(seed: Int) -> App { App.of(seed, rehearsal.fair_game(seed)) }
 
@@ -49,9 +77,25 @@ fn App.snapshot(self) -> Frozen<Snapshot> {
   Frozen.of(Snapshot { game: @game, log: @log, said_at: @said_at })
 }
 
-pub fn App.act(edit self, action: Action) { _ = @play(action) }
+pub fn App.act(edit self, action: Action) {
+  claim @is_undo_right(old self, false)
+
+  _ = @play(action)
+}
 
 pub fn App.take_back(edit self) {
+  // It goes all the way back, just once, or changes nothing in the evening.
+  claim if old @page is :arena and old @undo is some(before) {
+    @is_at(before.value) and @undo is none
+  } else {
+    @is_same_evening(old self)
+  }
+
+  claim if old @page is :arena { not @is_watching } else { identical(self, old self) }
+
+  // The harm: a peace is never undone.
+  claim @game.band == old @game.band
+
   if @page is not :arena { return }
   @is_watching = false
   before = @undo.take() else {
@@ -81,6 +125,8 @@ pub fn App.ask(edit self, request: Request) {
 
 // Returns whether there's any news. The log's size wouldn't say, since it doesn't repeat a line.
 fn App.play(edit self, action: Action, continues_run: Bool = false) -> Bool {
+  claim @is_undo_right(old self, continues_run)
+
   if @page is not :arena { return false }
   (@warning, @is_watching) = ("", false)
   before = if continues_run { @undo } else { @snapshot() }
@@ -127,6 +173,8 @@ pub fn App.toggle_watching(edit self) {
 
 // Waits for one tick, and goes on watching unless there's news. A run's ticks are all one action.
 pub fn App.watch(edit self) {
+  claim @is_undo_right(old self, old @has_run_begun) and @has_run_begun
+
   has_news = @play(:wait, continues_run: @has_run_begun)
   @has_run_begun = true
   @is_watching = @page is :arena and not has_news

@@ -83,6 +83,7 @@ pub fn Game.act(edit self, action: Action) -> List<Event> {
   require not @is_over()
 
   claim if fails { identical(self, old self) }
+  claim if succeeds { @time_left < old @time_left }
   claim if succeeds { is_meeting_right(old @band, self, result.last()) }
 
   // No musician passes a wall or a closed door, and only the manager or a roadie works a door.
@@ -188,6 +189,7 @@ fn Game.talk(edit self) -> List<Event> {
   proved require @time_left > 0s
 
   claim if fails { identical(self, old self) }
+  claim if succeeds { @time_left < old @time_left }
   claim if succeeds { is_meeting_right(old @band, self, result.last()) }
   claim if succeeds { have_walked(old self, self, result.last(), 5) }
   claim if succeeds { only_roadies_worked(old @backstage, @backstage, result) }
@@ -206,6 +208,7 @@ fn Game.ask(edit self, request: Request) -> List<Event> {
   proved require @time_left > 0s
 
   claim if fails { identical(self, old self) }
+  claim if succeeds { @time_left < old @time_left }
   claim if succeeds { is_meeting_right(old @band, self, result.last()) }
   claim if succeeds { have_walked(old self, self, result.last(), 5) }
   claim if succeeds { only_roadies_worked(old @backstage, @backstage, result) }
@@ -253,8 +256,9 @@ fn Game.grant(edit self, member: Member, request: Request) -> Topic {
 
 // Everyone stops for a meeting, so there's at most one, and it's the last of the events.
 fn Game.pass(edit self, time: Duration, held: Member? = none) -> List<Event> {
-  proved require @time_left > 0s and time > 0s
+  proved require @time_left > 0s and time >= tick
 
+  claim @time_left < old @time_left
   claim is_meeting_right(old @band, self, result.last()) and is_surprise(@backstage, result.last())
   claim have_walked(old self, self, result.last(), (time / tick + 1) / 2)
   claim only_roadies_worked(old @backstage, @backstage, result)
@@ -267,6 +271,7 @@ fn Game.pass(edit self, time: Duration, held: Member? = none) -> List<Event> {
   for ticks in 0..time / tick {
     invariant @band == old @band and every event in events { not event.is_meeting() }
     invariant only_roadies_worked(old @backstage, @backstage, events) and @time_left > 0s
+    invariant @time_left <= old @time_left and (ticks == 0 or @time_left < old @time_left)
     invariant does_no_favour(old self, self, none)
     invariant keep_promises(old self, self, events, none, turns)
 
@@ -300,6 +305,7 @@ fn Game.move_musicians(edit self, held: Member?, edit events: List<Event>) -> Ev
   claim has_only_deeds_added(old events, events)
     and only_roadies_worked(old @backstage, @backstage, events)
   claim if result is some(event) { event.is_meeting() } else { @time_left == old @time_left }
+  claim @time_left <= old @time_left
   claim if avoids_only_enemies(old @band, old events) { avoids_only_enemies(old @band, events) }
   claim does_no_favour(old self, self, result)
   claim keep_promises(old self, self, events, result, 1)
@@ -339,6 +345,7 @@ fn Game.move(edit self, member: Member, edit events: List<Event>) -> Event? {
   claim has_only_deeds_added(old events, events)
     and only_roadies_worked(old @backstage, @backstage, events)
   claim if result is some(event) { event.is_meeting() } else { @time_left == old @time_left }
+  claim @time_left <= old @time_left
   claim if avoids_only_enemies(old @band, old events) { avoids_only_enemies(old @band, events) }
   claim does_no_favour(old self, self, result)
   claim every other in 0..band_size {
