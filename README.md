@@ -24,7 +24,7 @@ only as you act.
 | p | Prop the highlighted door, `/`, so that it can be seen through. Again lets it swing, `▒`. |
 | c | Close it, `#`, so that musicians go round or wait. Again lets it swing. |
 | Space, or . | Wait until something happens, or for a moment. |
-| z | Take back your last action, or a whole run of Space, unless it made a peace. It goes back only one. |
+| z | Take back your last action, or a whole run of Space, unless it made a peace or ended the evening. It goes back only one. |
 | n, ?, q | Notes, help and quit. |
 
 Nobody walks in on an enemy they can see. So a propped door keeps two people apart, and a swinging
@@ -44,12 +44,12 @@ These hold for every game and every action, at `Game.act`, which the keys call.
   closed door. The exception is that those with an enemy at a quarrel are put back in their rooms.
 - A door changes only when the manager works it, or a roadie opens it. That the manager's door ends
   up as they asked is only tested.
-- A musician is never seen to avoid a friend.
+- A musician is never reported to avoid a friend.
 - No meeting happens in a room whose doors are all propped or closed.
 - Everyone starts owing one favour. Asking someone to wait spends theirs, a peace restores its
   go-between's, and nothing else changes what's owed. Nobody takes on a promise, or more time on one,
   except by being asked for a favour that they owe.
-- A promise's 15 minutes run down by no more than a turn for each step that its musician could take.
+- A promise's 15 minutes run down by at most 6 seconds for each turn that its musician could take.
   It ends early only if they give up, a quarrel sends them home, or the manager asks something else
   of them. That they never give up or step outside once they're in the room is only tested.
 - The manager is never in a wall, the urn is never in a dressing room, and the clock never passes
@@ -58,28 +58,32 @@ These hold for every game and every action, at `Game.act`, which the keys call.
 These hold for each turn that a musician takes. That they get their turns is only tested.
 - They know of exactly the enemies in sight, and never walk in on one. They believe each door to be
   closed or open as they last saw it, unless they've since had it opened.
-- They keep their route until it's blocked, their goal moves, they have news of a door, they see that
-  an enemy has left a room that they were avoiding, or they call a roadie. Then they take a shortest
-  one, given what they know, and are left without a route only if there's none. What they want, and
-  when their patience runs out, is only tested.
+- Each route that they choose is a shortest one, given what they know, and they're left without one
+  only if they know of no way. They keep it until it's blocked, their goal moves, they learn that a
+  door was closed or opened, or they see that an enemy has left a room that they were avoiding.
+  This doesn't mean that they arrive: even with a promise, they can turn back and forth until the
+  show. What they want, and when their patience runs out, is only tested.
 - A roadie opens no door that isn't on their route.
-- If enemies leave them no route, or make the one that they choose longer, they're seen to avoid an
-  enemy in sight, or have been since they last walked into a room that they wanted. They're never seen
-  to avoid someone out of sight. Which enemy is named, that it's said just once, and that an enemy who
-  is no hindrance isn't named, are only tested.
+- If enemies make them wait or choose a longer way, they're reported to avoid an enemy in sight, and
+  never one who's out of sight. An earlier report counts, until they walk into a room that they want.
+  That it names the enemy who is really in the way, and just once, is only tested.
 - The urn doesn't tempt them until four minutes of their own turns after a coffee break, however it
   ended. That it does tempt them then is only tested.
 - A promise's stay runs down only in the room that they promised, and the promise ends when it's up.
-  The urn doesn't tempt them before then. They're seen to arrive just when they walk into that room.
-  The rules above for routes, doors and enemies hold with a promise too.
+  The urn doesn't tempt them before then. They're reported to arrive just when they walk into that
+  room. The rules above for routes, doors and enemies hold with a promise too.
 
-These hold for taking back, in `App`, which the keys call.
-- An action that takes time can be taken back, unless it made a peace. That restores the whole game and
-  the log to just how they were, and leaves nothing more to take back. Otherwise `z` changes neither.
-- A refused action doesn't change what `z` would take back, and nor do the later ticks of a run, unless
-  one makes a peace. That each Space begins a new run, and that lists and pages don't count as actions,
-  is only tested.
-- Taking back never changes a relationship, so it never undoes a peace.
+That a report reaches the log is only tested, and other news can push it off the screen unread.
+
+These hold for `z`, in `App`, which the keys call.
+- On the screen where you walk, `z` puts the whole game and the log back to just before your last
+  action, or your last run of Space. An action that was refused doesn't count.
+- It changes neither if that action made a peace, if you've already taken it back, or on any other
+  screen. So an action that ends the evening can't be taken back.
+- It never undoes a peace, or changes any other relationship.
+
+That each Space begins a new run is only tested. So is what `a`, its list and the other pages leave
+for `z` to take back.
 
 And apart from any evening:
 - Every band, after any meetings at all, has an order of meetings that ends all of its feuds. This is
