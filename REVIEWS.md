@@ -55,3 +55,61 @@ NOTES.md allows each of these, but they can hurt a player.
    - Seen: during that chat, Gil and Kit each turn away from Cleo, which is the first sign of either
      feud. The log shows neither line, and has "Mick sees Tam, and won't go that way." twice. The
      roster does gain the `×` marks. A single `.` can also bring more than four lines.
+
+## 2027-01-09, a second look at the same code
+I found one bug that gets in a player's way, and two in the words. The findings above still stand.
+Inputs are written as above, and I saw each one in the built program, on a terminal.
+
+### What I tried
+- The screen, at 79 by 24, through 18,000 scripted evenings on 3,000 seeds, of which about 1,600 were
+  won. No meeting, notebook, roster row or show was cut off, every door was drawn as it stood, and
+  every musician was drawn in their room. I also compared some of the words with what musicians did.
+- The terminal: Ctrl-Z and `fg` during Space, Ctrl-C, four signals, closing it, sizes from 1 by 1 to
+  1000 by 1000, `NO_COLOR`, pasted text, the mouse wheel, and 20,000 keys in two seconds. All were fine.
+- `r` gives the same start again, and so does `--seed` with the number that's shown after `b`. From
+  seed 93766, `b` goes round just four bands, but no other seeds under a million loop within five.
+
+### Bugs
+1. **When two musicians wait on one tile, I can't talk to the later one in the roster, or ask them
+   anything.**
+   - Input: `--seed 2940`, then `kkkhkc.jj h×16 k h×6 klta2hj l×4 kta2jj l×9 k l×6 kkt jjj h×5`. It's
+     1:54:03. Wren and Vic have both promised to wait in Dock, and have stopped in the Gallery because
+     its door is closed. The map shows `WV@`. Now press `a`, or `t`.
+   - Right: Vic, whom the map shows nearest, or at least some way to reach Vic. README.md says that I
+     talk to the nearest musician in my room, and that I can let one go. No rule covers a tie.
+   - Seen: `t` talks to Wren, and `a` offers only "Let Wren go". It's Wren from above, from below and
+     on their own tile too, and still at 1:49:00. So I can't let Vic go while they both wait.
+   - It needs no favours or doors: on seed 1073, `.×336` leaves Mick and Vic waiting on one tile. In
+     about 1 in 20 of the evenings, two shared a tile with over five minutes each left to wait.
+2. **The log says that someone is on the move when they're staying where they are.**
+   - Input: `--seed 35`, then Space four times. It's 1:48:30. Finn has finished his coffee in Catering,
+     and his next habit is Catering.
+   - Right: words that don't say that he's leaving, since I time meetings by that line.
+   - Seen: Space stops for "Finn is on the move." He doesn't take a step, and is on the same tile at
+     1:38:12. After a chat it's "Effie sets off for Catering." beside "At Catering for 10m" (seed 123,
+     `.×176`, Enter, `kklklllklta7a0 .×135`). It comes up on about 1 seed in 7 if I only wait.
+3. **The notes say that someone is off coffee while they're drinking it.**
+   - Input: `--seed 1786`, then `.×178`, Enter, `j×8 lta1a0 .×13`, and `n`. It's 1:43:30. A quarrel ended
+     Sid's coffee break, and letting him go from a promise made coffee his next habit.
+   - Right: the two pages agree. Rule 9 is only about being tempted, so he may well drink.
+   - Seen: the roster says "Drinking coffee for 5m", and the notes say "Off coffee for 3m."
+
+### For the owner to decide
+NOTES.md allows each of these, but they can hurt a player.
+1. **A peace can earn no favour, though a go-between who spent theirs is in the room.** If two could be
+   the go-between, the first in the roster is thanked, and no page says so.
+   - Input: `--seed 1863`, then `hullkk l×4 p l×6 plklp.p.llp.p .×5 jllp l×8 pljp.p .×11`, Enter,
+     `.k h×21 k...`, Enter, `p .×79 p...`, Enter, `uta5jljjjlta5hkhhkhhta5 .×14`, Enter, `.l`, Enter.
+   - Seen: Cleo and Gil make peace at 1:39:00, and both trust Dex and Kit. Kit is there on a promise,
+     and has no `★`. The thanks go to Dex, who has one already, so I gain nothing.
+   - It came up in about 1 in 100 of the evenings. Should the thanks go to one who owes no favour?
+2. **Someone can give up on a room, and at once wait 8 more minutes for the same room,** if the room
+   that they promised is also their next habit.
+   - Input: `--seed 1929`, then `jjhjjljjj l×8 p.khh k×4 lta7hjj h×20 jhhhjjjhta7kklkk l×4 j l×5 jjhhta7
+     .×101 kllkk h×6 k h×5 kc .×79`.
+   - Seen: at 1:43:12 the log says "Tam is tired of waiting, and gives up on Dock.", and Tam's row says
+     "Can't get to Dock; will wait 8m". Should that habit be skipped?
+3. **On a terminal that's too small, `q` ends the evening without asking,** and without showing the
+   seed, so a random band can't be met again.
+   - Input: any seed, then `kk`, shrink the terminal to 70 by 24, and press `q`. The screen does say
+     "press q to quit", but everywhere else during an evening that key asks first.
