@@ -1,10 +1,7 @@
 # Notes
 
 ## Open questions
-- Should `z` take back an action that made a peace? The ticket for `z` says any action, but doesn't
-  mention peaces, and rule 1 says that a peace is never undone. For now rule 1 wins, and `z` is refused.
-- Is "the Gallery" in that ticket's first case a slip? On seed 13, one `k` has always led to the bottom
-  row of the Crossover, so that's where k, k, z leaves me.
+None.
 
 ## Rules that must always hold
 1. A feud ends only when the pair meet with someone they both trust, and a peace is never undone,

@@ -758,7 +758,6 @@ test "z takes back one step, and no more" {
   _ = player.press("kk")
   expect player.take_back() == taken_back and player.clock() == "1:59:57"
 
-  // The ticket says the Gallery, but that's the next hall along from where one k leads.
   backstage = copy player.app.game.backstage
   expect backstage == Player.after(13, "k").app.game.backstage
   expect player.room_name(backstage.manager) == "Crossover"
