@@ -986,3 +986,26 @@ test "the key line and the help tell of z, and leave out no other key" {
   expect help.contains("Take back your last action, unless it made a peace.")
   expect help.contains("didn't invite.") and not help.contains("…")
 }
+
+// Spells out keys in which "k×4" is k four times, ⏎ is Enter, and the spaces aren't keys.
+fn spelled(keys: Str) -> Text {
+  keys.replace("⏎", "\r")
+    .split(' ')
+    .map(word => match word.cut_text("×") {
+      (key, some(times)) => key.repeat(times.to_int() else panic("it's a count"))
+      (plain, none) => Text(plain)
+    })
+    .join("")
+}
+
+test "someone whom enemies keep turning back gives up in the eightieth turn" {
+  var player = Player.after(1869, spelled("hhkkkhkk h×6 p .×213 ⏎ .×184 ⏎ .×168 t a 4"))
+  expect player.clock() == "1:20:00" and player.row("Finn").contains("Off to Press, as promised")
+  told = player.app.log.size
+  _ = player.press(spelled(".×127"))
+  expect not player.app.log[told..].any(line => line.contains("gives up"))
+  _ = player.press(".")
+  expect player.clock() == "1:13:36"
+  expect player.log().last_items(2)
+    == ["Effie sees Juno, and won't go that way.", "Effie is tired of waiting, and gives up."]
+}
