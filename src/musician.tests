@@ -812,3 +812,101 @@ test "a promise or its end drops the old route or wait at once, unless the goal 
   expect other.route == some([]) and scene.musician.route == some([])
   expect scene.musician.promise is none and scene.musician.want() == :haunt(:dock)
 }
+
+// Puts an enemy in the next room on the musician's way, in plain sight, or takes them away if the
+// musician is waiting.
+fn Scene.head_off(edit self) {
+  @enemies.clear()
+  step = copy @crossings().first() else return
+  door = step.door else panic("it's a crossing")
+  if @backstage.doors[door] is :swinging { @backstage.set_door(door, :propped) }
+  @enemies.push(Enemy { member: 3, room: step.room })
+}
+
+// Whether an enemy in sight is the first thing to block their route to this room.
+fn Scene.is_turned_back(self, was: Musician, room: RoomId) -> Bool {
+  (closed, rooms) = knowledge(self, was.room, Set.of(was.obstacles.doors))
+  known = Obstacles { doors: closed.keys(), rooms }
+  blocked = (was.route else []).first_where(step => not known.allow(step))
+  was.goal == @backstage.arena.rooms[room].seat(0)
+    and blocked is some(step)
+    and rooms.has(step.room)
+}
+
+// Now and then the manager asks something of the musician, or a quarrel sends them home. Returns
+// which, if any.
+fn Scene.interrupt(edit self, edit rng: random.Rng) -> Text? {
+  match rng.below(600) {
+    0 | 1 => {
+      haunt = if @musician.want() is :haunt(same) { same } else { Haunt.press }
+      @musician.promise_to_wait(haunt, @backstage)
+      "promised"
+    }
+    2 | 3 if @musician.promise is not none => {
+      @musician.let_go(@backstage)
+      "let go"
+    }
+    4 => {
+      @musician.storm_off(@backstage)
+      "sent home"
+    }
+    else => none
+  }
+}
+
+test "whoever is turned back 80 or more turns into one errand gives up, and nobody sooner" {
+  var tally = Map<Text, Int>()
+  for seed in 0..40 {
+    var scene = Scene.new(seed), rng = random.new(seed)
+    scene.musician.routine[2].want = if seed % 2 == 0 { :coffee } else { :haunt(:dock) }
+
+    // Their turns from the one in which they were first turned back, or 0 if they haven't been.
+    var turns = 0
+    for turn in 0..1500 {
+      // Quiet spells let them arrive, or have a roadie called.
+      if turn % 300 < 200 {
+        if rng.below(20) == 0 { scene.stir(edit rng) }
+        if rng.below(4) > 0 { scene.head_off() }
+      }
+
+      if scene.interrupt(edit rng) is some(how) {
+        if turns > 0 { tally.increment(how) }
+        turns = 0
+      }
+
+      scene.enemies.retain(enemy => enemy.room != scene.musician.room)
+      was = copy scene.musician
+      deeds = scene.musician.act(scene.backstage, scene.enemies)
+      is_tempted = deeds.has(:spots_urn)
+      if is_tempted {
+        if turns > 0 { tally.increment("tempted") }
+        turns = 0
+      }
+
+      room = if is_tempted { scene.backstage.urn_room() } else { was.wanted_room(scene.backstage) }
+      is_turned_back = scene.is_turned_back(was, room)
+      if turns > 0 or is_turned_back { turns += 1 }
+
+      has_given_up = deeds.any(deed => deed is :gives_up(_))
+      if is_turned_back and turns >= 80 {
+        expect deeds.has(:gives_up(was.want())) and not deeds.any(deed => deed is :calls_roadie(_))
+        expect scene.musician.turn == was.next_turn() and scene.musician.promise is none
+        tally.increment(if turns == 80 { "gave up in turn 80" } else { "gave up later" })
+      } else if has_given_up {
+        expect was.route is none and was.patience_left == 6s
+      }
+
+      for deed in deeds {
+        :calls_roadie(doors) = deed else continue
+        scene.backstage.unlock(doors)
+        if turns > 0 { tally.increment("called a roadie") }
+      }
+
+      has_arrived = scene.musician.room == scene.musician.wanted_room(scene.backstage)
+      if has_arrived and turns > 0 { tally.increment("arrived") }
+      if has_arrived or has_given_up { turns = 0 }
+    }
+  }
+
+  expect tally.size == 8
+}
