@@ -23,6 +23,7 @@ None.
 13. `z` takes back a whole action or changes nothing. After it, the evening plays on exactly as if I'd
     never taken that action, so a stay, a favour or a chat that's taken back doesn't count above.
 14. If I never press `z`, it makes no difference to how any seed plays.
+15. Nobody is turned back by enemies for ever on the way to one habit or promise.
 
 ## Other rules
 - Any two musicians either trust each other or have a feud. At the start, trust links all five in a
@@ -42,7 +43,11 @@ None.
   learns that a door was closed or opened, or they see that an enemy has left a room that they were
   avoiding.
 - A musician remembers an unseen enemy only for the route that they're on. So now and then someone
-  turns back and forth between two enemies, and never loses patience.
+  turns back and forth between two enemies.
+- A musician's turns are counted from the one in which an enemy first makes them leave a route, as
+  turn 1. If one does so in turn 80 or later, they give up at once, as after a wait, with no roadie.
+  The count ends only when they're in the room that they want in a turn of theirs, take up any habit
+  or promise afresh, or are sent home. It goes on through a wait, a roadie or a move of the urn.
 - With no route, a musician waits for 8 minutes, counting the turn in which they find that there's
   none. Then a roadie opens the doors on their way that they know to be closed, and no others. If an
   enemy would block every way even so, they give up and go on to their next habit.

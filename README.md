@@ -28,7 +28,8 @@ only as you act.
 | n, ?, q | Notes, help and quit. |
 
 Nobody walks in on an enemy they can see. So a propped door keeps two people apart, and a swinging
-one lets you bring them together.
+one lets you bring them together. Someone who's still being turned back by enemies after 8 minutes
+gives up, and goes on to their next habit.
 
 Each musician starts out owing you one favour, `★`, and the go-between of a peace owes you one again.
 Someone who promises to wait in a room makes their own way there, ignores the urn and stays for 15
@@ -61,8 +62,8 @@ These hold for each turn that a musician takes. That they get their turns is onl
 - Each route that they choose is a shortest one, given what they know, and they're left without one
   only if they know of no way. They keep it until it's blocked, their goal moves, they learn that a
   door was closed or opened, or they see that an enemy has left a room that they were avoiding.
-  This doesn't mean that they arrive: even with a promise, they can turn back and forth until the
-  show. What they want, and when their patience runs out, is only tested.
+  This doesn't mean that they arrive. What they want, and when their patience runs out, is only
+  tested.
 - A roadie opens no door that isn't on their route.
 - If enemies make them wait or choose a longer way, they're reported to avoid an enemy in sight, and
   never one who's out of sight. An earlier report counts, until they walk into a room that they want.

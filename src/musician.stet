@@ -10,7 +10,8 @@ import ./route { Obstacles, has_way, is_cut_off, is_shortest, is_walk }
 // The time that a musician takes over one step.
 pub const pace = 6s
 
-// How long they'll wait when they know of no way to what they want.
+// How long they'll wait when they know of no way to what they want, or put up with being turned
+// back.
 pub const patience = 8m
 
 // How long after a coffee it takes for the sight of the urn to tempt them again.
@@ -48,6 +49,9 @@ pub type Musician {
   pub readonly route: List<Step>? = some([]),
   pub readonly patience_left: Duration = patience,
   pub readonly sated_for: Duration = 0s,
+  // The time that they've spent on the way to what they want since an enemy first turned them back,
+  // with that turn. It's 0s if none has.
+  hindered_for: Duration = 0s,
   goal: Spot,
   // The doors that were closed when they last saw them, and the rooms where they can see an enemy.
   obstacles: Obstacles = Obstacles {},
@@ -211,10 +215,13 @@ pub fn Musician.act(edit self, backstage: Backstage, enemies: [Enemy]) -> List<D
     deeds.push(:spots_urn)
   }
 
-  deeds.append(@choose_route(backstage, enemies))
+  (setbacks, is_turned_back) = @choose_route(backstage, enemies)
+  deeds.append(setbacks)
+  if is_turned_back or @hindered_for > 0s { @hindered_for += pace }
+  is_worn_out = is_turned_back and @hindered_for >= patience
   @patience_left = if @route is none { @patience_left - pace } else { patience }
-  if @patience_left <= 0s {
-    deed = @lose_patience(backstage)
+  if is_worn_out or @patience_left <= 0s {
+    deed = if is_worn_out { @give_up(backstage) } else { @lose_patience(backstage) }
     deeds.push(deed)
 
     // A roadie would have opened the doors on any way.
@@ -232,7 +239,7 @@ pub fn Musician.act(edit self, backstage: Backstage, enemies: [Enemy]) -> List<D
     (@spot, @room) = (step.to, step.room)
   }
 
-  if @room == @wanted_room(backstage) { @avoided.clear() }
+  if @room == @wanted_room(backstage) { (@avoided, @hindered_for) = ([], 0s) }
   deeds
 }
 
@@ -281,10 +288,10 @@ fn Musician.begin(edit self, turn: Size) {
   (@turn, @stay_left) = (turn, @routine[turn].stay)
 }
 
-// Ends the coffee break or the promise that they're on, and any wait for it.
+// Ends the coffee break or the promise that they're on, and any wait or turning back for it.
 fn Musician.drop_want(edit self) {
   if @want() is :coffee { @sated_for = coffee_lasts }
-  (@promise, @patience_left) = (none, patience)
+  (@promise, @patience_left, @hindered_for) = (none, patience, 0s)
 }
 
 // The sight of the urn makes a coffee drinker skip to that part of their routine.
@@ -294,8 +301,7 @@ fn Musician.temptation(self, backstage: Backstage) -> Size? {
   if backstage.is_in_sight(@room, backstage.urn_room()) { turn } else { none }
 }
 
-// If only doors are in the way, they have them opened. If an enemy is, they give up, and look for a
-// way to what they want next.
+// If only doors are in the way, they have them opened. If an enemy is, they give up.
 fn Musician.lose_patience(edit self, backstage: Backstage) -> Deed {
   proved require @is_placed(backstage.arena) and @may_go_to(backstage.arena, @goal)
 
@@ -324,14 +330,7 @@ fn Musician.lose_patience(edit self, backstage: Backstage) -> Deed {
   }
 
   enemies_only = Obstacles { rooms: @obstacles.rooms }
-  steps = @find_way(backstage, @goal, enemies_only) else {
-    wanted = @want()
-    @begin(@next_turn())
-    goal = backstage.arena.rooms[@wanted_room(backstage)].seat(@member)
-    (@goal, @route, @shunned) = (goal, @find_way(backstage, goal, @obstacles), @obstacles.rooms)
-    return :gives_up(wanted)
-  }
-
+  steps = @find_way(backstage, @goal, enemies_only) else return @give_up(backstage)
   doors = steps.filter_map(step => step.door).filter(door => @obstacles.doors.has(door))
   @obstacles.doors.retain(door => not doors.has(door))
   proof route.obstacles_never_help(
@@ -344,6 +343,17 @@ fn Musician.lose_patience(edit self, backstage: Backstage) -> Deed {
   )
   (@route, @shunned, @patience_left) = (steps, @obstacles.rooms, patience)
   :calls_roadie(doors)
+}
+
+// They go on to their next habit, and look for a way to it.
+fn Musician.give_up(edit self, backstage: Backstage) -> Deed {
+  proved require @is_placed(backstage.arena)
+
+  wanted = @want()
+  @begin(@next_turn())
+  goal = backstage.arena.rooms[@wanted_room(backstage)].seat(@member)
+  (@goal, @route, @shunned) = (goal, @find_way(backstage, goal, @obstacles), @obstacles.rooms)
+  :gives_up(wanted)
 }
 
 // What they know after looking at the rooms that are in sight, and at those rooms' doors.
@@ -371,8 +381,9 @@ fn Musician.look(self, backstage: Backstage, enemies: [Enemy]) -> Obstacles {
 
 // They keep to a route when an enemy goes out of sight, or they would turn back at the first
 // corner, but not once they see that the enemy has left. Returns what made them leave their route,
-// if it was blocked, and then anyone new whom they have to wait for or go round.
-fn Musician.choose_route(edit self, backstage: Backstage, enemies: [Enemy]) -> List<Deed> {
+// if it was blocked, and then anyone new whom they have to wait for or go round. Beside those is
+// whether it was an enemy who made them leave it.
+fn Musician.choose_route(edit self, backstage: Backstage, enemies: [Enemy]) -> (List<Deed>, Bool) {
   proved require @is_placed(backstage.arena)
 
   claim @room == old @room and @is_placed(backstage.arena) and @may_go_to(backstage.arena, @goal)
@@ -382,11 +393,11 @@ fn Musician.choose_route(edit self, backstage: Backstage, enemies: [Enemy]) -> L
   }
 
   claim @goal == backstage.arena.rooms[@wanted_room(backstage)].seat(@member)
-  claim every deed in result {
+  claim every deed in result.0 {
     deed is :finds_door_closed or (deed is :avoids(member) and is_seen(member, enemies, @obstacles))
   }
 
-  claim every member in @avoided { result.has(:avoids(member)) or (old @avoided).has(member) }
+  claim every member in @avoided { result.0.has(:avoids(member)) or (old @avoided).has(member) }
   claim keeps_route(old self, self, backstage)
     or is_delay_explained(self, backstage.arena, enemies, Obstacles { doors: @obstacles.doors })
   claim if keeps_route(old self, self, backstage) {
@@ -405,10 +416,14 @@ fn Musician.choose_route(edit self, backstage: Backstage, enemies: [Enemy]) -> L
     none
   }
 
-  var deeds = List<Deed>()
+  var deeds = List<Deed>(), is_turned_back = false
   if goal == @goal and blocked is some(step) {
     setback = reason_against(step, seen, enemies)
-    if setback is :avoids(enemy) { @avoided.push_unique(enemy) }
+    if setback is :avoids(enemy) {
+      @avoided.push_unique(enemy)
+      is_turned_back = true
+    }
+
     deeds.push(setback)
   }
 
@@ -428,7 +443,7 @@ fn Musician.choose_route(edit self, backstage: Backstage, enemies: [Enemy]) -> L
     deeds.push(:avoids(enemy))
   }
 
-  deeds
+  (deeds, is_turned_back)
 }
 
 // Compares the route that they've just chosen with the one that only the `closed` doors would

@@ -329,7 +329,7 @@ test "whatever the doors and enemies do, a route is kept, or is the shortest the
   var roadies = 0, give_ups = 0, changes = 0
   for seed in 0..16 {
     var scene = Scene.new(seed), rng = random.new(seed), believed = Set<DoorId>(), waited = 0s
-    var shunned = List<RoomId>()
+    var shunned = List<RoomId>(), hindered_turns = 0
     plan = copy scene.backstage.arena
     for turn in 0..600 {
       // Quiet spells let their patience run out.
@@ -360,9 +360,13 @@ test "whatever the doors and enemies do, a route is kept, or is the shortest the
 
       if deeds.any(deed => deed is :sets_off(_)) { waited = 0s }
       waited = if best is none { waited + pace } else { 0s }
-      if waited == 8m {
+      is_turned_back = is_put_out and is_by_enemy
+      if is_turned_back or hindered_turns > 0 { hindered_turns += 1 }
+      must_give_up = is_turned_back and hindered_turns >= 80
+      if waited == 8m or must_give_up {
         waited = 0s
-        if route.shortest(plan, was.spot, goal, Obstacles { rooms }) is some(way) {
+        if not must_give_up
+            and route.shortest(plan, was.spot, goal, Obstacles { rooms }) is some(way) {
           opened = way.filter_map(step => step.door).filter(door => closed.has(door))
           expect last == :calls_roadie(opened) and taken == way
           scene.backstage.unlock(opened)
@@ -373,6 +377,7 @@ test "whatever the doors and enemies do, a route is kept, or is the shortest the
           expect last is some(:gives_up(_)) and scene.musician.turn == was.next_turn()
           expect length(taken) == length(route.shortest(plan, was.spot, next, known))
           give_ups += 1
+          hindered_turns = 0
         }
       } else if is_kept {
         expect taken == was.route
@@ -382,8 +387,10 @@ test "whatever the doors and enemies do, a route is kept, or is the shortest the
         if length(taken) != length(was.route) { changes += 1 }
       }
 
+      if scene.musician.room == scene.musician.wanted_room(scene.backstage) { hindered_turns = 0 }
       expect Set.of(scene.musician.obstacles.doors) == believed
-      if waited == 0s and best is some([_, ..]) { expect scene.musician.spot != was.spot }
+      ahead = if must_give_up { taken } else { best }
+      if waited == 0s and ahead is some([_, ..]) { expect scene.musician.spot != was.spot }
     }
   }
 
@@ -490,9 +497,10 @@ fn Scene.choices(self, was: Musician, deeds: [Deed]) -> List<Choice> {
   doors = Obstacles { doors: closed.keys() }
   if deeds.any(deed => deed is :calls_roadie(_) | :gives_up(_)) {
     wanted = plan.rooms[was.wanted_room(@backstage)].seat(0)
+    dropped = route.shortest(plan, was.spot, wanted, Obstacles { ..doors, rooms })
     left_closed = if deeds.any(deed => deed is :gives_up(_)) { doors } else { Obstacles {} }
     return [
-      Choice { taken: none, direct: route.shortest(plan, was.spot, wanted, doors) },
+      Choice { taken: dropped, direct: route.shortest(plan, was.spot, wanted, doors) },
       Choice { taken, direct: route.shortest(plan, was.spot, goal, left_closed) },
     ]
   }
