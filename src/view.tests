@@ -1009,3 +1009,21 @@ test "someone whom enemies keep turning back gives up in the eightieth turn" {
   expect player.log().last_items(2)
     == ["Effie sees Juno, and won't go that way.", "Effie is tired of waiting, and gives up."]
 }
+
+test "of two musicians on one tile, t takes them in turn, and a goes to the last one talked to" {
+  var player =
+    Player.after(2940, spelled("kkkhkc.jj h×16 k h×6 klta2hj l×4 kta2jj l×9 k l×6 kkt jjj h×5"))
+  expect player.clock() == "1:54:03" and player.screen().contains("WV@")
+  expect player.press("a").contains("Let Wren go")
+  _ = player.press("\x1b")
+  _ = player.press("t")
+  expect player.log().last() is some(words) and words.starts_with("Vic: ")
+  expect player.press("a").contains("Let Vic go")
+  _ = player.press("0")
+  expect player.log().last() == "Vic: \"About time.\"" and player.clock() == "1:53:03"
+  for keys in ["t", "zt"] {
+    _ = player.press(keys)
+    expect player.log().has("Wren: \"Rita yawned all through my solo.\"")
+    expect player.clock() == "1:52:33"
+  }
+}
