@@ -584,3 +584,72 @@ test "favours and promises go by the books all evening, and break no other rule"
 
   expect tally.size == 7 and tally.all((_, times) => times > 2)
 }
+
+// Walks the manager to a spot in their own room, while the clock stands still.
+fn Game.step_over_to(edit self, spot: Spot) {
+  while @backstage.manager.x < spot.x { @backstage.walk(:right) }
+  while @backstage.manager.x > spot.x { @backstage.walk(:left) }
+  while @backstage.manager.y < spot.y { @backstage.walk(:down) }
+  while @backstage.manager.y > spot.y { @backstage.walk(:up) }
+}
+
+// Has a chat and returns whom it was with. Everyone is then put back, as if they'd all been
+// waiting.
+fn Game.chat_in_place(edit self, action: Action) -> Member {
+  before = copy self
+  some(:chat(member, _)) = @act(action).first() else panic("there was no chat")
+  self = Game {
+    ..self,
+    backstage: before.backstage,
+    band: before.band,
+    musicians: before.musicians,
+    owes_favour: [true; band_size],
+    time_left: before.time_left,
+  }
+
+  member
+}
+
+// Those who follow the stand-in's urn often share a tile.
+test "from a musician's tile, the manager can talk to them and ask them, whoever shares it" {
+  var game = Game.new(each(0..4)), rng = random.new(1), crowds = 0
+  for action in rehearsal.play(game).actions {
+    for target in game.musicians {
+      if target.room != game.backstage.manager_room() { continue }
+      crowd = game.musicians.filter(each => each.spot == target.spot).map(each => each.member)
+      var trial = Game { ..game, owes_favour: [true; band_size] }
+      trial.step_over_to(target.spot)
+      var refused: Refusal? = none
+      _ = trial.act(:ask(:wait_in(:dock))) catch refusal { refused = refusal }
+      expect refused == :stranger(crowd[0])
+
+      // Everyone who has had a chat, with repeats, and the latest last.
+      var chats = List<Member>()
+      for _ in 0..rng.below(6) {
+        if not chats.is_empty() and rng.below(3) == 0 {
+          expect trial.chat_in_place(:ask(:wait_in(:dock))) == chats.last()
+        } else {
+          due = crowd.min_by(
+            member => (chats.find_last_where(each => each == member) else -1, member)
+          )
+          chats.push(trial.chat_in_place(:talk))
+          expect chats.last() == due
+        }
+      }
+
+      // The harm: whatever came before, nobody is passed over.
+      var tries = 1
+      while trial.chat_in_place(:talk) != target.member {
+        tries += 1
+        expect tries <= crowd.size
+      }
+
+      expect trial.chat_in_place(:ask(:wait_in(:dock))) == target.member
+      if crowd.size > 1 { crowds += 1 }
+    }
+
+    _ = game.act(action)
+  }
+
+  expect crowds > 0
+}
