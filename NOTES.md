@@ -24,6 +24,7 @@ None.
     never taken that action, so a stay, a favour or a chat that's taken back doesn't count above.
 14. If I never press `z`, it makes no difference to how any seed plays.
 15. Nobody is turned back by enemies for ever on the way to one habit or promise.
+16. I can talk to every musician in my room, and ask any who owes a favour or has a promise.
 
 ## Other rules
 - Any two musicians either trust each other or have a feud. At the start, trust links all five in a
@@ -69,8 +70,11 @@ None.
 - A musician's waits are counted in their own turns, so they stop for a quarrel and for their chat.
 - Each musician starts owing me one favour, and never owes more. After a peace, the go-between whom
   the log thanks owes me one again, even if the peace cuts short the chat in which I spent theirs.
-- I ask the musician whom I'd talk to. It's refused if nobody's there, or else if we haven't chatted,
-  or else if they owe no favour and have no promise to keep.
+- `t` and `a` go to the tile of the nearest musician in my room, and of two as near, the first in the
+  roster. There `t` takes anyone I've never talked to, in roster order, and then whoever I chatted with
+  longest ago. `a` takes whoever I chatted with last. A request counts as a chat.
+- `a` is refused if nobody's there, or else if I've talked to nobody on that tile, when it names the
+  one whom `t` would reach, or else if they owe no favour and have no promise to keep.
 - The list offers the seven rooms that aren't halls or dressing rooms, in the map's reading order, if
   they owe a favour, and letting them go if they have a promise. It stops the clock, which stays
   stopped if I cancel. Only its own keys work while it's open.
@@ -96,8 +100,9 @@ None.
 - After a chat, and after Enter if a meeting cut it short, the log has its words and as much of the
   newest other news as fits. The next line that's added may push them out. If the evening ends during
   a chat, its words are shown under the stage.
-- `z` puts back the clock, everyone's places and plans, the doors, the urn, favours, my notes, the log
-  and the count of quarrels. It takes no time, and leaves the clock stopped even if it's refused.
+- `z` puts back the clock, everyone's places and plans, the doors, the urn, favours, my notes, whose turn
+  it is to talk, the log and the count of quarrels. It takes no time, and leaves the clock stopped even
+  if it's refused.
 - An action is a step, `p`, `c`, `u`, `t`, a choice from the list, `.`, or one run of Space, however it
   stopped. A key that stops a run and takes time is an action of its own.
 - What took no time isn't an action: a refusal, a cancelled list, another page, or a Space that's

@@ -27,6 +27,10 @@ only as you act.
 | z | Take back your last action, or a whole run of Space, unless it made a peace or ended the evening. It goes back only one. |
 | n, ?, q | Notes, help and quit. |
 
+If several musicians share the nearest tile, `t` takes them in turn: first anyone you've never talked
+to, and then whoever you chatted with longest ago. `a` goes to the one you chatted with last, and a
+request counts as a chat. So to reach any of them, press `t` until they answer, and then `a` to ask.
+
 Nobody walks in on an enemy they can see. So a propped door keeps two people apart, and a swinging
 one lets you bring them together. Someone who's still being turned back by enemies after 8 minutes
 gives up, and goes on to their next habit.

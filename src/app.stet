@@ -107,7 +107,7 @@ pub fn App.take_back(edit self) {
   @warning = "Taken back."
 }
 
-// Lists what can be asked of the musician who'd be talked to, or says why nothing can.
+// Lists what can be asked of the musician who'd be asked, or says why nothing can.
 pub fn App.start_asking(edit self) {
   (@warning, @is_watching) = ("", false)
   member = @game.whom_to_ask() catch refusal {

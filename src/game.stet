@@ -38,6 +38,8 @@ pub type Game {
   pub readonly notebook: Notebook = Notebook.new(),
   // Says of each member whether they owe the manager a favour.
   pub readonly owes_favour: [Bool; band_size] = [true; band_size],
+  // Everyone, with those who've never chatted first, and then those who did longest ago.
+  chat_queue: List<Member> = [0, 1, 2, 3, 4],
   pub readonly quarrels: Int = 0,
   pub readonly time_left: Duration = evening,
 }
@@ -165,18 +167,26 @@ pub fn Game.act(edit self, action: Action) -> List<Event> {
   @pass(if is_hauling { tick * 2 } else { tick })
 }
 
-// The nearest musician in the manager's room.
-fn Game.listener(self) -> Member {
+// The nearest musician in the manager's room and any others on that tile, in the queue's order.
+fn Game.nearest_crowd(self) -> List<Member> {
   here = @musicians.filter(each => each.room == @backstage.manager_room())
   nearest =
     here.min_by(each => each.spot.distance(@backstage.manager)) else fail Refusal.nobody_here
-  nearest.member
+  @chat_queue.filter(member => @musicians[member].spot == nearest.spot)
 }
 
-// The listener, if there's anything that the manager can ask of them.
+fn Game.listener(self) -> Member { @nearest_crowd()[0] }
+
+fn Game.send_to_back(edit self, member: Member) {
+  @chat_queue.retain(each => each != member)
+  @chat_queue.push(member)
+}
+
+// Whichever of the nearest crowd had the latest chat, if there's anything to ask of them.
 pub fn Game.whom_to_ask(self) -> Member {
-  member = @listener()
-  if not @notebook.knows_habits(member) { fail Refusal.stranger(member) }
+  crowd = @nearest_crowd()
+  member =
+    crowd.last_where(each => @notebook.knows_habits(each)) else fail Refusal.stranger(crowd[0])
   if not @owes_favour[member] and @musicians[member].promise is none {
     fail Refusal.no_favour(member)
   }
@@ -200,6 +210,7 @@ fn Game.talk(edit self) -> List<Event> {
 
   member = @listener()
   chat = Event.chat(member, @notebook.chat_with(@band, member))
+  @send_to_back(member)
   [chat] + @pass(chat_time, held: member)
 }
 
@@ -234,6 +245,7 @@ fn Game.ask(edit self, request: Request) -> List<Event> {
 
   member = @whom_to_ask()
   chat = Event.chat(member, @grant(member, request))
+  @send_to_back(member)
   [chat] + @pass(chat_time, held: member)
 }
 

@@ -188,6 +188,8 @@ fn check_chat(before: Game, after: Game, action: Action, member: Member, events:
     game.notebook.chat_with(game.band, member)
   }
 
+  game.send_to_back(member)
+
   // A request teaches the manager nothing, and moves nobody.
   held = copy game.musicians[member]
   expect if action is :talk {
@@ -400,7 +402,8 @@ data Promise { haunt: Haunt, dropped: Size, turns: Int = 0 }
 // A plain model of favours and promises, which goes by what the manager sees and is told.
 type Ledger {
   owed: Set<Member> = Set.of([0, 1, 2, 3, 4]),
-  met: Set<Member> = Set(),
+  // Whom each chat was with, oldest first.
+  chats: List<Member> = [],
   promises: List<Promise?> = List.filled(band_size, none),
   // How often each thing has happened.
   tally: Map<Text, Int> = Map(),
@@ -408,14 +411,14 @@ type Ledger {
 
 fn Ledger.refusal(self, listener: Member?, request: Request) -> Refusal? {
   member = listener else return :nobody_here
-  if not @met.has(member) { return :stranger(member) }
+  if not @chats.has(member) { return :stranger(member) }
   if request is :let_go and @promises[member] is not none { return none }
   if not @owed.has(member) { return :no_favour(member) }
   if request is :let_go { :no_promise(member) } else { none }
 }
 
 fn Ledger.hear(edit self, game: Game, member: Member, topic: Topic) {
-  @met.add(member)
+  @chats.push(member)
   if topic is :promise(haunt) {
     if @promises[member] is not none { @tally.increment("replaced") }
     dropped = @promises[member]?.dropped else game.musicians[member].turn
@@ -484,14 +487,22 @@ fn Ledger.follow(edit self, step: Tick, held: Member?) {
   }
 }
 
-fn Game.listener_if_any(self) -> Member? {
-  @listener() catch _ { none }
+// Whom this chat would be with, or be refused for.
+fn Ledger.listener(self, game: Game, action: Action) -> Member? {
+  here = game.musicians.filter(each => each.room == game.backstage.manager_room())
+  nearest = try here.min_by(each => each.spot.distance(game.backstage.manager))
+  crowd = here.filter(each => each.spot == nearest.spot).map(each => each.member)
+  if action is :ask(_) and @chats.last_where(each => crowd.has(each)) is some(member) {
+    return member
+  }
+
+  crowd.min_by(member => (@chats.find_last_where(each => each == member) else -1, member))
 }
 
 // Acts, and holds the game to the books a tick at a time.
 fn Ledger.act(edit self, edit game: Game, action: Action) {
   var (replay, trial) = (copy game, copy game)
-  listener = game.listener_if_any()
+  listener = @listener(game, action)
   var refused: Refusal? = none
   _ = trial.act(action) catch refusal { refused = refusal }
   game.act_and_check(action)
@@ -533,9 +544,10 @@ fn Ledger.visit(
 ) {
   plan = copy game.backstage.arena
   while not game.is_over() {
-    if game.listener_if_any() == member {
+    is_asked = @listener(game, :ask(request)) == member
+    if is_asked or @listener(game, :talk) == member {
       @act(edit game, :ask(request))
-      if @met.has(member) { return }
+      if is_asked and @chats.has(member) { return }
       @act(edit game, :talk)
       continue
     }
