@@ -1027,3 +1027,18 @@ test "of two musicians on one tile, t takes them in turn, and a goes to the last
     expect player.clock() == "1:52:33"
   }
 }
+
+test "if the one who's thanked for a peace owes a favour already, another go-between owes it" {
+  var player = Player.after(
+    1863,
+    spelled("hullkk l×4 p l×6 plklp.p.llp.p .×5 jllp l×8 pljp.p .×11 ⏎ .k h×21 k... ⏎")
+      + spelled("p .×79 p... ⏎ uta5jljjjlta5hkhhkhhta5 .×14 ⏎ .l ⏎"),
+  )
+  expect player.clock() == "1:39:00"
+  expect player.log().last_items(2) == [
+    "Cleo and Kit made peace, thanks to Dex.",
+    "Cleo and Gil made peace, thanks to Dex. Kit owes you a favour.",
+  ]
+  starred = player.starred()
+  expect starred.has("Dex") and starred.has("Kit") and not starred.has("Cleo")
+}
