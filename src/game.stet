@@ -112,6 +112,12 @@ pub fn Game.act(edit self, action: Action) -> List<Event> {
     are_favours_right(old self, self, spender(action, result), result.last())
   }
 
+  // The harm: a peace earns exactly one favour if any go-between there owes none, and otherwise
+  // none.
+  claim if succeeds {
+    is_peace_rewarded(old self, self, spender(action, result), result.last())
+  }
+
   // The harm: nobody takes on a promise, or more time on one, except for a favour that they owed.
   claim if succeeds {
     every member in 0..band_size {

@@ -112,6 +112,33 @@ spec fn spender(action: Action, events: [Event]) -> Member? {
   }
 }
 
+spec fn has_favour_left(before: Game, spent_by: Member?, member: Member) -> Bool {
+  before.owes_favour[member] and spent_by != member
+}
+
+// There was a peace, and the member was in its room, trusted by both of the pair and owing nothing.
+spec fn could_owe(
+  before: Game,
+  now: Game,
+  spent_by: Member?,
+  last: Event?,
+  member: Member,
+) -> Bool {
+  last is some(:peace(peace, room))
+    and now.musicians[member].room == room
+    and before.band.trusts(member, peace.one)
+    and before.band.trusts(member, peace.other)
+    and not has_favour_left(before, spent_by, member)
+}
+
+spec fn is_peace_rewarded(before: Game, now: Game, spent_by: Member?, last: Event?) -> Bool {
+  members: [Member; band_size] = [0, 1, 2, 3, 4]
+  earned =
+    members.count(each => now.owes_favour[each] and not has_favour_left(before, spent_by, each))
+  is_due = any member in 0..band_size { could_owe(before, now, spent_by, last, member) }
+  earned == if is_due { 1 } else { 0 }
+}
+
 spec fn are_favours_right(before: Game, now: Game, spent_by: Member?, last: Event?) -> Bool {
   every member in 0..band_size {
     is_thanked = last is some(:peace(peace, _)) and peace.go_between == member
