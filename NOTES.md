@@ -25,6 +25,7 @@ None.
 14. If I never press `z`, it makes no difference to how any seed plays.
 15. Nobody is turned back by enemies for ever on the way to one habit or promise.
 16. I can talk to every musician in my room, and ask any who owes a favour or has a promise.
+17. A peace earns me exactly one favour if any go-between there owes none, and otherwise none.
 
 ## Other rules
 - Any two musicians either trust each other or have a feud. At the start, trust links all five in a
@@ -70,6 +71,8 @@ None.
 - A musician's waits are counted in their own turns, so they stop for a quarrel and for their chat.
 - Each musician starts owing me one favour, and never owes more. After a peace, the go-between whom
   the log thanks owes me one again, even if the peace cuts short the chat in which I spent theirs.
+- The first go-between in the roster is thanked. If they owe a favour already, it's owed instead by the
+  first other one there who owes none, and only then the peace's line adds "Kit owes you a favour."
 - `t` and `a` go to the tile of the nearest musician in my room, and of two as near, the first in the
   roster. There `t` takes anyone I've never talked to, in roster order, and then whoever I chatted with
   longest ago. `a` takes whoever I chatted with last. A request counts as a chat.

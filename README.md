@@ -36,6 +36,7 @@ one lets you bring them together. Someone who's still being turned back by enemi
 gives up, and goes on to their next habit.
 
 Each musician starts out owing you one favour, `★`, and the go-between of a peace owes you one again.
+If they owe one already, it falls to another go-between in the room who doesn't.
 Someone who promises to wait in a room makes their own way there, ignores the urn and stays for 15
 minutes. If they give up on the way, or a quarrel sends them home, the favour is still spent.
 

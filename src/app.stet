@@ -138,7 +138,7 @@ fn App.play(edit self, action: Action, continues_run: Bool = false) -> Bool {
   }
 
   // A peace is never undone, so nor is the action that made it.
-  @undo = if events.last() is some(:peace(_, _)) { none } else { before }
+  @undo = if events.last() is some(:peace(_, _, _)) { none } else { before }
 
   @close_page()
   told = @log.size
@@ -146,7 +146,7 @@ fn App.play(edit self, action: Action, continues_run: Bool = false) -> Bool {
     line = story.tell(@game, event)
     if @log.last() != line { @log.push(line) }
     match event {
-      :peace(peace, room) => @page = :meeting(scenes.peace(@game, peace, room))
+      :peace(peace, room, _) => @page = :meeting(scenes.peace(@game, peace, room))
       :quarrel(quarrel) => @page = :meeting(scenes.quarrel(@game, quarrel))
       :chat(_, _) => @said_at = @log.size - 1
       :deed(_, _) => {}

@@ -25,7 +25,12 @@ pub type Request = wait_in(Haunt) | let_go
 
 pub fn Action.is_chat(self) -> Bool { self is :talk | :ask(_) }
 
-pub type Event = deed(Member, Deed) | chat(Member, Topic) | peace(Peace, RoomId) | quarrel(Quarrel)
+pub type Event =
+  | deed(Member, Deed)
+  | chat(Member, Topic)
+  // with anyone who owes its favour instead of the one who's thanked
+  | peace(Peace, RoomId, Member?)
+  | quarrel(Quarrel)
 
 // `one` and `other` start it.
 pub data Quarrel { one: Member, other: Member, present: Group, room: RoomId }
@@ -106,7 +111,7 @@ pub fn Game.act(edit self, action: Action) -> List<Event> {
   // The harm: nobody is seen to avoid a friend.
   claim if succeeds { avoids_only_enemies(old @band, result) }
 
-  // Asking someone to wait spends their favour, a peace restores its go-between's, and nothing else
+  // Asking someone to wait spends their favour, a peace restores a go-between's, and nothing else
   // changes what's owed.
   claim if succeeds {
     are_favours_right(old self, self, spender(action, result), result.last())
@@ -344,7 +349,7 @@ fn Game.move_musicians(edit self, held: Member?, edit events: List<Event>) -> Ev
   none
 }
 
-pub fn Event.is_meeting(self) -> Bool { self is :peace(_, _) | :quarrel(_) }
+pub fn Event.is_meeting(self) -> Bool { self is :peace(_, _, _) | :quarrel(_) }
 
 // Lets one musician take a step, and returns the peace or the quarrel that they walk into, if any.
 fn Game.move(edit self, member: Member, edit events: List<Event>) -> Event? {
@@ -400,8 +405,9 @@ fn Game.move(edit self, member: Member, edit events: List<Event>) -> Event? {
   match @band.meet(present) {
     :calm => none
     :peace(peace) => {
-      @owes_favour[peace.go_between] = true
-      :peace(peace, room)
+      instead = owes_instead(@owes_favour, peace, present)
+      @owes_favour[instead else peace.go_between] = true
+      :peace(peace, room, instead)
     }
     :quarrel(one, other) => {
       break_up(edit @musicians, @band, @backstage, present)
@@ -410,6 +416,18 @@ fn Game.move(edit self, member: Member, edit events: List<Event>) -> Event? {
       :quarrel(Quarrel { one, other, present, room })
     }
   }
+}
+
+// If the one who's thanked owes a favour already, this is the first other go-between who owes none.
+// There was only one feud in the room, so everyone there but the pair is a go-between.
+fn owes_instead(owes_favour: [Bool; band_size], peace: Peace, present: Group) -> Member? {
+  if not owes_favour[peace.go_between] { return none }
+  for member in 0..band_size {
+    is_go_between = present.has[member] and member != peace.one and member != peace.other
+    if is_go_between and not owes_favour[member] { return member }
+  }
+
+  none
 }
 
 fn carry_out(

@@ -6,7 +6,7 @@ part of game
 // Nothing else changed a relationship.
 spec fn is_meeting_right(before: Band, now: Game, last: Event?) -> Bool {
   match last {
-    some(:peace(peace, room)) => {
+    some(:peace(peace, room, _)) => {
       present = present_in(now.musicians, room)
       before.judge(present) == :peace(peace) and now.band == after_meeting(before, present)
     }
@@ -30,7 +30,7 @@ spec fn has_enemy_in(band: Band, present: Group, member: Member) -> Bool {
 
 spec fn meeting_room(last: Event?) -> RoomId? {
   match last {
-    some(:peace(_, room)) => room
+    some(:peace(_, room, _)) => room
     some(:quarrel(quarrel)) => quarrel.room
     else => none
   }
@@ -124,7 +124,7 @@ spec fn could_owe(
   last: Event?,
   member: Member,
 ) -> Bool {
-  last is some(:peace(peace, room))
+  last is some(:peace(peace, room, _))
     and now.musicians[member].room == room
     and before.band.trusts(member, peace.one)
     and before.band.trusts(member, peace.other)
@@ -139,10 +139,19 @@ spec fn is_peace_rewarded(before: Game, now: Game, spent_by: Member?, last: Even
   earned == if is_due { 1 } else { 0 }
 }
 
+// Whoever is thanked for a peace owes a favour. If they did already, so does the first in the
+// roster who could owe one, and the event names them just then.
 spec fn are_favours_right(before: Game, now: Game, spent_by: Member?, last: Event?) -> Bool {
   every member in 0..band_size {
-    is_thanked = last is some(:peace(peace, _)) and peace.go_between == member
-    now.owes_favour[member] == (is_thanked or (before.owes_favour[member] and spent_by != member))
+    is_thanked = last is some(:peace(peace, _, _)) and peace.go_between == member
+    is_named = last is some(:peace(_, _, instead)) and instead == member
+    is_passed_on =
+      last is some(:peace(peace, _, _)) and has_favour_left(before, spent_by, peace.go_between)
+    is_first = could_owe(before, now, spent_by, last, member)
+      and every earlier in 0..member { not could_owe(before, now, spent_by, last, earlier) }
+    is_named == (is_passed_on and is_first)
+      and now.owes_favour[member]
+        == (is_thanked or is_named or has_favour_left(before, spent_by, member))
   }
 }
 

@@ -12,8 +12,10 @@ pub fn tell(game: Game, event: Event) -> Text {
   match event {
     :deed(member, deed) => "{names[member]} {tell_deed(game, member, deed)}."
     :chat(member, topic) => "{names[member]}: \"{speech(game, member, topic)}\""
-    :peace(peace, _) =>
-      "{names[peace.one]} and {names[peace.other]} made peace, thanks to {names[peace.go_between]}."
+    :peace(peace, _, instead) => {
+      favour = if instead is some(member) { " {names[member]} owes you a favour." } else { "" }
+      "{names[peace.one]} and {names[peace.other]} made peace, thanks to {names[peace.go_between]}.{favour}"
+    }
     :quarrel(quarrel) => "{names[quarrel.one]} and {names[quarrel.other]} quarrelled."
   }
 }
