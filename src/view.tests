@@ -1042,3 +1042,25 @@ test "if the one who's thanked for a peace owes a favour already, another go-bet
   starred = player.starred()
   expect starred.has("Dex") and starred.has("Kit") and not starred.has("Cleo")
 }
+
+test "a stranger whose next habit is in the same room is said to stay put" {
+  var player = Player.start(35)
+  _ = player.watch(4)
+  expect player.clock() == "1:48:30"
+  expect player.log().last_items(2) == ["Effie is on the move.", "Finn is staying put."]
+}
+
+test "someone whose habits are known is said to stay put too" {
+  var player = Player.after(123, spelled(".×176 ⏎ kklklllklta7a0 .×135"))
+  expect player.clock() == "1:37:30"
+  expect player.row("Effie").contains("At Catering for 10m, then their room")
+  expect player.log().last() == "Effie is staying put."
+}
+
+test "someone whom the urn tempts as their stay ends isn't said to set off for anything else" {
+  var player = Player.after(36, spelled("hh k×4 t a 6"))
+  _ = player.watch(8)
+  expect player.clock() == "1:43:00"
+  expect player.log().last_items(2)
+    == ["Gil sees Baz, and won't go that way.", "Ada spots the urn, and has to have a coffee."]
+}
