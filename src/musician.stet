@@ -192,6 +192,12 @@ pub fn Musician.act(edit self, backstage: Backstage, enemies: [Enemy]) -> List<D
     }
   }
 
+  // The harm: they're seen to set off only for what they now want, and only if it's in another
+  // room.
+  claim every deed in result {
+    if deed is :sets_off(want) { @want() == want and @wanted_room(backstage) != old @room }
+  }
+
   // They're seen to arrive just when they walk into the room that they promised.
   claim every haunt: Haunt {
     result.has(:arrives(haunt))
