@@ -98,6 +98,8 @@ None.
 - The player always sees where everyone is. A first chat reveals habits, and each later talk a single
   relationship. Seeing two people share a room, or one avoid another, reveals theirs too. Until the
   first chat, the log names nothing that a musician wants but the urn.
+- When a stay ends and what they want next is in the same room, the log says "Finn is staying put.",
+  whether or not we've talked. If the urn tempts them in that turn, only the urn's line appears.
 - The log doesn't repeat its last line, but Space still stops for news that's in the same words. It
   can't be scrolled, and has four lines on the smallest screen.
 - After a chat, and after Enter if a meeting cut it short, the log has its words and as much of the

@@ -499,12 +499,10 @@ fn Ledger.follow(edit self, step: Tick, held: Member?) {
 
     has_given_up = deeds.has(:gives_up(:haunt(promise.haunt)))
     is_there = step.room_reached(member) == room
-    expect deeds.any(deed => deed is :sets_off(_)) == (turns == 150)
+    endings = deeds.count(deed => deed is :sets_off(_) | :stays_put | :spots_urn)
+    expect endings == if turns == 150 { 1 } else { 0 }
     expect deeds.has(:arrives(promise.haunt)) == (is_there and not was_there and not has_given_up)
-    if turns < 150 {
-      expect not deeds.has(:spots_urn)
-      if was_there { expect is_there and not has_given_up }
-    }
+    if turns < 150 and was_there { expect is_there and not has_given_up }
 
     if step.was_sent_home(member) {
       @end(step.after, member, "sent home")

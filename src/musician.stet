@@ -27,6 +27,7 @@ pub data Enemy { member: Member, room: RoomId }
 // Something that a musician can be seen to do.
 pub type Deed =
   | sets_off(Want)
+  | stays_put  // Their stay is up, and what they want next is in the same room.
   | spots_urn
   | avoids(Member)
   | finds_door_closed
@@ -212,13 +213,14 @@ pub fn Musician.act(edit self, backstage: Backstage, enemies: [Enemy]) -> List<D
     @stay_left -= pace
     if @stay_left <= 0s {
       @begin(@next_turn())
-      deeds.push(:sets_off(@want()))
+      deeds.push(if @room == @wanted_room(backstage) { :stays_put } else { :sets_off(@want()) })
     }
   }
 
+  // This takes the place of any habit that they've only just begun, and of the news of it.
   if @temptation(backstage) is some(turn) {
     @begin(turn)
-    deeds.push(:spots_urn)
+    deeds = [:spots_urn]
   }
 
   (setbacks, is_turned_back) = @choose_route(backstage, enemies)

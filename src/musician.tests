@@ -358,7 +358,7 @@ test "whatever the doors and enemies do, a route is kept, or is the shortest the
       is_kept = not has_news and not is_blocked and was.route is not none
       if not is_kept { shunned = copy rooms }
 
-      if deeds.any(deed => deed is :sets_off(_)) { waited = 0s }
+      if deeds.any(deed => deed is :sets_off(_) | :stays_put) { waited = 0s }
       waited = if best is none { waited + pace } else { 0s }
       is_turned_back = is_put_out and is_by_enemy
       if is_turned_back or hindered_turns > 0 { hindered_turns += 1 }
@@ -686,13 +686,15 @@ test "however a coffee break ends, the urn tempts from the fortieth turn after i
       was = copy scene.musician
       deeds = scene.musician.act(scene.backstage, scene.enemies)
       since += 6s
-      if was.want() is :coffee and deeds.any(deed => deed is :sets_off(_)) {
-        (since, ending) = (0s, "finished")
-      }
+      has_stay_ended = was.is_content(scene.backstage) and was.stay_left == 6s
+      if was.want() is :coffee and has_stay_ended { (since, ending) = (0s, "finished") }
 
-      wants_it_already = was.want() is :coffee or deeds.has(:sets_off(:coffee))
+      is_coffee_next = was.routine[was.next_turn()].want is :coffee
+      wants_it_already = was.want() is :coffee or (has_stay_ended and is_coffee_next)
       can_see_urn = scene.rooms_in_sight(was.room).has(scene.backstage.urn_room())
       expect deeds.has(:spots_urn) == (since >= 4m and can_see_urn and not wants_it_already)
+      news = deeds.filter(deed => deed is :sets_off(_) | :stays_put | :spots_urn)
+      expect news.size == if has_stay_ended or deeds.has(:spots_urn) { 1 } else { 0 }
       if deeds.has(:spots_urn) and since == 4m { on_time.increment(ending) }
       if deeds.has(:gives_up(:coffee)) { (since, ending) = (0s, "gave up") }
     }
@@ -724,7 +726,8 @@ test "a promise is kept for 15 minutes from arrival, and then the next habit fol
     scene.run(pace)
   }
 
-  expect scene.deeds == [:arrives(haunt), :sets_off(:haunt(:stage))]
+  ending: Deed = if haunt is :stage { :stays_put } else { :sets_off(:haunt(:stage)) }
+  expect scene.deeds == [:arrives(haunt), ending]
   expect scene.musician.promise is none and scene.musician.stay_left == 2m
 }
 
@@ -773,7 +776,7 @@ test "the urn doesn't tempt someone with a promise, on the way or there" (seed: 
   scene.run(15m - pace)
   expect scene.deeds == [:arrives(:stage)]
   scene.run(pace)
-  expect scene.deeds[1..] == [:sets_off(:haunt(:stage)), :spots_urn]
+  expect scene.deeds[1..] == [:spots_urn]
 }
 
 test "a coffee break ends when the promise is made, and not again when the promise ends" {

@@ -24,6 +24,7 @@ fn tell_deed(game: Game, member: Member, deed: Deed) -> Text {
   match deed {
     :sets_off(want) if game.notebook.knows_habits(member) => "sets off for {place(want)}"
     :sets_off(_) => "is on the move"
+    :stays_put => "is staying put"
     :spots_urn => "spots the urn, and has to have a coffee"
     :avoids(enemy) => "sees {game.cast.names[enemy]}, and won't go that way"
     :finds_door_closed => "finds a door closed"

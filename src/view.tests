@@ -669,8 +669,8 @@ test "someone who promises to wait beside the urn ends their break, and isn't sa
   expect player.log().last() == "Kit and Finn quarrelled."
   _ = player.watch(2)
   expect player.clock() == "1:26:00"
-  expect player.log().last_items(2)
-    == ["Cleo sets off for Lounge.", "Cleo spots the urn, and has to have a coffee."]
+  expect player.log().last() == "Cleo spots the urn, and has to have a coffee."
+  expect not player.app.log.has("Cleo sets off for Lounge.")
   expect not player.app.log.any(line => line.contains("gets to"))
 }
 
