@@ -1064,3 +1064,15 @@ test "someone whom the urn tempts as their stay ends isn't said to set off for a
   expect player.log().last_items(2)
     == ["Gil sees Baz, and won't go that way.", "Ada spots the urn, and has to have a coffee."]
 }
+
+test "the lines that reveal a feud stay in the log, though newer ones don't fit" {
+  var player =
+    Player.after(226, spelled("hu .×44 jj l×4 jj h×18 jjjp h×8 k .×30 kk l×21 j l×5 .k h×23 kht"))
+  expect player.clock() == "1:46:18"
+  expect player.log() == [
+    "Cleo: \"My room, then Workshop, then coffee.\"",
+    "Gil sees Cleo, and won't go that way.",
+    "Kit sees Cleo, and won't go that way.",
+    "Mick sees Tam, and won't go that way.",
+  ]
+}
