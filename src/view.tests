@@ -1076,3 +1076,73 @@ test "the lines that reveal a feud stay in the log, though newer ones don't fit"
     "Mick sees Tam, and won't go that way.",
   ]
 }
+
+// The two whose feud this event tells of, with the first in the roster first.
+fn feud_in(event: Event) -> (Member, Member)? {
+  match event {
+    :deed(a, :avoids(b)) | :chat(a, :enemy(b)) => (min(a, b), max(a, b))
+    else => none
+  }
+}
+
+// A plain model of the log after an action with these events, on a screen with this many rows for
+// it.
+fn lines_to_show(before: App, events: [Event], now: Game, rows: Size) -> List<Text> {
+  var lines = copy before.log, ranks = List.filled(before.log.size, 0)
+  for at, event in events {
+    line = story.tell(now, event)
+    if lines.last() != line {
+      lines.push(line)
+      ranks.push(0)
+    }
+
+    is_revealing = feud_in(event) is some((a, b))
+      and before.game.notebook.bond(now.band, a, b) is :unknown
+      and events[..at].all(earlier => feud_in(earlier) != feud_in(event))
+    if is_revealing { ranks[lines.size - 1] = 1 }
+    if event is :chat(_, _) { ranks[lines.size - 1] = 2 }
+  }
+
+  by_rank = List.filled_by(lines.size, at => at).sorted_by(at => (ranks[at], at))
+  by_rank.last_items(rows).sorted().map(at => copy lines[at])
+}
+
+// Few actions bring more than four lines, so this tries smaller logs too.
+test "whatever an action brings, the log keeps a chat's words, then new feuds, then the newest" {
+  var rescues = 0
+  for seed in 0..60 {
+    var app = App.of(seed, Game.new(seed)), rng = random.new(seed), action = Action.wait
+    while app.game.time_left > 1h {
+      if action is not :walk(_) or rng.below(5) == 0 {
+        action = action_keys[rng.below(action_keys.size)].1
+      }
+
+      for tried in [Action.talk, action] {
+        var after = copy app, ahead = copy app.game
+        events = ahead.act(tried) catch _ { continue }
+        after.act(tried)
+        after.close_page()
+        is_quiet = after.log.size == app.log.size and not tried.is_chat()
+        for rows in 0..=5 {
+          expected = if is_quiet {
+            app.latest_lines(rows)
+          } else {
+            lines_to_show(app, events, ahead, rows)
+          }
+
+          expect after.latest_lines(rows) == expected
+          if not is_quiet
+              and rows > 1
+              and expected.last_items(rows - 1) != after.log.last_items(rows - 1) {
+            rescues += 1
+          }
+        }
+      }
+
+      app.act(action)
+      app.close_page()
+    }
+  }
+
+  expect rescues > 10
+}
