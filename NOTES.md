@@ -102,9 +102,11 @@ None.
   whether or not we've talked. If the urn tempts them in that turn, only the urn's line appears.
 - The log doesn't repeat its last line, but Space still stops for news that's in the same words. It
   can't be scrolled, and has four lines on the smallest screen.
-- After a chat, and after Enter if a meeting cut it short, the log has its words and as much of the
-  newest other news as fits. The next line that's added may push them out. If the evening ends during
-  a chat, its words are shown under the stage.
+- When one action brings more lines than fit, the log keeps a chat's words, then each "sees" line that
+  revealed a feud, newest first, and then the newest others. They're shown in the order in which they
+  happened, also after Enter closes a meeting. A later action's line may push them out.
+- A line reveals a feud only if nothing had yet, even earlier in the same action, such as its chat.
+- If the evening ends during a chat, its words are shown under the stage.
 - `z` puts back the clock, everyone's places and plans, the doors, the urn, favours, my notes, whose turn
   it is to talk, the log and the count of quarrels. It takes no time, and leaves the clock stopped even
   if it's refused.

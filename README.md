@@ -40,6 +40,10 @@ If they owe one already, it falls to another go-between in the room who doesn't.
 Someone who promises to wait in a room makes their own way there, ignores the urn and stays for 15
 minutes. If they give up on the way, or a quarrel sends them home, the favour is still spent.
 
+If one action brings more news than the log has room for, it keeps a chat's words, then the lines that
+revealed a feud, and then the newest of the rest. If even the feuds don't fit, the roster shows the
+rest, each as a `×`.
+
 ## What's proved
 These hold for every game and every action, at `Game.act`, which the keys call.
 - A meeting is decided by exactly who is in the room and how they get on. It ends a feud when that's

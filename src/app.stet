@@ -12,7 +12,7 @@ pub const seed_count = 1_000_000
 pub type Page = arena | asking(Member) | meeting(Scene) | showtime | help | notebook | leaving
 
 // All of an App that an action changes, and that taking it back restores.
-type Snapshot { game: Game, log: List<Text>, said_at: Size? }
+type Snapshot { game: Game, log: List<Text>, said_at: Size?, revealed_at: List<Size> }
 
 pub type App {
   pub readonly seed: Int,
@@ -28,6 +28,8 @@ pub type App {
   pub readonly log: List<Text> = [],
   // Where the last chat's words are in `log`, until a later action adds to it or ends the evening.
   said_at: Size? = none,
+  // Where the lines that revealed a feud are in `log`, until a later action adds to it.
+  revealed_at: List<Size> = [],
   // Why the last action was refused, or that it was taken back.
   pub readonly warning: Text = "",
   // How things stood before the last action, if that can be taken back.
@@ -37,7 +39,10 @@ pub type App {
   claim if @undo is some(before) { before.game.band == @game.band }
 
 spec fn App.is_at(self, snapshot: Snapshot) -> Bool {
-  identical(@game, snapshot.game) and @log == snapshot.log and @said_at == snapshot.said_at
+  identical(@game, snapshot.game)
+    and @log == snapshot.log
+    and @said_at == snapshot.said_at
+    and @revealed_at == snapshot.revealed_at
 }
 
 // The evening is the same, and so is what can be taken back.
@@ -45,6 +50,7 @@ spec fn App.is_same_evening(self, other: App) -> Bool {
   identical(@game, other.game)
     and @log == other.log
     and @said_at == other.said_at
+    and @revealed_at == other.revealed_at
     and identical(@undo, other.undo)
 }
 
@@ -74,7 +80,7 @@ pub fn App.next_band(edit self) {
 }
 
 fn App.snapshot(self) -> Frozen<Snapshot> {
-  Frozen.of(Snapshot { game: @game, log: @log, said_at: @said_at })
+  Frozen.of(Snapshot { game: @game, log: @log, said_at: @said_at, revealed_at: @revealed_at })
 }
 
 pub fn App.act(edit self, action: Action) {
@@ -103,7 +109,8 @@ pub fn App.take_back(edit self) {
     return
   }
 
-  (@game, @log, @said_at) = (before.game, before.log, before.said_at)
+  (@game, @log) = (before.game, before.log)
+  (@said_at, @revealed_at) = (before.said_at, before.revealed_at)
   @warning = "Taken back."
 }
 
@@ -130,6 +137,7 @@ fn App.play(edit self, action: Action, continues_run: Bool = false) -> Bool {
   if @page is not :arena { return false }
   (@warning, @is_watching) = ("", false)
   before = if continues_run { @undo } else { @snapshot() }
+  var known = copy @game.notebook
 
   // allow(slow-guard): the check looks at just 25 relationships.
   events = @game.act(action) catch refusal {
@@ -142,17 +150,26 @@ fn App.play(edit self, action: Action, continues_run: Bool = false) -> Bool {
 
   @close_page()
   told = @log.size
+  var revealed_at = List<Size>()
   for event in events {
     line = story.tell(@game, event)
     if @log.last() != line { @log.push(line) }
     match event {
       :peace(peace, room, _) => @page = :meeting(scenes.peace(@game, peace, room))
       :quarrel(quarrel) => @page = :meeting(scenes.quarrel(@game, quarrel))
-      :chat(_, _) => @said_at = @log.size - 1
+      :chat(member, topic) => {
+        @said_at = @log.size - 1
+        if topic is :enemy(enemy) { known.note_bond(member, enemy) }
+      }
+      :deed(member, :avoids(enemy)) if known.bond(@game.band, member, enemy) is :unknown => {
+        revealed_at.push(@log.size - 1)
+        known.note_bond(member, enemy)
+      }
       :deed(_, _) => {}
     }
   }
 
+  if @log.size > told { @revealed_at = revealed_at }
   if not action.is_chat() and (@log.size > told or @game.is_over()) { @said_at = none }
   not events.is_empty()
 }
@@ -160,11 +177,13 @@ fn App.play(edit self, action: Action, continues_run: Bool = false) -> Bool {
 // What a musician has just said, if nothing has been told since that chat.
 pub fn App.last_words(self) -> Str? { @log[try @said_at] }
 
-// The newest lines of the log that fit. What has just been said keeps the top row if it has to.
+// The lines of the log that fit, oldest first. What has just been said has the first call on a row,
+// then the lines that have just revealed a feud, and then the rest, each from the newest.
 pub fn App.latest_lines(self, rows: Size) -> List<Text> {
-  var lines = copy @log.last_items(rows)
-  if rows > 0 and @said_at is some(at) and at < @log.size - rows { lines[0] = @log[at] }
-  lines
+  var wanted = @revealed_at.reversed()
+  if @said_at is some(at) { wanted.insert(0, at) }
+  for at in reverse max(@log.size - rows, 0)..@log.size { wanted.push_unique(at) }
+  wanted.first_items(rows).sorted().map(at => copy @log[at])
 }
 
 pub fn App.toggle_watching(edit self) {

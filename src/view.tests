@@ -1065,9 +1065,12 @@ test "someone whom the urn tempts as their stay ends isn't said to set off for a
     == ["Gil sees Baz, and won't go that way.", "Ada spots the urn, and has to have a coffee."]
 }
 
+fn after_two_feuds_are_revealed() -> Player {
+  Player.after(226, spelled("hu .×44 jj l×4 jj h×18 jjjp h×8 k .×30 kk l×21 j l×5 .k h×23 kht"))
+}
+
 test "the lines that reveal a feud stay in the log, though newer ones don't fit" {
-  var player =
-    Player.after(226, spelled("hu .×44 jj l×4 jj h×18 jjjp h×8 k .×30 kk l×21 j l×5 .k h×23 kht"))
+  var player = after_two_feuds_are_revealed()
   expect player.clock() == "1:46:18"
   expect player.log() == [
     "Cleo: \"My room, then Workshop, then coffee.\"",
@@ -1145,4 +1148,13 @@ test "whatever an action brings, the log keeps a chat's words, then new feuds, t
   }
 
   expect rescues > 10
+}
+
+test "z brings back the lines that revealed a feud, after later news has pushed them out" {
+  var player = after_two_feuds_are_revealed()
+  log = player.log()
+  _ = player.watch()
+  expect not player.press("\r").contains(log[1])
+  _ = player.press("z")
+  expect player.log() == log
 }
