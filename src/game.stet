@@ -405,6 +405,14 @@ fn Game.move(edit self, member: Member, edit events: List<Event>) -> Event? {
   match @band.meet(present) {
     :calm => none
     :peace(peace) => {
+      prove every each in 0..band_size {
+        is_free(@owes_favour, peace, present, each)
+          == (@musicians[each].room == room
+            and (old @band).trusts(each, peace.one)
+            and (old @band).trusts(each, peace.other)
+            and not (old @owes_favour)[each])
+      }
+
       instead = owes_instead(@owes_favour, peace, present)
       @owes_favour[instead else peace.go_between] = true
       :peace(peace, room, instead)
@@ -421,6 +429,13 @@ fn Game.move(edit self, member: Member, edit events: List<Event>) -> Event? {
 // If the one who's thanked owes a favour already, this is the first other go-between who owes none.
 // There was only one feud in the room, so everyone there but the pair is a go-between.
 fn owes_instead(owes_favour: [Bool; band_size], peace: Peace, present: Group) -> Member? {
+  claim every member in 0..band_size {
+    (result == member)
+      == (owes_favour[peace.go_between]
+        and is_free(owes_favour, peace, present, member)
+        and every earlier in 0..member { not is_free(owes_favour, peace, present, earlier) })
+  }
+
   if not owes_favour[peace.go_between] { return none }
   for member in 0..band_size {
     is_go_between = present.has[member] and member != peace.one and member != peace.other

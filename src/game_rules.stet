@@ -193,3 +193,13 @@ spec fn does_no_favour(before: Game, now: Game, last: Event?) -> Bool {
   are_favours_right(before, now, none, last)
     and every member in 0..band_size { promises_no_more(before, now, member) }
 }
+
+// The member is at the peace, isn't one of the pair, and owes nothing.
+spec fn is_free(
+  owes_favour: [Bool; band_size],
+  peace: Peace,
+  present: Group,
+  member: Member,
+) -> Bool {
+  present.has[member] and member != peace.one and member != peace.other and not owes_favour[member]
+}

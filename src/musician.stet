@@ -186,7 +186,7 @@ pub fn Musician.act(edit self, backstage: Backstage, enemies: [Enemy]) -> List<D
 
   // It ends when the stay is up, and before that only if they give up. The urn doesn't tempt them.
   claim if old @promise is some(haunt) {
-    if (old self).is_content(backstage) and old @stay_left <= 6s {
+    if is_stay_ending(old self, backstage) {
       @promise is none
     } else {
       not result.has(:spots_urn) and (@promise is none) == result.has(:gives_up(:haunt(haunt)))
@@ -205,24 +205,7 @@ pub fn Musician.act(edit self, backstage: Backstage, enemies: [Enemy]) -> List<D
       == (@promise == haunt and @room != old @room and @room == @wanted_room(backstage))
   }
 
-  // This comes first, so that the turn in which a coffee break ends doesn't count toward it.
-  @sated_for = max(@sated_for - pace, 0s)
-
-  var deeds = List<Deed>()
-  if @is_content(backstage) {
-    @stay_left -= pace
-    if @stay_left <= 0s {
-      @begin(@next_turn())
-      deeds.push(if @room == @wanted_room(backstage) { :stays_put } else { :sets_off(@want()) })
-    }
-  }
-
-  // This takes the place of any habit that they've only just begun, and of the news of it.
-  if @temptation(backstage) is some(turn) {
-    @begin(turn)
-    deeds = [:spots_urn]
-  }
-
+  var deeds = @reconsider(backstage)
   (setbacks, is_turned_back) = @choose_route(backstage, enemies)
   deeds.append(setbacks)
   if is_turned_back or @hindered_for > 0s { @hindered_for += pace }
@@ -249,6 +232,55 @@ pub fn Musician.act(edit self, backstage: Backstage, enemies: [Enemy]) -> List<D
 
   if @room == @wanted_room(backstage) { (@avoided, @hindered_for) = ([], 0s) }
   deeds
+}
+
+// Lets a turn's time pass, and takes up another habit if their stay is up or the urn tempts them.
+fn Musician.reconsider(edit self, backstage: Backstage) -> List<Deed> {
+  claim if result.is_empty() {
+    @turn == old @turn
+      and @promise == old @promise
+      and @stay_left == stay_after_turn(old self, backstage)
+      and @hindered_for == old @hindered_for
+      and not is_stay_ending(old self, backstage)
+  } else {
+    result.size == 1 and @promise is none and @patience_left == 8m and @hindered_for == 0s
+  }
+
+  claim every deed in result {
+    match deed {
+      :sets_off(want) =>
+        is_stay_ending(old self, backstage) and want == @want() and @room != @wanted_room(backstage)
+      :stays_put => is_stay_ending(old self, backstage) and @room == @wanted_room(backstage)
+      :spots_urn => old @sated_for <= 6s
+        and old @want() is not :coffee
+        and (old @promise is none or is_stay_ending(old self, backstage))
+      else => false
+    }
+  }
+
+  claim @sated_for
+    == if old @want() is :coffee and not result.is_empty() {
+      4m
+    } else {
+      max(old @sated_for - 6s, 0s)
+    }
+
+  // This comes first, so that the turn in which a coffee break ends doesn't count toward it.
+  @sated_for = max(@sated_for - pace, 0s)
+
+  var deeds = List<Deed>()
+  if @is_content(backstage) {
+    @stay_left -= pace
+    if @stay_left <= 0s {
+      @begin(@next_turn())
+      deeds.push(if @room == @wanted_room(backstage) { :stays_put } else { :sets_off(@want()) })
+    }
+  }
+
+  // This takes the place of any habit that they've only just begun, and of the news of it.
+  turn = @temptation(backstage) else return deeds
+  @begin(turn)
+  [:spots_urn]
 }
 
 // After a quarrel they go straight to their own room, and start their routine again.
@@ -322,6 +354,10 @@ fn Musician.lose_patience(edit self, backstage: Backstage) -> Deed {
       and is_shortest(backstage.arena, @spot, @goal, Obstacles { rooms: @obstacles.rooms }, steps)
       and @goal == old @goal
       and @turn == old @turn
+      and @promise == old @promise
+      and @stay_left == old @stay_left
+      and @sated_for == old @sated_for
+      and @hindered_for == old @hindered_for
       and (every door in doors {
         any step in steps { step.door == door }
       })
@@ -329,7 +365,8 @@ fn Musician.lose_patience(edit self, backstage: Backstage) -> Deed {
         @obstacles.doors.has(door) == ((old @obstacles.doors).has(door) and not doors.has(door))
       }
   } else {
-    result is :gives_up(_)
+    result == :gives_up(old @want())
+      and has_dropped_want(old self, self)
       and @obstacles == old @obstacles
       and @goal == backstage.arena.rooms[@wanted_room(backstage)].seat(@member)
       and if @route is some(steps) {
@@ -356,6 +393,15 @@ fn Musician.lose_patience(edit self, backstage: Backstage) -> Deed {
 // They go on to their next habit, and look for a way to it.
 fn Musician.give_up(edit self, backstage: Backstage) -> Deed {
   proved require @is_placed(backstage.arena)
+
+  claim @is_placed(backstage.arena) and result == :gives_up(old @want())
+  claim has_dropped_want(old self, self)
+  claim @spot == old @spot and @obstacles == old @obstacles
+  claim @shunned == @obstacles.rooms and @avoided == old @avoided
+  claim @goal == backstage.arena.rooms[@wanted_room(backstage)].seat(@member)
+  claim if @route is some(steps) {
+    is_shortest(backstage.arena, @spot, @goal, @obstacles, steps)
+  }
 
   wanted = @want()
   @begin(@next_turn())

@@ -85,3 +85,14 @@ spec fn is_delay_explained(
 spec fn stay_after_turn(who: Musician, backstage: Backstage) -> Duration {
   if who.is_content(backstage) { who.stay_left - 6s } else { who.stay_left }
 }
+
+spec fn is_stay_ending(who: Musician, backstage: Backstage) -> Bool {
+  who.is_content(backstage) and who.stay_left <= 6s
+}
+
+// They've ended their promise or their coffee break, if they were on one, and kept nothing of it.
+spec fn has_dropped_want(was: Musician, now: Musician) -> Bool {
+  now.promise is none
+    and now.hindered_for == 0s
+    and now.sated_for == if was.want() is :coffee { 4m } else { was.sated_for }
+}
