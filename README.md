@@ -36,9 +36,9 @@ one lets you bring them together. Someone who's still being turned back by enemi
 gives up, and goes on to their next habit.
 
 Each musician starts out owing you one favour, `★`, and the go-between of a peace owes you one again.
-If they owe one already, it falls to another go-between in the room who doesn't.
-Someone who promises to wait in a room makes their own way there, ignores the urn and stays for 15
-minutes. If they give up on the way, or a quarrel sends them home, the favour is still spent.
+If they owe one already, it falls to another go-between in the room who doesn't. Someone who promises
+to wait in a room makes their own way there, ignores the urn and stays for 15 minutes. If they give
+up on the way, or a quarrel sends them home, the favour is still spent.
 
 If one action brings more news than the log has room for, it keeps a chat's words, then the lines that
 revealed a feud, and then the newest of the rest. If even the feuds don't fit, the roster shows the
@@ -56,9 +56,11 @@ These hold for every game and every action, at `Game.act`, which the keys call.
   up as they asked is only tested.
 - A musician is never reported to avoid a friend.
 - No meeting happens in a room whose doors are all propped or closed.
-- Everyone starts owing one favour. Asking someone to wait spends theirs, a peace restores its
-  go-between's, and nothing else changes what's owed. Nobody takes on a promise, or more time on one,
-  except by being asked for a favour that they owe.
+- Everyone starts owing one favour. Asking someone to wait spends theirs, and nothing else but a
+  peace changes what's owed. Nobody takes on a promise, or more time on one, except by being asked for
+  a favour that they owe.
+- A peace earns exactly one favour if any go-between there owes none, and otherwise none. It's owed by
+  the one who's thanked, or if they owe one already, by the first go-between there who owes none.
 - A promise's 15 minutes run down by at most 6 seconds for each turn that its musician could take.
   It ends early only if they give up, a quarrel sends them home, or the manager asks something else
   of them. That they never give up or step outside once they're in the room is only tested.
@@ -71,8 +73,12 @@ These hold for each turn that a musician takes. That they get their turns is onl
 - Each route that they choose is a shortest one, given what they know, and they're left without one
   only if they know of no way. They keep it until it's blocked, their goal moves, they learn that a
   door was closed or opened, or they see that an enemy has left a room that they were avoiding.
-  This doesn't mean that they arrive. What they want, and when their patience runs out, is only
-  tested.
+  This doesn't mean that they arrive. What they want, and how long they wait, is only tested.
+- On the way to one thing, their turns are counted from the first in which an enemy makes them leave a
+  route. They give up if one does so in turn 80 or later. That the count starts afresh with a promise,
+  being let go or a quarrel is only tested, and so is the turn in which the urn tempts them.
+- They're reported to set off only for what they now want, and only if it's in another room. They're
+  reported to stay put just when a stay ends, the urn doesn't tempt them, and they want the same room.
 - A roadie opens no door that isn't on their route.
 - If enemies make them wait or choose a longer way, they're reported to avoid an enemy in sight, and
   never one who's out of sight. An earlier report counts, until they walk into a room that they want.
@@ -115,9 +121,10 @@ the code, such as which tile is next to which and whether an obstacle bars a ste
 ## What's only tested
 - Every room can be reached, and there's a way round each door between halls.
 - Which actions are allowed, how long each takes, and what the manager can reach.
-- Whom a request goes to, that they promise the room that was chosen, and which habit follows.
+- Whom a chat or a request goes to, and that everyone on a shared tile can be reached.
+- That they promise the room that was chosen, and which habit follows.
 - Habits, the pull of the urn, patience, what the manager learns, and who plays the show.
-- The keys, the words and the screen, including that a chat's words can be read.
+- The keys, the words and the screen, including which lines the log keeps when they don't all fit.
 
 Tests also check the proved rules in their own way: routes against a slow, plain search, a musician
 against a model of what they know, favours and promises against a ledger, whole evenings a tick at

@@ -114,7 +114,7 @@ pub fn App.take_back(edit self) {
   @warning = "Taken back."
 }
 
-// Lists what can be asked of the musician who'd be asked, or says why nothing can.
+// Lists what the manager can ask here, or says why there's nothing.
 pub fn App.start_asking(edit self) {
   (@warning, @is_watching) = ("", false)
   member = @game.whom_to_ask() catch refusal {

@@ -28,7 +28,7 @@ pub fn Action.is_chat(self) -> Bool { self is :talk | :ask(_) }
 pub type Event =
   | deed(Member, Deed)
   | chat(Member, Topic)
-  // with anyone who owes its favour instead of the one who's thanked
+  // The member, if any, owes its favour instead of the one who's thanked.
   | peace(Peace, RoomId, Member?)
   | quarrel(Quarrel)
 

@@ -172,6 +172,26 @@ pub fn Musician.act(edit self, backstage: Backstage, enemies: [Enemy]) -> List<D
   claim every member in @avoided { result.has(:avoids(member)) or (old @avoided).has(member) }
   claim if @room != old @room and @room == @wanted_room(backstage) { @avoided.is_empty() }
 
+  // On the way to one thing, each turn counts from the first in which an enemy turns them back.
+  // They give up if one does so in the eightieth or later, and before that only after a wait.
+  claim if not is_stay_ending(old self, backstage) and not result.has(:spots_urn) {
+    is_turned_back = is_headed_off(old self, backstage, enemies)
+    spent = if is_turned_back or old @hindered_for > 0s {
+      old @hindered_for + 6s
+    } else {
+      old @hindered_for
+    }
+
+    if result.has(:gives_up(old @want())) {
+      @hindered_for == 0s and ((is_turned_back and spent >= 8m) or old @patience_left <= 6s)
+    } else {
+      has_roadie = any deed in result { deed is :calls_roadie(_) }
+      not (is_turned_back and spent >= 8m)
+        and @hindered_for
+          == if @room == @wanted_room(backstage) and not has_roadie { 0s } else { spent }
+    }
+  }
+
   // The end of a coffee break starts four minutes, which run down by no more than a turn at a time.
   // The urn tempts them only once those are up.
   claim if old @want() is :coffee and @turn != old @turn { @sated_for == 4m }
@@ -199,13 +219,21 @@ pub fn Musician.act(edit self, backstage: Backstage, enemies: [Enemy]) -> List<D
     if deed is :sets_off(want) { @want() == want and @wanted_room(backstage) != old @room }
   }
 
+  // They're seen to stay put just when a stay ends and leaves them wanting the same room.
+  claim result.has(:stays_put)
+    == (is_stay_ending(old self, backstage)
+      and not result.has(:spots_urn)
+      and @wanted_room(backstage) == old @room)
+
   // They're seen to arrive just when they walk into the room that they promised.
   claim every haunt: Haunt {
     result.has(:arrives(haunt))
       == (@promise == haunt and @room != old @room and @room == @wanted_room(backstage))
   }
 
-  var deeds = @reconsider(backstage)
+  var deeds = List<Deed>()
+  if @reconsider(backstage) is some(change) { deeds.push(change) }
+
   (setbacks, is_turned_back) = @choose_route(backstage, enemies)
   deeds.append(setbacks)
   if is_turned_back or @hindered_for > 0s { @hindered_for += pace }
@@ -235,52 +263,40 @@ pub fn Musician.act(edit self, backstage: Backstage, enemies: [Enemy]) -> List<D
 }
 
 // Lets a turn's time pass, and takes up another habit if their stay is up or the urn tempts them.
-fn Musician.reconsider(edit self, backstage: Backstage) -> List<Deed> {
-  claim if result.is_empty() {
-    @turn == old @turn
-      and @promise == old @promise
+fn Musician.reconsider(edit self, backstage: Backstage) -> Deed? {
+  claim match result {
+    none => not is_stay_ending(old self, backstage)
+      and identical(self, Musician { ..old self, stay_left: @stay_left, sated_for: @sated_for })
       and @stay_left == stay_after_turn(old self, backstage)
-      and @hindered_for == old @hindered_for
-      and not is_stay_ending(old self, backstage)
-  } else {
-    result.size == 1 and @promise is none and @patience_left == 8m and @hindered_for == 0s
+    some(:sets_off(want)) =>
+      is_stay_ending(old self, backstage) and want == @want() and @room != @wanted_room(backstage)
+    some(:stays_put) => is_stay_ending(old self, backstage) and @room == @wanted_room(backstage)
+    some(:spots_urn) => old @sated_for <= 6s
+      and old @want() is not :coffee
+      and (old @promise is none or is_stay_ending(old self, backstage))
+    else => false
   }
 
-  claim every deed in result {
-    match deed {
-      :sets_off(want) =>
-        is_stay_ending(old self, backstage) and want == @want() and @room != @wanted_room(backstage)
-      :stays_put => is_stay_ending(old self, backstage) and @room == @wanted_room(backstage)
-      :spots_urn => old @sated_for <= 6s
-        and old @want() is not :coffee
-        and (old @promise is none or is_stay_ending(old self, backstage))
-      else => false
-    }
-  }
-
+  claim result is none or (@promise is none and @patience_left == 8m and @hindered_for == 0s)
   claim @sated_for
-    == if old @want() is :coffee and not result.is_empty() {
-      4m
-    } else {
-      max(old @sated_for - 6s, 0s)
-    }
+    == if old @want() is :coffee and result is not none { 4m } else { max(old @sated_for - 6s, 0s) }
 
   // This comes first, so that the turn in which a coffee break ends doesn't count toward it.
   @sated_for = max(@sated_for - pace, 0s)
 
-  var deeds = List<Deed>()
+  var deed: Deed? = none
   if @is_content(backstage) {
     @stay_left -= pace
     if @stay_left <= 0s {
       @begin(@next_turn())
-      deeds.push(if @room == @wanted_room(backstage) { :stays_put } else { :sets_off(@want()) })
+      deed = if @room == @wanted_room(backstage) { :stays_put } else { :sets_off(@want()) }
     }
   }
 
-  // This takes the place of any habit that they've only just begun, and of the news of it.
-  turn = @temptation(backstage) else return deeds
+  // The urn takes the place of any habit that they've only just begun, and of the news of it.
+  turn = @temptation(backstage) else return deed
   @begin(turn)
-  [:spots_urn]
+  :spots_urn
 }
 
 // After a quarrel they go straight to their own room, and start their routine again.
@@ -451,6 +467,7 @@ fn Musician.choose_route(edit self, backstage: Backstage, enemies: [Enemy]) -> (
     deed is :finds_door_closed or (deed is :avoids(member) and is_seen(member, enemies, @obstacles))
   }
 
+  claim result.1 == is_headed_off(old self, backstage, enemies)
   claim every member in @avoided { result.0.has(:avoids(member)) or (old @avoided).has(member) }
   claim keeps_route(old self, self, backstage)
     or is_delay_explained(self, backstage.arena, enemies, Obstacles { doors: @obstacles.doors })

@@ -96,3 +96,16 @@ spec fn has_dropped_want(was: Musician, now: Musician) -> Bool {
     and now.hindered_for == 0s
     and now.sated_for == if was.want() is :coffee { 4m } else { was.sated_for }
 }
+
+// Their goal hasn't moved, and the first thing to block their route is an enemy in sight.
+spec fn is_headed_off(who: Musician, backstage: Backstage, enemies: [Enemy]) -> Bool {
+  steps = who.route else return false
+  who.goal == backstage.arena.rooms[who.wanted_room(backstage)].seat(who.member)
+    and any at, step in steps {
+      backstage.is_in_sight(who.room, step.room)
+        and (any enemy in enemies { enemy.room == step.room })
+        and every earlier in 0..at {
+          not (steps[earlier].door is some(door) and seems_closed(who, backstage, door))
+        }
+    }
+}
