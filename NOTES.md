@@ -52,7 +52,10 @@ None.
   or promise afresh, or are sent home. It goes on through a wait, a roadie or a move of the urn.
 - With no route, a musician waits for 8 minutes, counting the turn in which they find that there's
   none. Then a roadie opens the doors on their way that they know to be closed, and no others. If an
-  enemy would block every way even so, they give up and go on to their next habit.
+  enemy would block every way even so, they give up and go on to their next habit. A wait that begins
+  on giving up is one turn longer. They wait again even if that habit is the room that they'd promised.
+- "Can't get to" stays in the roster until that musician's next turn, even if the way has cleared.
+- "Off coffee" in the notes means only that the urn doesn't tempt them. They may still drink by habit.
 - The log names an enemy whenever a musician leaves a route because of them. It also names one when a
   musician chooses a route, for any reason, and the enemies in sight make it longer than it would be,
   or leave none where there would be one. That's the enemy in the first room that they shun on the
@@ -116,7 +119,9 @@ None.
   stopped before the clock moves. If `z` itself stops such a Space, it takes back the action before.
 - "Taken back." shows where a refusal would, and for as long. `z` is refused with "There's nothing you
   can take back." until the first action of a try, and after a `z` or a peace until the next action.
+  That's a peace in any room, even one that the action had nothing to do with.
 - `z` does nothing in the list, on another page, at the show, or until Enter has closed a meeting. So
   an action that ends the evening can't be taken back.
 - The game is won as soon as the last feud ends. Otherwise the largest group who all trust each other
   plays the show. Nothing is saved.
+- On a terminal that's too small, `q` quits at once, without asking.
