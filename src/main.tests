@@ -19,6 +19,16 @@ test "q quits, and the terminal is put back" {
   expect Stdout.out.contains("Showtime")
 }
 
+test "on a terminal that has become too small, q quits at once, and that's a success" {
+  run_as_written()
+  Env.arguments = ["--seed", "13"]
+  Stdin.after(1s, "\rkk")
+  Terminal.after(2s, 70, 24)
+  Signals.after(3s, :winch)
+  Stdin.after(4s, "q")
+  expect main() == 0 and Terminal.mode is :normal
+}
+
 test "Ctrl-C isn't a success" {
   run_as_written()
   Stdin.after(1s, "\x03")

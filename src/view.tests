@@ -1028,12 +1028,17 @@ test "of two musicians on one tile, t takes them in turn, and a goes to the last
   }
 }
 
-test "if the one who's thanked for a peace owes a favour already, another go-between owes it" {
-  var player = Player.after(
+// Cleo and Gil make peace, with both Dex and Kit there to be the go-between.
+fn after_peace_with_two_go_betweens() -> Player {
+  Player.after(
     1863,
     spelled("hullkk l×4 p l×6 plklp.p.llp.p .×5 jllp l×8 pljp.p .×11 ⏎ .k h×21 k... ⏎")
       + spelled("p .×79 p... ⏎ uta5jljjjlta5hkhhkhhta5 .×14 ⏎ .l ⏎"),
   )
+}
+
+test "if the one who's thanked for a peace owes a favour already, another go-between owes it" {
+  var player = after_peace_with_two_go_betweens()
   expect player.clock() == "1:39:00"
   expect player.log().last_items(2) == [
     "Cleo and Kit made peace, thanks to Dex.",
@@ -1157,4 +1162,121 @@ test "z brings back the lines that revealed a feud, after later news has pushed 
   expect not player.press("\r").contains(log[1])
   _ = player.press("z")
   expect player.log() == log
+}
+
+// What's written in the panel with this title, with each run of spaces and line breaks as one
+// space.
+fn Player.panel(edit self, title: Str) -> Text {
+  lines = @screen().lines().map(line => Text(line))
+  top = lines.find_where(line => line.contains(" {title} ─")) else panic("it has no {title}")
+  height = lines[top + 1..].find_where(line => not line.starts_with("│")) else panic("it ends")
+  lines[top + 1..][..height].join(" ").replace("│", "").words().list().join(" ")
+}
+
+test "a musician's trail is drawn from their first turn after a request, all the way to the room" {
+  var player = Player.after(13, "kkkkta3.")
+  expect not player.screen().contains("·")
+  screen = player.press(".")
+  expect player.clock() == "1:58:42"
+  game = player.app.game
+  crossed = game.backstage.arena.rooms.filter(room => floor_text(screen, room).contains("·"))
+  expect Set.of(crossed.map(room => game.cast.room_name(room.purpose)))
+    == Set.of<Text>(["Crossover", "Gallery", "Press"])
+}
+
+test "a stranger leaves no trail" {
+  var player = Player.start(13)
+  screen = player.watch(4)
+  expect player.clock() == "1:47:00" and player.log().last() == "Wren is on the move."
+  expect not screen.contains("·")
+}
+
+test "the notebook gives habits, who's off coffee, and each known feud's go-betweens" {
+  var player = after_peace_with_two_go_betweens()
+  _ = player.press("n")
+  habits = player.panel("Habits")
+  expect habits.contains("Cleo Own room 6m, Dock 10m, Workshop 8m. Never touches coffee.")
+  expect habits.contains("Kit Own room 15m, Stage 7m, coffee 5m. Off coffee for 4m.")
+  expect player.panel("Feuds")
+    == "Dex and Juno, over the hotel bill. Both trust Kit and Gil. 1 feud still to find out about."
+}
+
+test "a peace tells what the feud was really about" {
+  var player = Player.after(31, spelled("j×6 ta4 kk l×6 klllkta4 j×4 ta4"))
+  _ = player.watch()
+  expect player.clock() == "1:54:42"
+  expect player.panel("Peace: Dock")
+    == "Cleo and Lola freeze. Sid, whom they both trust, asks what really happened with the van. "
+      + "It turns out that the van was towed. Twenty years, over that. "
+      + "Cleo and Lola now trust each other, so either can be the other's go-between."
+}
+
+test "a quarrel tells the grudge, and what it costs" {
+  var player = Player.start(13)
+  _ = player.watch(5)
+  expect player.clock() == "1:40:30"
+  expect player.panel("Quarrel: Catering")
+    == `"Dex called me 'adequate' in print!" shouts Mick. Dex says that it was the other way round. `
+      + "There's nobody here whom they both trust. "
+      + "It takes you 5 minutes to get them back to their dressing rooms."
+}
+
+test "a show that's lost names who plays, and the meetings that would have worked, in order" {
+  var player = Player.start(13)
+  while player.app.page is not :showtime {
+    player.app.act(:wait)
+    player.app.close_page()
+  }
+
+  expect player.panel("Showtime")
+    == "On stage: Finn and Mick. "
+      + "It's billed at the last moment as an intimate acoustic evening. "
+      + "Your phone is already ringing. "
+      + "These meetings, in this order, would have finished the job: "
+      + "Kit and Finn, with Mick Mick and Wren, with Finn Finn and Dex, with Wren "
+      + "Kit and Wren, with Mick Mick and Dex, with Finn Kit and Dex, with Mick"
+}
+
+test "a show that's won gives the time to spare, and the quarrels" {
+  var player = Player.after(
+    43,
+    spelled("hu l×5 kk l×4 plklpp.jjlllp.p...klplj l×5 pp .×7 ⏎ .k h×18 p h×8 phjhh .×7 ⏎ .k ⏎")
+      + spelled("llljlp.p... ⏎ p .×79 p.k l×14 klp.p. ⏎ jh ⏎ h×15 ⏎"),
+  )
+  expect player.clock() == "1:38:54"
+  show = player.panel("Showtime: reunited")
+  expect show.starts_with("On stage: Vic, Nico, Mick, Dex and Sid.")
+  expect show.ends_with("You did it with 98 minutes to spare, and 1 quarrel.")
+}
+
+test "the evening outlasts a terminal that's too small, on which q quits without asking" {
+  var player = Player.after(13, "kk")
+  player.session.resize((70, 24))
+  expect player.screen().trim()
+    == "Make the terminal at least 79 columns by 24 rows, or press q to quit."
+  player.session.resize((79, 24))
+  expect player.clock() == "1:59:54"
+
+  player.session.resize((70, 24))
+  _ = player.screen()
+  _ = player.press("q")
+  expect player.session.has_quit()
+}
+
+test "a wait that begins on giving up lasts a full 8 minutes after that turn" {
+  var player = Player.start(992)
+  _ = player.watch(5)
+  _ = player.press("\r")
+  _ = player.watch(5)
+  gives_up = "Mick is tired of waiting, and gives up."
+  expect player.clock() == "1:27:42" and player.log().has(gives_up)
+  mick = player.app.game.cast.names.find("Mick") else panic("he's in the band")
+  expect player.app.game.musicians[mick].route is none
+
+  told = player.app.log.size
+  _ = player.watch(4)
+  expect player.clock() == "1:19:42" and player.log().has(gives_up)
+  expect player.app.log[told..].count(line => line == gives_up) == 1
+  _ = player.press("z")
+  expect not player.app.log[told..].has(gives_up)
 }
