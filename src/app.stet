@@ -1,7 +1,8 @@
 // The state of the interface, and what the player can do to it.
 import random
 import ./band { Member }
-import ./game { Action, Game, Request }
+import ./event_log { EventLog }
+import ./game { Action, Event, Game, Request }
 import ./rehearsal
 import ./scenes { Scene }
 import ./story
@@ -12,7 +13,7 @@ pub const seed_count = 1_000_000
 pub type Page = arena | asking(Member) | meeting(Scene) | showtime | help | notebook | leaving
 
 // All of an App that an action changes, and that taking it back restores.
-type Snapshot { game: Game, log: List<Text>, said_at: Size?, revealed_at: List<Size> }
+type Snapshot { game: Game, log: EventLog }
 
 pub type App {
   pub readonly seed: Int,
@@ -24,12 +25,7 @@ pub type App {
   pub readonly is_watching: Bool = false,
   // Whether the clock has moved since Space was last pressed.
   has_run_begun: Bool = false,
-  // What has happened, oldest first.
-  pub readonly log: List<Text> = [],
-  // Where the last chat's words are in `log`, until a later action adds to it or ends the evening.
-  said_at: Size? = none,
-  // Where the lines that revealed a feud are in `log`, until a later action adds to it.
-  revealed_at: List<Size> = [],
+  pub readonly log: EventLog = EventLog.new(),
   // Why the last action was refused, or that it was taken back.
   pub readonly warning: Text = "",
   // How things stood before the last action, if that can be taken back.
@@ -39,19 +35,12 @@ pub type App {
   claim if @undo is some(before) { before.game.band == @game.band }
 
 spec fn App.is_at(self, snapshot: Snapshot) -> Bool {
-  identical(@game, snapshot.game)
-    and @log == snapshot.log
-    and @said_at == snapshot.said_at
-    and @revealed_at == snapshot.revealed_at
+  identical(@game, snapshot.game) and @log == snapshot.log
 }
 
 // The evening is the same, and so is what can be taken back.
 spec fn App.is_same_evening(self, other: App) -> Bool {
-  identical(@game, other.game)
-    and @log == other.log
-    and @said_at == other.said_at
-    and @revealed_at == other.revealed_at
-    and identical(@undo, other.undo)
+  identical(@game, other.game) and @log == other.log and identical(@undo, other.undo)
 }
 
 // What took no time changed nothing, and a peace can't be taken back. Anything else can be, to just
@@ -79,9 +68,7 @@ pub fn App.next_band(edit self) {
   self = App.new(rng.below(seed_count))
 }
 
-fn App.snapshot(self) -> Frozen<Snapshot> {
-  Frozen.of(Snapshot { game: @game, log: @log, said_at: @said_at, revealed_at: @revealed_at })
-}
+fn App.snapshot(self) -> Frozen<Snapshot> { Frozen.of(Snapshot { game: @game, log: @log }) }
 
 pub fn App.act(edit self, action: Action) {
   claim @is_undo_right(old self, false)
@@ -110,7 +97,6 @@ pub fn App.take_back(edit self) {
   }
 
   (@game, @log) = (before.game, before.log)
-  (@said_at, @revealed_at) = (before.said_at, before.revealed_at)
   @warning = "Taken back."
 }
 
@@ -130,14 +116,15 @@ pub fn App.ask(edit self, request: Request) {
   @act(:ask(request))
 }
 
-// Returns whether there's any news. The log's size wouldn't say, since it doesn't repeat a line.
+// Takes an action, and returns whether there's any news. The log's size wouldn't say, since it
+// doesn't repeat a line.
 fn App.play(edit self, action: Action, continues_run: Bool = false) -> Bool {
   claim @is_undo_right(old self, continues_run)
 
   if @page is not :arena { return false }
   (@warning, @is_watching) = ("", false)
   before = if continues_run { @undo } else { @snapshot() }
-  var known = copy @game.notebook
+  notebook_before = copy @game.notebook
 
   // allow(slow-guard): the check looks at just 25 relationships.
   events = @game.act(action) catch refusal {
@@ -147,43 +134,18 @@ fn App.play(edit self, action: Action, continues_run: Bool = false) -> Bool {
 
   // A peace is never undone, so nor is the action that made it.
   @undo = if events.last() is some(:peace(_, _, _)) { none } else { before }
-
-  @close_page()
-  told = @log.size
-  var revealed_at = List<Size>()
-  for event in events {
-    line = story.tell(@game, event)
-    if @log.last() != line { @log.push(line) }
-    match event {
-      :peace(peace, room, _) => @page = :meeting(scenes.peace(@game, peace, room))
-      :quarrel(quarrel) => @page = :meeting(scenes.quarrel(@game, quarrel))
-      :chat(member, topic) => {
-        @said_at = @log.size - 1
-        if topic is :enemy(enemy) { known.note_bond(member, enemy) }
-      }
-      :deed(member, :avoids(enemy)) if known.bond(@game.band, member, enemy) is :unknown => {
-        revealed_at.push(@log.size - 1)
-        known.note_bond(member, enemy)
-      }
-      :deed(_, _) => {}
-    }
-  }
-
-  if @log.size > told { @revealed_at = revealed_at }
-  if not action.is_chat() and (@log.size > told or @game.is_over()) { @said_at = none }
+  @log.record(events, @game, notebook_before)
+  @show_outcome(events)
   not events.is_empty()
 }
 
-// What a musician has just said, if nothing has been told since that chat.
-pub fn App.last_words(self) -> Str? { @log[try @said_at] }
-
-// The lines of the log that fit, oldest first. What has just been said has the first call on a row,
-// then the lines that have just revealed a feud, and then the rest, each from the newest.
-pub fn App.latest_lines(self, rows: Size) -> List<Text> {
-  var wanted = @revealed_at.reversed()
-  if @said_at is some(at) { wanted.insert(0, at) }
-  for at in reverse max(@log.size - rows, 0)..@log.size { wanted.push_unique(at) }
-  wanted.first_items(rows).sorted().map(at => copy @log[at])
+// A meeting is the last of an action's events, and has a page of its own.
+fn App.show_outcome(edit self, events: [Event]) {
+  match events.last() {
+    some(:peace(peace, room, _)) => @page = :meeting(scenes.peace(@game, peace, room))
+    some(:quarrel(quarrel)) => @page = :meeting(scenes.quarrel(@game, quarrel))
+    else => @close_page()
+  }
 }
 
 pub fn App.toggle_watching(edit self) {

@@ -192,9 +192,9 @@ fn meeting_page(edit app: App, scene: Scene) {
 
 fn showtime_page(edit app: App) {
   // If the evening ended during a chat, its words take the place of the crowd's back row.
-  rows = stage_view.rows - if app.last_words() is none { 0 } else { 1 }
+  rows = stage_view.rows - if app.log.last_words() is none { 0 } else { 1 }
   ui.canvas(height: :fixed(rows), (edit frame) => stage_view.draw(edit frame, app.game))
-  if app.last_words() is some(words) {
+  if app.log.last_words() is some(words) {
     ui.styled_text(palette.with_names(app.game.cast, words, palette.plain), wraps: false)
   }
 
@@ -275,7 +275,7 @@ fn roster_line(game: Game, who: Musician) {
 // The latest lines that fit, with the newest at the bottom.
 fn log(app: App) {
   ui.canvas((edit frame) => {
-    lines = app.latest_lines(frame.rows)
+    lines = app.log.latest_lines(frame.rows)
     for at, line in lines {
       style = if at == lines.size - 1 { palette.plain } else { palette.faint }
       frame.put_row(0, frame.rows - lines.size + at, palette.with_names(app.game.cast, line, style))

@@ -180,10 +180,10 @@ test "the clock stops for news even if it's in the same words as the last" {
   var app = App.of(17, Game.new(17)), repeats = 0
   while not app.game.is_over() {
     var ahead = copy app.game
-    (events, told) = (ahead.act(:wait), app.log.size)
+    (events, told) = (ahead.act(:wait), app.log.lines.size)
     app.watch()
     expect app.is_watching == (events.is_empty() and not app.game.is_over())
-    if not events.is_empty() and app.log.size == told { repeats += 1 }
+    if not events.is_empty() and app.log.lines.size == told { repeats += 1 }
     app.close_page()
   }
 
@@ -410,9 +410,9 @@ test "someone who can't get to the urn for an enemy is seen to avoid them, once"
   expect roster_row(screen, "Vic").contains("×P") and roster_row(screen, "Pearl").contains("×V")
 
   // Pearl can see Vic too, but he isn't in her way.
-  told = copy player.app.log
+  told = copy player.app.log.lines
   expect player.watch().contains("1:47:06")
-  expect player.app.log == told + ["Pearl is on the move."]
+  expect player.app.log.lines == told + ["Pearl is on the move."]
 }
 
 test "someone who sets off the long way round an enemy is seen to avoid them, once" {
@@ -446,7 +446,7 @@ test "a chat's words stay on the smallest screen, with the newest of the news th
 // Has a chat on a screen with `room` lines of log, and returns whether its news overflowed them.
 fn Player.check_chat(edit self, words: Text, room: Size) -> Bool {
   @session.resize((79, 20 + room))
-  said_at = @app.log.size - if @app.log.last() == words { 1 } else { 0 }
+  said_at = @app.log.lines.size - if @app.log.lines.last() == words { 1 } else { 0 }
   var screen = @press("t")
   if @app.page is :meeting(_) { screen = @press("\r") }
   expect screen.contains(words)
@@ -456,17 +456,17 @@ fn Player.check_chat(edit self, words: Text, room: Size) -> Bool {
   }
 
   // The rest of the room goes to the newest news. Reading the notes or waiting changes none of it.
-  log = copy @app.log
+  log = copy @app.log.lines
   is_crowded = log.size - said_at > room
   expected = if is_crowded { [words] + log.last_items(room - 1) } else { log.last_items(room) }
-  while @app.log == log and @app.page is :arena {
+  while @app.log.lines == log and @app.page is :arena {
     expect log_on(@press("n\r")) == expected
     if not is_crowded { return false }
     _ = @press(".")
   }
 
   @app.close_page()
-  if @app.page is :arena { expect log_on(@screen()) == @app.log.last_items(room) }
+  if @app.page is :arena { expect log_on(@screen()) == @app.log.lines.last_items(room) }
   is_crowded
 }
 
@@ -510,7 +510,7 @@ test "words that were said before the last action aren't repeated at showtime" {
     player.app.close_page()
   }
 
-  words = copy player.app.log.last() else panic("there was a chat")
+  words = copy player.app.log.lines.last() else panic("there was a chat")
   expect words.contains("first tour") and not player.screen().contains(words)
 }
 
@@ -670,8 +670,8 @@ test "someone who promises to wait beside the urn ends their break, and isn't sa
   _ = player.watch(2)
   expect player.clock() == "1:26:00"
   expect player.log().last() == "Cleo spots the urn, and has to have a coffee."
-  expect not player.app.log.has("Cleo sets off for Lounge.")
-  expect not player.app.log.any(line => line.contains("gets to"))
+  expect not player.app.log.lines.has("Cleo sets off for Lounge.")
+  expect not player.app.log.lines.any(line => line.contains("gets to"))
 }
 
 test "the list has the seven rooms in the order that their names are read on the map" (seed: u32) {
@@ -692,11 +692,11 @@ test "the key line and the help tell of asking, and fit on the smallest screen" 
 
 test "a promise's words stay on the smallest screen, however much news follows in its chat" {
   var player = Player.after(4, "jhhhjjjhhhhjhhhhhj" + "t".repeat(20))
-  told = player.app.log.size
+  told = player.app.log.lines.size
   _ = player.press("a1")
-  expect player.app.log.size - told > 4
+  expect player.app.log.lines.size - told > 4
   expect player.log()[0].ends_with("? All right, I'll wait there.\"")
-  expect player.log()[1..] == player.app.log.last_items(3)
+  expect player.log()[1..] == player.app.log.lines.last_items(3)
 }
 
 test "a promise that's made as the evening ends is shown under the stage" {
@@ -1001,9 +1001,9 @@ fn spelled(keys: Str) -> Text {
 test "someone whom enemies keep turning back gives up in the eightieth turn" {
   var player = Player.after(1869, spelled("hhkkkhkk h×6 p .×213 ⏎ .×184 ⏎ .×168 t a 4"))
   expect player.clock() == "1:20:00" and player.row("Finn").contains("Off to Press, as promised")
-  told = player.app.log.size
+  told = player.app.log.lines.size
   _ = player.press(spelled(".×127"))
-  expect not player.app.log[told..].any(line => line.contains("gives up"))
+  expect not player.app.log.lines[told..].any(line => line.contains("gives up"))
   _ = player.press(".")
   expect player.clock() == "1:13:36"
   expect player.log().last_items(2)
@@ -1096,7 +1096,7 @@ fn feud_in(event: Event) -> (Member, Member)? {
 // A plain model of the log after an action with these events, on a screen with this many rows for
 // it.
 fn lines_to_show(before: App, events: [Event], now: Game, rows: Size) -> List<Text> {
-  var lines = copy before.log, ranks = List.filled(before.log.size, 0)
+  var lines = copy before.log.lines, ranks = List.filled(before.log.lines.size, 0)
   for at, event in events {
     line = story.tell(now, event)
     if lines.last() != line {
@@ -1130,18 +1130,18 @@ test "whatever an action brings, the log keeps a chat's words, then new feuds, t
         events = ahead.act(tried) catch _ { continue }
         after.act(tried)
         after.close_page()
-        is_quiet = after.log.size == app.log.size and not tried.is_chat()
+        is_quiet = after.log.lines.size == app.log.lines.size and not tried.is_chat()
         for rows in 0..=5 {
           expected = if is_quiet {
-            app.latest_lines(rows)
+            app.log.latest_lines(rows)
           } else {
             lines_to_show(app, events, ahead, rows)
           }
 
-          expect after.latest_lines(rows) == expected
+          expect after.log.latest_lines(rows) == expected
           if not is_quiet
               and rows > 1
-              and expected.last_items(rows - 1) != after.log.last_items(rows - 1) {
+              and expected.last_items(rows - 1) != after.log.lines.last_items(rows - 1) {
             rescues += 1
           }
         }
@@ -1273,10 +1273,10 @@ test "a wait that begins on giving up lasts a full 8 minutes after that turn" {
   mick = player.app.game.cast.names.find("Mick") else panic("he's in the band")
   expect player.app.game.musicians[mick].route is none
 
-  told = player.app.log.size
+  told = player.app.log.lines.size
   _ = player.watch(4)
   expect player.clock() == "1:19:42" and player.log().has(gives_up)
-  expect player.app.log[told..].count(line => line == gives_up) == 1
+  expect player.app.log.lines[told..].count(line => line == gives_up) == 1
   _ = player.press("z")
-  expect not player.app.log[told..].has(gives_up)
+  expect not player.app.log.lines[told..].has(gives_up)
 }
