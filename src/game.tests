@@ -118,7 +118,7 @@ fn Tick.check_steps(self) {
     steps = Direction.all.filter_map(way => plan.step(was.spot, way))
     taken = if @was_sent_home(member) {
       expect now.spot == plan.rooms[plan.room_for(:dressing(member))].seat(member)
-      expect now.turn == 0 and now.stay_left == now.routine[0].stay
+      expect now.habit_index == 0 and now.stay_left == now.routine[0].stay
       if was.room == @room_reached(member) { continue }
       steps.first_where(step => step.room == @room_reached(member))
     } else {
@@ -457,7 +457,7 @@ fn Ledger.hear(edit self, game: Game, member: Member, topic: Topic) {
   @chats.push(member)
   if topic is :promise(haunt) {
     if @promises[member] is not none { @tally.increment("replaced") }
-    dropped = @promises[member]?.dropped else game.musicians[member].turn
+    dropped = @promises[member]?.dropped else game.musicians[member].habit_index
     @promises[member] = Promise { haunt, dropped }
     @owed.retain(each => each != member)
   }
@@ -467,7 +467,7 @@ fn Ledger.hear(edit self, game: Game, member: Member, topic: Topic) {
 
 fn Ledger.end(edit self, game: Game, member: Member, how: Str) {
   promise = @promises[member].take() else panic("there was no promise")
-  expect game.musicians[member].turn
+  expect game.musicians[member].habit_index
     == if how == "sent home" { 0 } else { (promise.dropped + 1) % 3 }
   @tally.increment(how)
 }

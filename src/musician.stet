@@ -7,7 +7,7 @@ import ./band { Member, band_size }
 import ./habits { Habit, Routine, Want }
 import ./route { Obstacles, has_way, is_cut_off, is_shortest, is_walk }
 
-// The time that a musician takes over one step.
+// The time that a musician takes over one turn, in which they take one step at most.
 pub const pace = 6s
 
 // How long they'll wait when they know of no way to what they want, or put up with being turned
@@ -40,7 +40,7 @@ pub type Musician {
   pub readonly routine: Routine,
   // The position in `routine` of what they want now, or of the habit that they dropped for a
   // promise.
-  pub readonly turn: Size = 0,
+  pub readonly habit_index: Size = 0,
   // Where they've promised to wait.
   pub readonly promise: Haunt? = none,
   pub readonly stay_left: Duration,
@@ -73,7 +73,7 @@ pub fn Musician.new(member: Member, routine: Routine, backstage: Backstage) -> M
 }
 
 pub fn Musician.want(self) -> Want {
-  if @promise is some(haunt) { :haunt(haunt) } else { @routine[@turn].want }
+  if @promise is some(haunt) { :haunt(haunt) } else { @routine[@habit_index].want }
 }
 
 pub fn Musician.drinks_coffee(self) -> Bool { @routine.any(habit => habit.want is :coffee) }
@@ -88,6 +88,10 @@ pub fn Musician.wanted_room(self, backstage: Backstage) -> RoomId {
     :coffee => backstage.urn_room()
     :haunt(haunt) => backstage.arena.room_for(:haunt(haunt))
   }
+}
+
+fn Musician.wanted_seat(self, backstage: Backstage) -> Spot {
+  backstage.arena.rooms[@wanted_room(backstage)].seat(@member)
 }
 
 // Coffee isn't poured while the urn is being carried.
@@ -113,7 +117,7 @@ pub fn Musician.act(edit self, backstage: Backstage, enemies: [Enemy]) -> List<D
 
   // Their route leads to what they want, and keeps clear of all that they know of. They're without
   // one only if they know of no way to what they want now.
-  claim @goal == backstage.arena.rooms[@wanted_room(backstage)].seat(@member)
+  claim is_bound_for_seat(self, backstage)
   claim match @route {
     some(rest) => every step in rest { @obstacles.allow(step) }
     none => is_cut_off(backstage.arena, @spot, @goal, @obstacles)
@@ -194,7 +198,7 @@ pub fn Musician.act(edit self, backstage: Backstage, enemies: [Enemy]) -> List<D
 
   // The end of a coffee break starts four minutes, which run down by no more than a turn at a time.
   // The urn tempts them only once those are up.
-  claim if old @want() is :coffee and @turn != old @turn { @sated_for == 4m }
+  claim if old @want() is :coffee and @habit_index != old @habit_index { @sated_for == 4m }
   claim @sated_for == 4m or @sated_for >= old @sated_for - 6s
   claim if result.has(:spots_urn) { old @sated_for <= 6s and old @want() is not :coffee }
 
@@ -234,10 +238,10 @@ pub fn Musician.act(edit self, backstage: Backstage, enemies: [Enemy]) -> List<D
   var deeds = List<Deed>()
   if @reconsider(backstage) is some(change) { deeds.push(change) }
 
-  (setbacks, is_turned_back) = @choose_route(backstage, enemies)
-  deeds.append(setbacks)
-  if is_turned_back or @hindered_for > 0s { @hindered_for += pace }
-  is_worn_out = is_turned_back and @hindered_for >= patience
+  setbacks = @choose_route(backstage, enemies)
+  deeds.append(setbacks.deeds)
+  if setbacks.is_turned_back or @hindered_for > 0s { @hindered_for += pace }
+  is_worn_out = setbacks.is_turned_back and @hindered_for >= patience
   @patience_left = if @route is none { @patience_left - pace } else { patience }
   if is_worn_out or @patience_left <= 0s {
     deed = if is_worn_out { @give_up(backstage) } else { @lose_patience(backstage) }
@@ -288,14 +292,14 @@ fn Musician.reconsider(edit self, backstage: Backstage) -> Deed? {
   if @is_content(backstage) {
     @stay_left -= pace
     if @stay_left <= 0s {
-      @begin(@next_turn())
+      @begin(@next_habit_index())
       deed = if @room == @wanted_room(backstage) { :stays_put } else { :sets_off(@want()) }
     }
   }
 
   // The urn takes the place of any habit that they've only just begun, and of the news of it.
-  turn = @temptation(backstage) else return deed
-  @begin(turn)
+  coffee_index = @temptation(backstage) else return deed
+  @begin(coffee_index)
   :spots_urn
 }
 
@@ -313,7 +317,10 @@ pub fn Musician.storm_off(edit self, backstage: Backstage) {
 
 // They drop their habit, or an earlier promise, to go and wait in that room.
 pub fn Musician.promise_to_wait(edit self, haunt: Haunt, backstage: Backstage) {
-  claim @promise == haunt and @stay_left == 15m and @patience_left == 8m and @turn == old @turn
+  claim @promise == haunt
+    and @stay_left == 15m
+    and @patience_left == 8m
+    and @habit_index == old @habit_index
   claim @sated_for == if old @want() is :coffee { 4m } else { old @sated_for }
 
   @drop_want()
@@ -323,25 +330,25 @@ pub fn Musician.promise_to_wait(edit self, haunt: Haunt, backstage: Backstage) {
 
 // They take up the habit after the one that they dropped for their promise.
 pub fn Musician.let_go(edit self, backstage: Backstage) {
-  claim @promise is none and @turn == (old @turn + 1) % 3
+  claim @promise is none and @habit_index == (old @habit_index + 1) % 3
   claim @sated_for == if old @want() is :coffee { 4m } else { old @sated_for }
 
-  @begin(@next_turn())
+  @begin(@next_habit_index())
   @drop_stale_route(backstage)
 }
 
 // They won't choose a route until their next turn, and mustn't seem to be on the old one meanwhile,
 // or to be cut off from a room that they haven't tried for.
 fn Musician.drop_stale_route(edit self, backstage: Backstage) {
-  goal = backstage.arena.rooms[@wanted_room(backstage)].seat(@member)
+  goal = @wanted_seat(backstage)
   if goal != @goal { (@goal, @route) = (@spot, some([])) }
 }
 
-pub fn Musician.next_turn(self) -> Size { (@turn + 1) % @routine.size }
+pub fn Musician.next_habit_index(self) -> Size { (@habit_index + 1) % @routine.size }
 
-fn Musician.begin(edit self, turn: Size) {
+fn Musician.begin(edit self, habit_index: Size) {
   @drop_want()
-  (@turn, @stay_left) = (turn, @routine[turn].stay)
+  (@habit_index, @stay_left) = (habit_index, @routine[habit_index].stay)
 }
 
 // Ends the coffee break or the promise that they're on, and any wait or turning back for it.
@@ -353,8 +360,8 @@ fn Musician.drop_want(edit self) {
 // The sight of the urn makes a coffee drinker skip to that part of their routine.
 fn Musician.temptation(self, backstage: Backstage) -> Size? {
   if @want() is :coffee or @sated_for > 0s or @promise is not none { return none }
-  turn = try @routine.find_where(habit => habit.want is :coffee)
-  if backstage.is_in_sight(@room, backstage.urn_room()) { turn } else { none }
+  coffee_index = try @routine.find_where(habit => habit.want is :coffee)
+  if backstage.is_in_sight(@room, backstage.urn_room()) { coffee_index } else { none }
 }
 
 // If only doors are in the way, they have them opened. If an enemy is, they give up.
@@ -369,7 +376,7 @@ fn Musician.lose_patience(edit self, backstage: Backstage) -> Deed {
       and is_shortest(backstage.arena, @spot, @goal, @obstacles, steps)
       and is_shortest(backstage.arena, @spot, @goal, Obstacles { rooms: @obstacles.rooms }, steps)
       and @goal == old @goal
-      and @turn == old @turn
+      and @habit_index == old @habit_index
       and @promise == old @promise
       and @stay_left == old @stay_left
       and @sated_for == old @sated_for
@@ -384,7 +391,7 @@ fn Musician.lose_patience(edit self, backstage: Backstage) -> Deed {
     result == :gives_up(old @want())
       and has_dropped_want(old self, self)
       and @obstacles == old @obstacles
-      and @goal == backstage.arena.rooms[@wanted_room(backstage)].seat(@member)
+      and is_bound_for_seat(self, backstage)
       and if @route is some(steps) {
         is_shortest(backstage.arena, @spot, @goal, @obstacles, steps)
       }
@@ -414,14 +421,14 @@ fn Musician.give_up(edit self, backstage: Backstage) -> Deed {
   claim has_dropped_want(old self, self)
   claim @spot == old @spot and @obstacles == old @obstacles
   claim @shunned == @obstacles.rooms and @avoided == old @avoided
-  claim @goal == backstage.arena.rooms[@wanted_room(backstage)].seat(@member)
+  claim is_bound_for_seat(self, backstage)
   claim if @route is some(steps) {
     is_shortest(backstage.arena, @spot, @goal, @obstacles, steps)
   }
 
   wanted = @want()
-  @begin(@next_turn())
-  goal = backstage.arena.rooms[@wanted_room(backstage)].seat(@member)
+  @begin(@next_habit_index())
+  goal = @wanted_seat(backstage)
   (@goal, @route, @shunned) = (goal, @find_way(backstage, goal, @obstacles), @obstacles.rooms)
   :gives_up(wanted)
 }
@@ -449,11 +456,18 @@ fn Musician.look(self, backstage: Backstage, enemies: [Enemy]) -> Obstacles {
   seen
 }
 
+// What got in a musician's way as they chose their route.
+data Setbacks {
+  // What made them leave their route, if it was blocked, and then anyone new whom they have to wait
+  // for or go round.
+  deeds: List<Deed>,
+  // Whether it was an enemy who made them leave it.
+  is_turned_back: Bool,
+}
+
 // They keep to a route when an enemy goes out of sight, or they would turn back at the first
-// corner, but not once they see that the enemy has left. Returns what made them leave their route,
-// if it was blocked, and then anyone new whom they have to wait for or go round. Beside those is
-// whether it was an enemy who made them leave it.
-fn Musician.choose_route(edit self, backstage: Backstage, enemies: [Enemy]) -> (List<Deed>, Bool) {
+// corner, but not once they see that the enemy has left.
+fn Musician.choose_route(edit self, backstage: Backstage, enemies: [Enemy]) -> Setbacks {
   proved require @is_placed(backstage.arena)
 
   claim @room == old @room and @is_placed(backstage.arena) and @may_go_to(backstage.arena, @goal)
@@ -462,13 +476,16 @@ fn Musician.choose_route(edit self, backstage: Backstage, enemies: [Enemy]) -> (
     @obstacles.doors.has(door) == seems_closed(old self, backstage, door)
   }
 
-  claim @goal == backstage.arena.rooms[@wanted_room(backstage)].seat(@member)
-  claim every deed in result.0 {
+  claim is_bound_for_seat(self, backstage)
+  claim every deed in result.deeds {
     deed is :finds_door_closed or (deed is :avoids(member) and is_seen(member, enemies, @obstacles))
   }
 
-  claim result.1 == is_headed_off(old self, backstage, enemies)
-  claim every member in @avoided { result.0.has(:avoids(member)) or (old @avoided).has(member) }
+  claim result.is_turned_back == is_headed_off(old self, backstage, enemies)
+  claim every member in @avoided {
+    result.deeds.has(:avoids(member)) or (old @avoided).has(member)
+  }
+
   claim keeps_route(old self, self, backstage)
     or is_delay_explained(self, backstage.arena, enemies, Obstacles { doors: @obstacles.doors })
   claim if keeps_route(old self, self, backstage) {
@@ -480,7 +497,7 @@ fn Musician.choose_route(edit self, backstage: Backstage, enemies: [Enemy]) -> (
   }
 
   seen = @look(backstage, enemies)
-  goal = backstage.arena.rooms[@wanted_room(backstage)].seat(@member)
+  goal = @wanted_seat(backstage)
   blocked = if @route is some(steps) {
     steps.first_where(step => not seen.allow(step))
   } else {
@@ -514,7 +531,7 @@ fn Musician.choose_route(edit self, backstage: Backstage, enemies: [Enemy]) -> (
     deeds.push(:avoids(enemy))
   }
 
-  (deeds, is_turned_back)
+  Setbacks { deeds, is_turned_back }
 }
 
 // Compares the route that they've just chosen with the one that only the `closed` doors would

@@ -374,7 +374,7 @@ test "whatever the doors and enemies do, a route is kept, or is the shortest the
           roadies += 1
         } else {
           next = plan.rooms[scene.musician.wanted_room(scene.backstage)].seat(0)
-          expect last is some(:gives_up(_)) and scene.musician.turn == was.next_turn()
+          expect last is some(:gives_up(_)) and scene.musician.habit_index == was.next_habit_index()
           expect length(taken) == length(route.shortest(plan, was.spot, next, known))
           give_ups += 1
           hindered_turns = 0
@@ -689,7 +689,7 @@ test "however a coffee break ends, the urn tempts from the fortieth turn after i
       has_stay_ended = was.is_content(scene.backstage) and was.stay_left == 6s
       if was.want() is :coffee and has_stay_ended { (since, ending) = (0s, "finished") }
 
-      is_coffee_next = was.routine[was.next_turn()].want is :coffee
+      is_coffee_next = was.routine[was.next_habit_index()].want is :coffee
       wants_it_already = was.want() is :coffee or (has_stay_ended and is_coffee_next)
       can_see_urn = scene.rooms_in_sight(was.room).has(scene.backstage.urn_room())
       expect deeds.has(:spots_urn) == (since >= 4m and can_see_urn and not wants_it_already)
@@ -901,7 +901,8 @@ test "whoever is turned back 80 or more turns into one errand gives up, and nobo
       has_given_up = deeds.any(deed => deed is :gives_up(_))
       if is_turned_back and turns >= 80 {
         expect deeds.has(:gives_up(was.want())) and not deeds.any(deed => deed is :calls_roadie(_))
-        expect scene.musician.turn == was.next_turn() and scene.musician.promise is none
+        expect scene.musician.habit_index == was.next_habit_index()
+          and scene.musician.promise is none
         tally.increment(if turns == 80 { "gave up in turn 80" } else { "gave up later" })
       } else if has_given_up {
         expect was.route is none and was.patience_left == 6s

@@ -19,6 +19,11 @@ spec fn Musician.may_go_to(self, plan: Arena, spot: Spot) -> Bool {
   plan.tile(spot) is :floor(room) and plan.admits(@member, room)
 }
 
+// Their goal is their own seat in the room that they want.
+spec fn is_bound_for_seat(who: Musician, backstage: Backstage) -> Bool {
+  who.goal == backstage.arena.rooms[who.wanted_room(backstage)].seat(who.member)
+}
+
 // The rooms that they avoid are exactly those in sight of `from` that have an enemy in them.
 spec fn sees_enemies(
   backstage: Backstage,
@@ -100,12 +105,11 @@ spec fn has_dropped_want(was: Musician, now: Musician) -> Bool {
 // Their goal hasn't moved, and the first thing to block their route is an enemy in sight.
 spec fn is_headed_off(who: Musician, backstage: Backstage, enemies: [Enemy]) -> Bool {
   steps = who.route else return false
-  who.goal == backstage.arena.rooms[who.wanted_room(backstage)].seat(who.member)
-    and any at, step in steps {
-      backstage.is_in_sight(who.room, step.room)
-        and (any enemy in enemies { enemy.room == step.room })
-        and every earlier in 0..at {
-          not (steps[earlier].door is some(door) and seems_closed(who, backstage, door))
-        }
-    }
+  is_bound_for_seat(who, backstage) and any at, step in steps {
+    backstage.is_in_sight(who.room, step.room)
+      and (any enemy in enemies { enemy.room == step.room })
+      and every earlier in 0..at {
+        not (steps[earlier].door is some(door) and seems_closed(who, backstage, door))
+      }
+  }
 }

@@ -85,7 +85,7 @@ pub fn status(game: Game, who: Musician) -> Text {
   }
 
   sequel = if who.promise is none {
-    "then {place(who.routine[who.next_turn()].want)}"
+    "then {place(who.routine[who.next_habit_index()].want)}"
   } else {
     "as promised"
   }

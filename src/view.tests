@@ -721,7 +721,7 @@ test "the longest row of the roster fits on the smallest screen, star and all" {
 
   // He drinks no coffee, and is shut out of his own room.
   var backstage = copy game.backstage, who = Musician.new(finn, habits, game.backstage)
-  while who.turn != 2 { _ = who.act(backstage, []) }
+  while who.habit_index != 2 { _ = who.act(backstage, []) }
   home = backstage.arena.room_for(:dressing(finn))
   backstage.set_door(
     backstage.arena.doors.find_where(door => door.one == home) else panic("it has a door"),
