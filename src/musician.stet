@@ -241,29 +241,33 @@ pub fn Musician.act(edit self, backstage: Backstage, enemies: [Enemy]) -> List<D
   setbacks = @choose_route(backstage, enemies)
   deeds.append(setbacks.deeds)
   if setbacks.is_turned_back or @hindered_for > 0s { @hindered_for += pace }
-  is_worn_out = setbacks.is_turned_back and @hindered_for >= patience
   @patience_left = if @route is none { @patience_left - pace } else { patience }
-  if is_worn_out or @patience_left <= 0s {
-    deed = if is_worn_out { @give_up(backstage) } else { @lose_patience(backstage) }
-    deeds.push(deed)
 
-    // A roadie would have opened the doors on any way.
-    closed = if deed is :calls_roadie(_) { Obstacles {} } else { @closed_doors() }
-    if @blame(backstage, enemies, closed) is some(enemy) { deeds.push(:avoids(enemy)) }
-    if deed is :calls_roadie(_) { return deeds }
+  if setbacks.is_turned_back and @hindered_for >= patience {
+    deeds.append(@give_up(backstage, enemies))
+  } else if @patience_left <= 0s {
+    // They stand still while a roadie opens the doors, and give up if that wouldn't help.
+    if @call_roadie(backstage, enemies) is some(call) { return deeds + call }
+    deeds.append(@give_up(backstage, enemies))
   }
 
-  if edit @route is some(steps) and not steps.is_empty() {
-    step = steps.remove(0)
-    if @promise is some(haunt) and step.room != @room and step.room == @wanted_room(backstage) {
-      deeds.push(:arrives(haunt))
-    }
-
-    (@spot, @room) = (step.to, step.room)
-  }
-
+  if @take_step(backstage) is some(arrival) { deeds.push(arrival) }
   if @room == @wanted_room(backstage) { (@avoided, @hindered_for) = ([], 0s) }
   deeds
+}
+
+// Takes the next step of their route, if there is one, and tells if it's into a promised room.
+fn Musician.take_step(edit self, backstage: Backstage) -> Deed? {
+  proved require @is_placed(backstage.arena)
+
+  claim @is_placed(backstage.arena)
+
+  edit steps = @route else return none
+  if steps.is_empty() { return none }
+  (from, step) = (@room, steps.remove(0))
+  (@spot, @room) = (step.to, step.room)
+  haunt = try @promise
+  if @room != from and @room == @wanted_room(backstage) { :arrives(haunt) } else { none }
 }
 
 // Lets a turn's time pass, and takes up another habit if their stay is up or the urn tempts them.
@@ -364,15 +368,21 @@ fn Musician.temptation(self, backstage: Backstage) -> Size? {
   if backstage.is_in_sight(@room, backstage.urn_room()) { coffee_index } else { none }
 }
 
-// If only doors are in the way, they have them opened. If an enemy is, they give up.
-fn Musician.lose_patience(edit self, backstage: Backstage) -> Deed {
+// Has the doors opened that are closed on their way. Returns that call, and then anyone new whom
+// they still have to go round, or none if an enemy would block every way even so.
+fn Musician.call_roadie(edit self, backstage: Backstage, enemies: [Enemy]) -> List<Deed>? {
   proved require @is_placed(backstage.arena) and @may_go_to(backstage.arena, @goal)
+  proved require sees_enemies(backstage, @room, enemies, @obstacles)
 
+  claim if result is none { identical(self, old self) }
   claim @is_placed(backstage.arena)
   claim @spot == old @spot and @obstacles.rooms == old @obstacles.rooms
-  claim @shunned == @obstacles.rooms and @avoided == old @avoided
-  claim if result is :calls_roadie(doors) {
-    @route is some(steps)
+  claim if result is some(deeds) {
+    deeds.first() is some(:calls_roadie(doors))
+      and then_names_enemies(old self, self, enemies, deeds)
+      and is_delay_explained(self, backstage.arena, enemies, Obstacles {})
+      and @shunned == @obstacles.rooms
+      and @route is some(steps)
       and is_shortest(backstage.arena, @spot, @goal, @obstacles, steps)
       and is_shortest(backstage.arena, @spot, @goal, Obstacles { rooms: @obstacles.rooms }, steps)
       and @goal == old @goal
@@ -387,18 +397,10 @@ fn Musician.lose_patience(edit self, backstage: Backstage) -> Deed {
       and every door: DoorId {
         @obstacles.doors.has(door) == ((old @obstacles.doors).has(door) and not doors.has(door))
       }
-  } else {
-    result == :gives_up(old @want())
-      and has_dropped_want(old self, self)
-      and @obstacles == old @obstacles
-      and is_bound_for_seat(self, backstage)
-      and if @route is some(steps) {
-        is_shortest(backstage.arena, @spot, @goal, @obstacles, steps)
-      }
   }
 
   enemies_only = Obstacles { rooms: @obstacles.rooms }
-  steps = @find_way(backstage, @goal, enemies_only) else return @give_up(backstage)
+  steps = try @find_way(backstage, @goal, enemies_only)
   doors = steps.filter_map(step => step.door).filter(door => @obstacles.doors.has(door))
   @obstacles.doors.retain(door => not doors.has(door))
   proof route.obstacles_never_help(
@@ -410,27 +412,35 @@ fn Musician.lose_patience(edit self, backstage: Backstage) -> Deed {
     steps.size - 1,
   )
   (@route, @shunned, @patience_left) = (steps, @obstacles.rooms, patience)
-  :calls_roadie(doors)
+
+  // A roadie would have opened the doors on any way.
+  var deeds: List<Deed> = [:calls_roadie(doors)]
+  if @blame(backstage, enemies, Obstacles {}) is some(enemy) { deeds.push(:avoids(enemy)) }
+  deeds
 }
 
-// They go on to their next habit, and look for a way to it.
-fn Musician.give_up(edit self, backstage: Backstage) -> Deed {
+// They go on to their next habit, and look for a way to it. Returns that they gave up, and then
+// anyone new whom they have to wait for or go round.
+fn Musician.give_up(edit self, backstage: Backstage, enemies: [Enemy]) -> List<Deed> {
   proved require @is_placed(backstage.arena)
+  proved require sees_enemies(backstage, @room, enemies, @obstacles)
 
-  claim @is_placed(backstage.arena) and result == :gives_up(old @want())
+  claim @is_placed(backstage.arena) and result.first() == :gives_up(old @want())
+  claim then_names_enemies(old self, self, enemies, result)
+  claim is_delay_explained(self, backstage.arena, enemies, Obstacles { doors: @obstacles.doors })
   claim has_dropped_want(old self, self)
-  claim @spot == old @spot and @obstacles == old @obstacles
-  claim @shunned == @obstacles.rooms and @avoided == old @avoided
+  claim @spot == old @spot and @obstacles == old @obstacles and @shunned == @obstacles.rooms
   claim is_bound_for_seat(self, backstage)
   claim if @route is some(steps) {
     is_shortest(backstage.arena, @spot, @goal, @obstacles, steps)
   }
 
-  wanted = @want()
+  var deeds: List<Deed> = [:gives_up(@want())]
   @begin(@next_habit_index())
   goal = @wanted_seat(backstage)
   (@goal, @route, @shunned) = (goal, @find_way(backstage, goal, @obstacles), @obstacles.rooms)
-  :gives_up(wanted)
+  if @blame(backstage, enemies, @closed_doors()) is some(enemy) { deeds.push(:avoids(enemy)) }
+  deeds
 }
 
 // What they know after looking at the rooms that are in sight, and at those rooms' doors.

@@ -67,6 +67,14 @@ spec fn is_seen(member: Member, enemies: [Enemy], known: Obstacles) -> Bool {
   any enemy in enemies { enemy.member == member and known.rooms.has(enemy.room) }
 }
 
+// After the first of these deeds, they're only seen to avoid enemies in sight. Nobody else is new
+// among those whom they've been seen to avoid.
+spec fn then_names_enemies(was: Musician, now: Musician, enemies: [Enemy], deeds: [Deed]) -> Bool {
+  (every at in 1..deeds.size {
+    deeds[at] is :avoids(member) and is_seen(member, enemies, now.obstacles)
+  }) and every member in now.avoided { deeds.has(:avoids(member)) or was.avoided.has(member) }
+}
+
 // Given these obstacles, there's no shorter way from `from` than the step that they've taken, if
 // any, and the rest of their route. If they have no route, there's no way at all.
 spec fn is_unbeaten(plan: Arena, from: Spot, who: Musician, obstacles: Obstacles) -> Bool {
