@@ -138,7 +138,7 @@ a time, and evenings with `z` against twins in which those actions were never ta
 | habits, musician | What each musician wants, knows and does |
 | game, notebook | One evening, and what the manager has learned in it |
 | floor_check | What a floor plan is checked for |
-| game_rules, musician_rules, proofs/ | The terms that claims use, and the lemmas behind them |
+| game_rules, musician_rules, turn_rules, proofs/ | The terms that claims use, and the lemmas behind them |
 | rehearsal | The stand-in manager |
 | cast, story, scenes, event_log | Names and words, and which lines the log keeps |
 | app, view, pages, map_view, stage_view, palette, main | The screen, the keys and taking back |

@@ -1,5 +1,5 @@
 // What one musician wants, what they know, and which way they go.
-part musician_rules
+part musician_rules, turn_rules
 
 import ./arena { Arena, DoorId, Haunt, RoomId, Spot, Step }
 import ./backstage { Backstage }
@@ -101,139 +101,31 @@ pub fn Musician.is_content(self, backstage: Backstage) -> Bool {
   @room == @wanted_room(backstage) and not (@want() is :coffee and backstage.urn is :carried)
 }
 
-// Looks around, and takes one step toward what they want.
+// Takes a turn: looks around, and takes one step toward what they want. The rules that it claims
+// are spelled out in turn_rules.stet.
 pub fn Musician.act(edit self, backstage: Backstage, enemies: [Enemy]) -> List<Deed> {
   proved require @is_placed(backstage.arena)
 
   claim @member == old @member and @is_placed(backstage.arena)
   claim @spot == old @spot or backstage.is_open_step(old @spot, @spot)
+  claim knows_what_they_see(old self, self, backstage, enemies, result)
+  claim has_route_if_possible(self, backstage)
+  claim never_dawdles(old self, self, result)
+  claim is_route_kept_or_shortest(old self, self, backstage, result)
+  claim gives_up_on_time(old self, self, backstage, enemies, result)
+  claim stays_off_coffee(old self, self, result)
+  claim runs_promise_down(old self, self, backstage)
+  claim ends_promise_on_time(old self, self, backstage, result)
+  claim tells_of_staying_put(old self, self, backstage, result)
+  claim tells_of_arriving(old self, self, backstage, result)
+  claim names_only_enemies_in_sight(self, enemies, result)
+  claim remembers_who_was_named(old self, self, backstage, result)
 
-  // They know what they see, and believe the rest of the doors to be as they were.
-  claim sees_enemies(backstage, old @room, enemies, @obstacles)
-  claim every door in 0..backstage.doors.size {
-    @obstacles.doors.has(door)
-      == (seems_closed(old self, backstage, door) and not has_opened(result, door))
-  }
-
-  // Their route leads to what they want, and keeps clear of all that they know of. They're without
-  // one only if they know of no way to what they want now.
-  claim is_bound_for_seat(self, backstage)
-  claim match @route {
-    some(rest) => every step in rest { @obstacles.allow(step) }
-    none => is_cut_off(backstage.arena, @spot, @goal, @obstacles)
-  }
-
-  // They keep to it unless there's a reason to leave it. Otherwise no way that they know of is
-  // shorter than the step that they took and the rest of their route.
-  claim if @route is some(rest) {
-    taken = if @spot == old @spot { 0 } else { 1 }
-    has_lost_patience = any deed in result { deed is :calls_roadie(_) | :gives_up(_) }
-    if keeps_route(old self, self, backstage) and not has_lost_patience {
-      @shunned == old @shunned
-        and old @route is some(steps)
-        and steps.size == taken + rest.size
-        and steps[taken..] == rest
-    } else {
-      @shunned == @obstacles.rooms
-        and not has_way(backstage.arena, old @spot, @goal, @obstacles, taken + rest.size - 1)
-    }
-  }
-
-  // They stand still only if they've arrived, know of no way, or are having a door opened.
-  claim @spot != old @spot
-    or @spot == @goal
-    or @route is none
-    or any deed in result { deed is :calls_roadie(_) }
-
-  // The harm: a roadie never opens a door that isn't on their way.
-  claim every door: DoorId {
-    if has_opened(result, door) {
-      @route is some(steps) and any step in steps { step.door == door }
-    }
-  }
-
-  // They never walk in on an enemy whom they can see.
-  claim every enemy in enemies {
-    if @room != old @room and backstage.is_in_sight(old @room, enemy.room) { @room != enemy.room }
-  }
-
-  // Whoever they're seen to avoid is an enemy whom they can see.
-  claim every deed in result {
-    if deed is :avoids(member) { is_seen(member, enemies, @obstacles) }
-  }
-
-  // The harm: if they wait, or choose a longer way than the doors alone would leave, then an enemy
-  // in sight is named, now or earlier in the same wait or detour.
-  claim if @route is none or not keeps_route(old self, self, backstage) {
-    has_roadie = any deed in result { deed is :calls_roadie(_) }
-    closed = if has_roadie { Obstacles {} } else { Obstacles { doors: @obstacles.doors } }
-    is_unbeaten(backstage.arena, old @spot, self, closed) or any member in 0..band_size {
-      is_seen(member, enemies, @obstacles)
-        and (result.has(:avoids(member)) or (old @avoided).has(member))
-    }
-  }
-
-  claim every member in @avoided { result.has(:avoids(member)) or (old @avoided).has(member) }
-  claim if @room != old @room and @room == @wanted_room(backstage) { @avoided.is_empty() }
-
-  // On the way to one thing, each turn counts from the first in which an enemy turns them back.
-  // They give up if one does so in the eightieth or later, and before that only after a wait.
-  claim if not is_stay_ending(old self, backstage) and not result.has(:spots_urn) {
-    is_turned_back = is_headed_off(old self, backstage, enemies)
-    spent = if is_turned_back or old @hindered_for > 0s {
-      old @hindered_for + 6s
-    } else {
-      old @hindered_for
-    }
-
-    if result.has(:gives_up(old @want())) {
-      @hindered_for == 0s and ((is_turned_back and spent >= 8m) or old @patience_left <= 6s)
-    } else {
-      has_roadie = any deed in result { deed is :calls_roadie(_) }
-      not (is_turned_back and spent >= 8m)
-        and @hindered_for
-          == if @room == @wanted_room(backstage) and not has_roadie { 0s } else { spent }
-    }
-  }
-
-  // The end of a coffee break starts four minutes, which run down by no more than a turn at a time.
-  // The urn tempts them only once those are up.
-  claim if old @want() is :coffee and @habit_index != old @habit_index { @sated_for == 4m }
-  claim @sated_for == 4m or @sated_for >= old @sated_for - 6s
-  claim if result.has(:spots_urn) { old @sated_for <= 6s and old @want() is not :coffee }
-
-  // A promise is never made or changed by itself, and its stay runs down only in its room, by a
-  // turn at a time.
-  claim if @promise is some(haunt) {
-    old @promise == haunt and @stay_left == stay_after_turn(old self, backstage)
-  }
-
-  // It ends when the stay is up, and before that only if they give up. The urn doesn't tempt them.
-  claim if old @promise is some(haunt) {
-    if is_stay_ending(old self, backstage) {
-      @promise is none
-    } else {
-      not result.has(:spots_urn) and (@promise is none) == result.has(:gives_up(:haunt(haunt)))
-    }
-  }
-
-  // The harm: they're seen to set off only for what they now want, and only if it's in another
-  // room.
-  claim every deed in result {
-    if deed is :sets_off(want) { @want() == want and @wanted_room(backstage) != old @room }
-  }
-
-  // They're seen to stay put just when a stay ends and leaves them wanting the same room.
-  claim result.has(:stays_put)
-    == (is_stay_ending(old self, backstage)
-      and not result.has(:spots_urn)
-      and @wanted_room(backstage) == old @room)
-
-  // They're seen to arrive just when they walk into the room that they promised.
-  claim every haunt: Haunt {
-    result.has(:arrives(haunt))
-      == (@promise == haunt and @room != old @room and @room == @wanted_room(backstage))
-  }
+  // These rule out the harms.
+  claim shuns_enemies_in_sight(old self, self, backstage, enemies)
+  claim opens_only_doors_on_route(self, result)
+  claim explains_any_delay(old self, self, backstage, enemies, result)
+  claim sets_off_only_to_leave(old self, self, backstage, result)
 
   var deeds = List<Deed>()
   if @reconsider(backstage) is some(change) { deeds.push(change) }
@@ -261,6 +153,11 @@ fn Musician.take_step(edit self, backstage: Backstage) -> Deed? {
   proved require @is_placed(backstage.arena)
 
   claim @is_placed(backstage.arena)
+  claim if old @route is some([step, ..]) {
+    backstage.arena.is_step(old @spot, step) and @spot == step.to
+  } else {
+    @spot == old @spot
+  }
 
   edit steps = @route else return none
   if steps.is_empty() { return none }
