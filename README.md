@@ -136,7 +136,7 @@ a time, and evenings with `z` against twins in which those actions were never ta
 | band | Relationships, and how a meeting is decided |
 | arena, backstage, route | The floor plan; the doors, the urn and the manager; finding the way |
 | habits, musician | What each musician wants, knows and does |
-| game, notebook | One evening, and what the manager has learned in it |
+| game, notebook, refusal | One evening, what the manager has learned in it, and why an action is refused |
 | floor_check | What a floor plan is checked for |
 | game_rules, musician_rules, turn_rules, proofs/ | The terms that claims use, and the lemmas behind them |
 | rehearsal | The stand-in manager |

@@ -1,7 +1,7 @@
 // The manager, and the things in the arena that the manager can change: the doors and the urn.
 import random { Rng }
 import ./arena { Arena, Direction, Door, DoorId, RoomId, Spot, Step }
-import ./band { Member }
+import ./refusal { Refusal }
 
 pub type DoorState =
   | swinging  // Anyone can walk through it, but nobody can see through it.
@@ -9,17 +9,6 @@ pub type DoorState =
   | closed    // It's locked, and only the manager has the key.
 
 pub type Urn = carried | standing(Spot)
-
-// Why the manager can't do something.
-pub type Refusal =
-  | wall
-  | urn_too_wide
-  | no_door
-  | no_urn
-  | nobody_here
-  | stranger(Member)  // The manager hasn't chatted with them.
-  | no_favour(Member)
-  | no_promise(Member)
 
 // How many tiles away a door can be worked, or the urn picked up.
 const reach = 2

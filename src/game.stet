@@ -3,12 +3,13 @@ part game_rules, proofs/game
 
 import random
 import ./arena { Direction, DoorId, Haunt, RoomId, Spot }
-import ./backstage { Backstage, Refusal }
+import ./backstage { Backstage }
 import ./band { Band, Group, Member, Peace, after_meeting, band_size }
 import ./cast { Cast }
 import ./habits
 import ./musician { Deed, Enemy, Musician, pace }
 import ./notebook { Notebook, Topic }
+import ./refusal { Refusal }
 
 pub const evening = 2h
 

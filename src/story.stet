@@ -1,10 +1,10 @@
 // Puts the game into words. It gives away only what the manager knows.
-import ./backstage { Refusal }
 import ./band { Member }
 import ./game { Event, Game }
 import ./habits { Want }
 import ./musician { Deed, Musician }
 import ./notebook { Topic }
+import ./refusal { Refusal }
 
 // One line about something that has just happened.
 pub fn tell(game: Game, event: Event) -> Text {
