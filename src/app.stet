@@ -133,7 +133,7 @@ fn App.play(edit self, action: Action, continues_run: Bool = false) -> Bool {
   }
 
   // A peace is never undone, so nor is the action that made it.
-  @undo = if events.last() is some(:peace(_, _, _)) { none } else { before }
+  @undo = if events.last() is some(:peace(_)) { none } else { before }
   @log.record(events, @game, notebook_before)
   @show_outcome(events)
   not events.is_empty()
@@ -142,7 +142,7 @@ fn App.play(edit self, action: Action, continues_run: Bool = false) -> Bool {
 // A meeting is the last of an action's events, and has a page of its own.
 fn App.show_outcome(edit self, events: [Event]) {
   match events.last() {
-    some(:peace(peace, room, _)) => @page = :meeting(scenes.peace(@game, peace, room))
+    some(:peace(made)) => @page = :meeting(scenes.peace(@game, made.peace, made.room))
     some(:quarrel(quarrel)) => @page = :meeting(scenes.quarrel(@game, quarrel))
     else => @close_page()
   }

@@ -4,7 +4,7 @@ part game_rules, proofs/game
 import random
 import ./arena { Direction, DoorId, Haunt, RoomId, Spot }
 import ./backstage { Backstage }
-import ./band { Band, Group, Member, Peace, after_meeting, band_size }
+import ./band { Band, Group, Member, Outcome, Peace, after_meeting, band_size }
 import ./cast { Cast }
 import ./habits
 import ./musician { Deed, Enemy, Musician, pace }
@@ -26,12 +26,10 @@ pub type Request = wait_in(Haunt) | let_go
 
 pub fn Action.is_chat(self) -> Bool { self is :talk | :ask(_) }
 
-pub type Event =
-  | deed(Member, Deed)
-  | chat(Member, Topic)
-  // The member, if any, owes its favour instead of the one who's thanked.
-  | peace(Peace, RoomId, Member?)
-  | quarrel(Quarrel)
+pub type Event = deed(Member, Deed) | chat(Member, Topic) | peace(Reconciliation) | quarrel(Quarrel)
+
+// `owed_instead_by` owes the peace's favour, if the go-between who's thanked owed one already.
+pub data Reconciliation { peace: Peace, room: RoomId, owed_instead_by: Member? }
 
 // `one` and `other` start it.
 pub data Quarrel { one: Member, other: Member, present: Group, room: RoomId }
@@ -350,7 +348,7 @@ fn Game.move_musicians(edit self, held: Member?, edit events: List<Event>) -> Ev
   none
 }
 
-pub fn Event.is_meeting(self) -> Bool { self is :peace(_, _, _) | :quarrel(_) }
+pub fn Event.is_meeting(self) -> Bool { self is :peace(_) | :quarrel(_) }
 
 // Lets one musician take a step, and returns the peace or the quarrel that they walk into, if any.
 fn Game.move(edit self, member: Member, edit events: List<Event>) -> Event? {
@@ -394,32 +392,48 @@ fn Game.move(edit self, member: Member, edit events: List<Event>) -> Event? {
     door.joins(from, room) and @backstage.doors[id] is :swinging
   }
 
-  // The meeting is held here, since a Game can't be passed on while enemies share a room.
   present = present_in(@musicians, room)
-  @notebook.note_company(present)
   prove every a in 0..band_size {
     every b in 0..band_size {
       if was_in_sight and present.has[a] and present.has[b] { @band.trusts(a, b) }
     }
   }
 
-  match @band.meet(present) {
-    :calm => none
-    :peace(peace) => {
-      prove every each in 0..band_size {
-        is_free(@owes_favour, peace, present, each)
-          == (@musicians[each].room == room
-            and (old @band).trusts(each, peace.one)
-            and (old @band).trusts(each, peace.other)
-            and not (old @owes_favour)[each])
-      }
-
-      instead = owes_instead(@owes_favour, peace, present)
-      @owes_favour[instead else peace.go_between] = true
-      :peace(peace, room, instead)
+  // A Game can't be passed on while enemies share a room, so this is given just some of its fields.
+  outcome = hold_meeting(present, @backstage, edit @band, edit @musicians, edit @notebook)
+  prove every a in 0..band_size {
+    every b in 0..band_size {
+      if @musicians[a].room == @musicians[b].room { @band.trusts(a, b) }
     }
+  }
+
+  @settle(outcome, present, room)
+}
+
+fn hold_meeting(
+  present: Group,
+  backstage: Backstage,
+  edit band: Band,
+  edit musicians: List<Musician>,
+  edit notebook: Notebook,
+) -> Outcome {
+  // Enemies either make peace or are sent home.
+  claim every each in musicians {
+    if has_enemy_in(band, present, each.member) { each.is_home(backstage.arena) }
+  }
+
+  notebook.note_company(present)
+  outcome = band.meet(present)
+  if outcome is :quarrel(_, _) { break_up(edit musicians, band, backstage, present) }
+  outcome
+}
+
+// A peace earns the manager a favour, and a quarrel costs them time.
+fn Game.settle(edit self, outcome: Outcome, present: Group, room: RoomId) -> Event? {
+  match outcome {
+    :calm => none
+    :peace(peace) => :peace(@earn_favour(peace, room))
     :quarrel(one, other) => {
-      break_up(edit @musicians, @band, @backstage, present)
       @quarrels += 1
       @time_left = max(@time_left - quarrel_time, 0s)
       :quarrel(Quarrel { one, other, present, room })
@@ -427,23 +441,28 @@ fn Game.move(edit self, member: Member, edit events: List<Event>) -> Event? {
   }
 }
 
-// If the one who's thanked owes a favour already, this is the first other go-between who owes none.
-// There was only one feud in the room, so everyone there but the pair is a go-between.
-fn owes_instead(owes_favour: [Bool; band_size], peace: Peace, present: Group) -> Member? {
-  claim every member in 0..band_size {
-    (result == member)
-      == (owes_favour[peace.go_between]
-        and is_free(owes_favour, peace, present, member)
-        and every earlier in 0..member { not is_free(owes_favour, peace, present, earlier) })
+// The favour is owed by the one who's thanked, or else by the first go-between who owes none. There
+// was only one feud in the room, so everyone there but the pair is a go-between.
+fn Game.earn_favour(edit self, peace: Peace, room: RoomId) -> Reconciliation {
+  claim result.peace == peace and result.room == room
+  claim identical(self, Game { ..old self, owes_favour: @owes_favour })
+  claim if @musicians[peace.one].room == room and @musicians[peace.other].room == room {
+    are_favours_right(old self, self, none, :peace(result))
   }
 
-  if not owes_favour[peace.go_between] { return none }
-  for member in 0..band_size {
-    is_go_between = present.has[member] and member != peace.one and member != peace.other
-    if is_go_between and not owes_favour[member] { return member }
+  owed_instead_by: Member? = if @owes_favour[peace.go_between] {
+    @musicians.first_where(
+      each => each.room == room
+        and each.member != peace.one
+        and each.member != peace.other
+        and not @owes_favour[each.member]
+    )?.member
+  } else {
+    none
   }
 
-  none
+  @owes_favour[owed_instead_by else peace.go_between] = true
+  Reconciliation { peace, room, owed_instead_by }
 }
 
 fn carry_out(

@@ -71,7 +71,7 @@ fn check_nobody_is_with_an_enemy(game: Game) {
 fn check_only_a_peace_ends_a_feud(before: Game, after: Game, events: [Event]) {
   ended = before.band.feuds().filter(feud => not after.band.feuds().has(feud))
   expect after.band.feuds().size == before.band.feuds().size - ended.size
-  some(:peace(peace, room, _)) = events.last() else {
+  some(:peace(Reconciliation { peace, room, .. })) = events.last() else {
     expect ended.is_empty()
     return
   }
@@ -323,7 +323,7 @@ test "a musician who's chatting when their enemy walks in hasn't forgiven them y
     var trial = copy game
     _ = game.act(action)
     for member in 0..band_size { _ = trial.notebook.chat_with(trial.band, member) }
-    [:chat(member, topic), .., :peace(peace, _, _)] =
+    [:chat(member, topic), .., :peace(Reconciliation { peace, .. })] =
       (trial.act(:talk) catch _ { continue }) else continue
     if member != peace.one and member != peace.other { continue }
     enemy = if member == peace.one { peace.other } else { peace.one }
@@ -387,7 +387,12 @@ test "a peace leaves its go-between owing a favour, and nobody else" {
   for action in rehearsal.play(game).actions {
     game.owes_favour = [false; 5]
     last = game.act(action).last()
-    thanked: Member? = if last is some(:peace(peace, _, _)) { peace.go_between } else { none }
+    thanked: Member? = if last is some(:peace(Reconciliation { peace, .. })) {
+      peace.go_between
+    } else {
+      none
+    }
+
     for member in 0..band_size { expect game.owes_favour[member] == (thanked == member) }
     if thanked is not none { peaces += 1 }
   }
@@ -411,7 +416,7 @@ test "whoever owes what, a peace earns a favour from its first go-between who ow
     var game = Game.new(seed)
     for action in rehearsal.play(game).actions {
       before = copy game
-      some(:peace(peace, room, _)) = game.act(action).last() else continue
+      some(:peace(Reconciliation { peace, room, .. })) = game.act(action).last() else continue
       go_betweens = Tick { before, after: game, events: [] }.go_betweens(peace, room)
       for bits in 0..1 << band_size {
         var trial = copy before
@@ -420,7 +425,7 @@ test "whoever owes what, a peace earns a favour from its first go-between who ow
         debtor = go_betweens.first_where(member => not expected[member])
         if debtor is some(member) { expected[member] = true }
         instead = if debtor == peace.go_between { none } else { debtor }
-        event = Event.peace(peace, room, instead)
+        event = Event.peace(Reconciliation { peace, room, owed_instead_by: instead })
         expect trial.act(action).last() == event and trial.owes_favour == expected
         expect story.tell(trial, event).ends_with(" owes you a favour.") == (instead is not none)
         if instead is not none { passed_on += 1 }
@@ -475,7 +480,7 @@ fn Ledger.end(edit self, game: Game, member: Member, how: Str) {
 // Whether the member had a turn in this tick. Those after whoever starts a meeting miss theirs.
 fn Tick.gave_turn(self, member: Member) -> Bool {
   room = match @events.last() {
-    some(:peace(_, room, _)) => room
+    some(:peace(made)) => made.room
     some(:quarrel(quarrel)) => quarrel.room
     else => return @after.time_left.round_up(pace) < @before.time_left.round_up(pace)
   }
@@ -515,7 +520,7 @@ fn Ledger.follow(edit self, step: Tick, held: Member?) {
     }
   }
 
-  if step.events.last() is some(:peace(peace, room, _)) {
+  if step.events.last() is some(:peace(Reconciliation { peace, room, .. })) {
     in_line = [peace.go_between] + step.go_betweens(peace, room)
     debtor = in_line.first_where(member => not @owed.has(member)) else return
     @tally.increment("owed again")

@@ -6,7 +6,7 @@ part of game
 // Nothing else changed a relationship.
 spec fn is_meeting_right(before: Band, now: Game, last: Event?) -> Bool {
   match last {
-    some(:peace(peace, room, _)) => {
+    some(:peace(Reconciliation { peace, room, .. })) => {
       present = present_in(now.musicians, room)
       before.judge(present) == :peace(peace) and now.band == after_meeting(before, present)
     }
@@ -30,7 +30,7 @@ spec fn has_enemy_in(band: Band, present: Group, member: Member) -> Bool {
 
 spec fn meeting_room(last: Event?) -> RoomId? {
   match last {
-    some(:peace(_, room, _)) => room
+    some(:peace(made)) => made.room
     some(:quarrel(quarrel)) => quarrel.room
     else => none
   }
@@ -116,7 +116,7 @@ spec fn has_favour_left(before: Game, spent_by: Member?, member: Member) -> Bool
   before.owes_favour[member] and spent_by != member
 }
 
-// There was a peace, and the member was in its room, trusted by both of the pair and owing nothing.
+// There was a peace, and the member was there as a go-between, owing nothing.
 spec fn could_owe(
   before: Game,
   now: Game,
@@ -124,8 +124,10 @@ spec fn could_owe(
   last: Event?,
   member: Member,
 ) -> Bool {
-  last is some(:peace(peace, room, _))
+  last is some(:peace(Reconciliation { peace, room, .. }))
     and now.musicians[member].room == room
+    and member != peace.one
+    and member != peace.other
     and before.band.trusts(member, peace.one)
     and before.band.trusts(member, peace.other)
     and not has_favour_left(before, spent_by, member)
@@ -143,10 +145,10 @@ spec fn is_peace_rewarded(before: Game, now: Game, spent_by: Member?, last: Even
 // roster who could owe one, and the event names them just then.
 spec fn are_favours_right(before: Game, now: Game, spent_by: Member?, last: Event?) -> Bool {
   every member in 0..band_size {
-    is_thanked = last is some(:peace(peace, _, _)) and peace.go_between == member
-    is_named = last is some(:peace(_, _, instead)) and instead == member
+    is_thanked = last is some(:peace(made)) and made.peace.go_between == member
+    is_named = last is some(:peace(made)) and made.owed_instead_by == member
     is_passed_on =
-      last is some(:peace(peace, _, _)) and has_favour_left(before, spent_by, peace.go_between)
+      last is some(:peace(made)) and has_favour_left(before, spent_by, made.peace.go_between)
     is_first = could_owe(before, now, spent_by, last, member)
       and every earlier in 0..member { not could_owe(before, now, spent_by, last, earlier) }
     is_named == (is_passed_on and is_first)
@@ -192,14 +194,4 @@ spec fn keep_promises(before: Game, now: Game, events: [Event], last: Event?, tu
 spec fn does_no_favour(before: Game, now: Game, last: Event?) -> Bool {
   are_favours_right(before, now, none, last)
     and every member in 0..band_size { promises_no_more(before, now, member) }
-}
-
-// The member is at the peace, isn't one of the pair, and owes nothing.
-spec fn is_free(
-  owes_favour: [Bool; band_size],
-  peace: Peace,
-  present: Group,
-  member: Member,
-) -> Bool {
-  present.has[member] and member != peace.one and member != peace.other and not owes_favour[member]
 }

@@ -98,7 +98,7 @@ fn gather(start: Game, order: [Member; 3]) -> Attempt? {
       :carried => fetch(plan.end, order[gathered])
     }
 
-    if plan.act(action).last() is some(:peace(_, _, _)) { return plan }
+    if plan.act(action).last() is some(:peace(_)) { return plan }
   }
 
   none

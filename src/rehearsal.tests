@@ -6,7 +6,7 @@ test "a fair evening is won by replaying the stand-in's actions, with six peaces
 
   var game = copy start, peaces = 0
   for action in play(start).actions {
-    peaces += game.act(action).count(event => event is :peace(_, _, _))
+    peaces += game.act(action).count(event => event is :peace(_))
   }
 
   expect peaces == 6 and game.is_won() and game.time_left >= 45m

@@ -1,6 +1,6 @@
 // Puts the game into words. It gives away only what the manager knows.
 import ./band { Member }
-import ./game { Event, Game }
+import ./game { Event, Game, Reconciliation }
 import ./habits { Want }
 import ./musician { Deed, Musician }
 import ./notebook { Topic }
@@ -12,8 +12,13 @@ pub fn tell(game: Game, event: Event) -> Text {
   match event {
     :deed(member, deed) => "{names[member]} {tell_deed(game, member, deed)}."
     :chat(member, topic) => "{names[member]}: \"{speech(game, member, topic)}\""
-    :peace(peace, _, instead) => {
-      favour = if instead is some(member) { " {names[member]} owes you a favour." } else { "" }
+    :peace(Reconciliation { peace, owed_instead_by, .. }) => {
+      favour = if owed_instead_by is some(member) {
+        " {names[member]} owes you a favour."
+      } else {
+        ""
+      }
+
       "{names[peace.one]} and {names[peace.other]} made peace, thanks to {names[peace.go_between]}.{favour}"
     }
     :quarrel(quarrel) => "{names[quarrel.one]} and {names[quarrel.other]} quarrelled."

@@ -263,7 +263,7 @@ test "a door is drawn as it's closed, propped or swinging" {
 test "the roster marks each bond that's known" {
   var game = Game.new(1)
   for action in rehearsal.play(game).actions {
-    if game.act(action).last() is not some(:peace(_, _, _)) { continue }
+    if game.act(action).last() is not some(:peace(_)) { continue }
     var player = Player.of(game)
     for member, line in player.screen().lines()[1 + arena_height..][..5] {
       for other in 0..5 {
