@@ -93,10 +93,7 @@ pub fn Game.act(edit self, action: Action) -> List<Event> {
   claim if succeeds { is_meeting_right(old @band, self, result.last()) }
 
   // No musician passes a wall or a closed door, and only the manager or a roadie works a door.
-  claim if succeeds {
-    have_walked(old self, self, result.last(), if action is :talk | :ask(_) { 5 } else { 1 })
-  }
-
+  claim if succeeds { have_walked(old self, self, result.last(), turns_in(action)) }
   claim if succeeds {
     every door in 0..@backstage.doors.size {
       is_left_alone(old @backstage, @backstage, door, result)
@@ -124,29 +121,11 @@ pub fn Game.act(edit self, action: Action) -> List<Event> {
 
   // The harm: nobody takes on a promise, or more time on one, except for a favour that they owed.
   claim if succeeds {
-    every member in 0..band_size {
-      if spender(action, result) == member {
-        (old @owes_favour)[member]
-      } else {
-        promises_no_more(old self, self, member)
-      }
-    }
+    promises_only_for_favour(old self, self, spender(action, result))
   }
 
   // The harm: nobody but the one who's asked has a promise cut short.
-  claim if succeeds {
-    every member in 0..band_size {
-      (action is :ask(_) and is_speaker(result, member))
-        or keeps_promise(
-          old self,
-          self,
-          result,
-          result.last(),
-          member,
-          if action is :talk | :ask(_) { 5 } else { 1 },
-        )
-    }
-  }
+  claim if succeeds { spares_other_promises(old self, self, action, result) }
 
   // The harm: a friendship is never lost, and a feud never ends without a go-between in the room.
   claim every a in 0..band_size {
@@ -209,14 +188,8 @@ fn Game.talk(edit self) -> List<Event> {
   proved require @time_left > 0s
 
   claim if fails { identical(self, old self) }
-  claim if succeeds { @time_left < old @time_left }
-  claim if succeeds { is_meeting_right(old @band, self, result.last()) }
-  claim if succeeds { have_walked(old self, self, result.last(), 5) }
-  claim if succeeds { only_roadies_worked(old @backstage, @backstage, result) }
-  claim if succeeds { is_surprise(@backstage, result.last()) }
-  claim if succeeds { avoids_only_enemies(old @band, result) }
-  claim if succeeds { does_no_favour(old self, self, result.last()) }
-  claim if succeeds { keep_promises(old self, self, result, result.last(), 5) }
+  claim if succeeds { has_time_passed(old self, self, result, chat_turns) }
+  claim if succeeds { has_asked_nothing(old self, self, result, chat_turns) }
 
   member = @listener()
   chat = Event.chat(member, @notebook.chat_with(@band, member))
@@ -229,29 +202,8 @@ fn Game.ask(edit self, request: Request) -> List<Event> {
   proved require @time_left > 0s
 
   claim if fails { identical(self, old self) }
-  claim if succeeds { @time_left < old @time_left }
-  claim if succeeds { is_meeting_right(old @band, self, result.last()) }
-  claim if succeeds { have_walked(old self, self, result.last(), 5) }
-  claim if succeeds { only_roadies_worked(old @backstage, @backstage, result) }
-  claim if succeeds { is_surprise(@backstage, result.last()) }
-  claim if succeeds { avoids_only_enemies(old @band, result) }
-  claim if succeeds {
-    result.first() is some(:chat(_, _))
-      and are_favours_right(old self, self, spender(:ask(request), result), result.last())
-      and every member in 0..band_size {
-        if spender(:ask(request), result) == member {
-          (old @owes_favour)[member]
-        } else {
-          promises_no_more(old self, self, member)
-        }
-      }
-  }
-
-  claim if succeeds {
-    every member in 0..band_size {
-      is_speaker(result, member) or keeps_promise(old self, self, result, result.last(), member, 5)
-    }
-  }
+  claim if succeeds { has_time_passed(old self, self, result, chat_turns) }
+  claim if succeeds { has_asked(old self, self, request, result) }
 
   member = @whom_to_ask()
   chat = Event.chat(member, @grant(member, request))
@@ -280,13 +232,8 @@ fn Game.grant(edit self, member: Member, request: Request) -> Topic {
 fn Game.pass(edit self, time: Duration, held: Member? = none) -> List<Event> {
   proved require @time_left > 0s and time >= tick
 
-  claim @time_left < old @time_left
-  claim is_meeting_right(old @band, self, result.last()) and is_surprise(@backstage, result.last())
-  claim have_walked(old self, self, result.last(), (time / tick + 1) / 2)
-  claim only_roadies_worked(old @backstage, @backstage, result)
-  claim avoids_only_enemies(old @band, result)
-  claim does_no_favour(old self, self, result.last())
-  claim keep_promises(old self, self, result, result.last(), (time / tick + 1) / 2)
+  claim has_time_passed(old self, self, result, turns_within(time))
+  claim has_asked_nothing(old self, self, result, turns_within(time))
 
   var events = List<Event>()
   spec var turns = 0
@@ -295,7 +242,7 @@ fn Game.pass(edit self, time: Duration, held: Member? = none) -> List<Event> {
     invariant only_roadies_worked(old @backstage, @backstage, events) and @time_left > 0s
     invariant @time_left <= old @time_left and (ticks == 0 or @time_left < old @time_left)
     invariant does_no_favour(old self, self, none)
-    invariant keep_promises(old self, self, events, none, turns)
+    invariant cuts_no_promise_short(old self, self, events, none, turns)
 
     // The musicians get a turn on every other tick, and take one step in it at most.
     invariant have_walked(old self, self, none, turns) and turns >= 0
@@ -305,7 +252,7 @@ fn Game.pass(edit self, time: Duration, held: Member? = none) -> List<Event> {
     if @time_left.round_down(pace) == @time_left {
       spec start = self
       if @move_musicians(held, edit events) is some(meeting) {
-        proof walks_add_up(old self, start, self, meeting, turns, (time / tick + 1) / 2)
+        proof walks_add_up(old self, start, self, meeting, turns, turns_within(time))
         return events + [meeting]
       }
 
@@ -316,25 +263,20 @@ fn Game.pass(edit self, time: Duration, held: Member? = none) -> List<Event> {
     if @is_over() { break }
   }
 
-  proof walks_fit(old self, self, turns, (time / tick + 1) / 2)
+  proof walks_fit(old self, self, turns, turns_within(time))
   events
 }
 
 // They move one at a time, so that two enemies can't slip past each other in a doorway.
 fn Game.move_musicians(edit self, held: Member?, edit events: List<Event>) -> Event? {
-  claim is_meeting_right(old @band, self, result) and is_surprise(@backstage, result)
-  claim every member in 0..band_size { has_stepped(old self, self, result, member) }
-  claim has_only_deeds_added(old events, events)
-    and only_roadies_worked(old @backstage, @backstage, events)
-  claim if result is some(event) { event.is_meeting() } else { @time_left == old @time_left }
-  claim @time_left <= old @time_left
-  claim if avoids_only_enemies(old @band, old events) { avoids_only_enemies(old @band, events) }
+  claim is_move_right(old self, self, old events, events, result)
   claim does_no_favour(old self, self, result)
-  claim keep_promises(old self, self, events, result, 1)
+  claim every member in 0..band_size { has_stepped(old self, self, result, member) }
+  claim cuts_no_promise_short(old self, self, events, result, 1)
 
   for member in 0..band_size {
     invariant every other in 0..band_size {
-      keeps_promise(old self, self, events, none, other, if other < member { 1 } else { 0 })
+      is_promise_intact(old self, self, events, none, other, if other < member { 1 } else { 0 })
     }
 
     invariant every other in 0..band_size { has_stepped(old self, self, none, other) }
@@ -352,26 +294,22 @@ pub fn Event.is_meeting(self) -> Bool { self is :peace(_) | :quarrel(_) }
 
 // Lets one musician take a step, and returns the peace or the quarrel that they walk into, if any.
 fn Game.move(edit self, member: Member, edit events: List<Event>) -> Event? {
-  claim is_meeting_right(old @band, self, result) and is_surprise(@backstage, result)
+  claim is_move_right(old self, self, old events, events, result)
+  claim does_no_favour(old self, self, result)
 
-  // They never walk in on an enemy whom they can see.
-  claim if meeting_room(result) is some(room) {
-    not (old @backstage).is_in_sight((old @musicians)[member].room, room)
-  }
-
+  // Nobody else has a turn.
   claim has_stepped(old self, self, result, member)
   claim every other in 0..band_size {
     other == member or got_to(self, result, other, (old @musicians)[other].spot)
   }
 
-  claim has_only_deeds_added(old events, events)
-    and only_roadies_worked(old @backstage, @backstage, events)
-  claim if result is some(event) { event.is_meeting() } else { @time_left == old @time_left }
-  claim @time_left <= old @time_left
-  claim if avoids_only_enemies(old @band, old events) { avoids_only_enemies(old @band, events) }
-  claim does_no_favour(old self, self, result)
   claim every other in 0..band_size {
-    keeps_promise(old self, self, events, result, other, if other == member { 1 } else { 0 })
+    is_promise_intact(old self, self, events, result, other, if other == member { 1 } else { 0 })
+  }
+
+  // They never walk in on an enemy whom they can see.
+  claim if meeting_room(result) is some(room) {
+    not (old @backstage).is_in_sight((old @musicians)[member].room, room)
   }
 
   from = @musicians[member].room
@@ -417,6 +355,8 @@ fn hold_meeting(
   edit musicians: List<Musician>,
   edit notebook: Notebook,
 ) -> Outcome {
+  claim result == (old band).judge(present) and band == after_meeting(old band, present)
+
   // Enemies either make peace or are sent home.
   claim every each in musicians {
     if has_enemy_in(band, present, each.member) { each.is_home(backstage.arena) }

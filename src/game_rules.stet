@@ -2,6 +2,62 @@
 // happened.
 part of game
 
+// The claims give these figures themselves, so that they can't change along with the code's `pace`
+// and `chat_time`.
+const turn_time = 6s
+const chat_turns = 5
+
+// The most turns that a musician can have during this action.
+spec fn turns_in(action: Action) -> Int {
+  if action is :talk | :ask(_) { chat_turns } else { 1 }
+}
+
+// Musicians have a turn on every other tick.
+spec fn turns_within(time: Duration) -> Int { (time / tick + 1) / 2 }
+
+// What holds whenever the clock runs, for long enough to give each musician at most these turns.
+spec fn has_time_passed(before: Game, now: Game, events: [Event], turns: Int) -> Bool {
+  now.time_left < before.time_left
+    and is_meeting_right(before.band, now, events.last())
+    and is_surprise(now.backstage, events.last())
+    and have_walked(before, now, events.last(), turns)
+    and only_roadies_worked(before.backstage, now.backstage, events)
+    and avoids_only_enemies(before.band, events)
+}
+
+// What becomes of favours and promises meanwhile, if the manager made no request.
+spec fn has_asked_nothing(before: Game, now: Game, events: [Event], turns: Int) -> Bool {
+  does_no_favour(before, now, events.last())
+    and cuts_no_promise_short(before, now, events, events.last(), turns)
+}
+
+// What becomes of them if the manager did make one.
+spec fn has_asked(before: Game, now: Game, request: Request, events: [Event]) -> Bool {
+  spent_by = spender(:ask(request), events)
+  events.first() is some(:chat(_, _))
+    and are_favours_right(before, now, spent_by, events.last())
+    and promises_only_for_favour(before, now, spent_by)
+    and spares_other_promises(before, now, :ask(request), events)
+}
+
+// What holds when one musician takes a turn, or all of them do. Their deeds take the events from
+// `earlier` to `events`, and they stop at the `meeting`, if there is one.
+spec fn is_move_right(
+  before: Game,
+  now: Game,
+  earlier: [Event],
+  events: [Event],
+  meeting: Event?,
+) -> Bool {
+  (if meeting is some(event) { event.is_meeting() } else { now.time_left == before.time_left })
+    and now.time_left <= before.time_left
+    and is_meeting_right(before.band, now, meeting)
+    and is_surprise(now.backstage, meeting)
+    and has_only_deeds_added(earlier, events)
+    and only_roadies_worked(before.backstage, now.backstage, events)
+    and (if avoids_only_enemies(before.band, earlier) { avoids_only_enemies(before.band, events) })
+}
+
 // A meeting was decided by exactly those who were in its room, and by how they got on `before`.
 // Nothing else changed a relationship.
 spec fn is_meeting_right(before: Band, now: Game, last: Event?) -> Bool {
@@ -163,13 +219,23 @@ spec fn promises_no_more(before: Game, now: Game, member: Member) -> Bool {
   who.promise is none or (who.promise == was.promise and who.stay_left <= was.stay_left)
 }
 
+spec fn promises_only_for_favour(before: Game, now: Game, spent_by: Member?) -> Bool {
+  every member in 0..band_size {
+    if spent_by == member {
+      before.owes_favour[member]
+    } else {
+      promises_no_more(before, now, member)
+    }
+  }
+}
+
 spec fn is_speaker(events: [Event], member: Member) -> Bool {
   events.first() is some(:chat(who, _)) and who == member
 }
 
 // If the member had a promise with more than this many turns to run, they still have it, and it has
 // run down by no more than those. The exceptions are giving up, and being sent home.
-spec fn keeps_promise(
+spec fn is_promise_intact(
   before: Game,
   now: Game,
   events: [Event],
@@ -179,15 +245,29 @@ spec fn keeps_promise(
 ) -> Bool {
   (was, who) = (before.musicians[member], now.musicians[member])
   haunt = was.promise else return true
-  least = was.stay_left.micros() - turns * 6_000_000
+  least = was.stay_left.micros() - turns * turn_time.micros()
   least <= 0
     or (who.promise == haunt and who.stay_left.micros() >= least)
     or events.has(:deed(member, :gives_up(:haunt(haunt))))
     or (last is some(:quarrel(quarrel)) and has_enemy_in(now.band, quarrel.present, member))
 }
 
-spec fn keep_promises(before: Game, now: Game, events: [Event], last: Event?, turns: Int) -> Bool {
-  every member in 0..band_size { keeps_promise(before, now, events, last, member, turns) }
+spec fn cuts_no_promise_short(
+  before: Game,
+  now: Game,
+  events: [Event],
+  last: Event?,
+  turns: Int,
+) -> Bool {
+  every member in 0..band_size { is_promise_intact(before, now, events, last, member, turns) }
+}
+
+// Every promise is intact, except that of someone whom this action asked for something.
+spec fn spares_other_promises(before: Game, now: Game, action: Action, events: [Event]) -> Bool {
+  every member in 0..band_size {
+    (action is :ask(_) and is_speaker(events, member))
+      or is_promise_intact(before, now, events, events.last(), member, turns_in(action))
+  }
 }
 
 // No favour was spent, and nobody promised anything.
