@@ -18,7 +18,7 @@ import ./story
 const min_rows = 24
 
 // The real time that a tick takes while the clock runs by itself.
-const watching_tick = 50ms
+pub const watching_tick = 50ms
 
 const action_keys: List<(Key, Action)> = [
   (:up, :walk(:up)),

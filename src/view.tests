@@ -1,4 +1,3 @@
-// A Session runs the view with no terminal.
 import random
 import extra/tui { Frame }
 import ./arena { Room, Spot, room_height }
@@ -6,32 +5,11 @@ import ./backstage { DoorState }
 import ./band { Group }
 import ./game { Event, Quarrel }
 import ./habits { Habit }
+import ./player { Player }
 import ./rehearsal
 
-type Player { app: App, session: ui.Session }
-
-fn Player.new(seed: Int) -> Player { Player.of(Game.new(seed), seed) }
-
-fn Player.of(game: Game, seed: Int = 1) -> Player {
-  var player = Player { app: App.of(seed, game), session: ui.Session.new((80, 24)) }
-  _ = player.screen()
-  player
-}
-
-fn Player.frame(edit self) -> Frame {
-  @session.render((edit provider) => with ui.View = edit provider { show(edit @app) })
-}
-
-fn Player.screen(edit self) -> Text { @frame().text() }
-
-// Types the keys, and returns what's then on the screen.
-fn Player.press(edit self, keys: Str) -> Text {
-  @session.send_keys(keys)
-  @screen()
-}
-
 test "the map names every room" (seed: u32) {
-  var player = Player.new(seed)
+  var player = Player.take_over(Game.new(seed))
   screen = player.screen()
   for room in player.app.game.backstage.arena.rooms {
     name = player.app.game.cast.room_name(room.purpose).trim_suffix("'s room")
@@ -40,28 +18,47 @@ test "the map names every room" (seed: u32) {
 }
 
 test "the manager carries the urn, and the clock runs down" {
-  var player = Player.new(1)
+  var player = Player.take_over(Game.new(1))
   expect player.screen().contains("Showtime in 2:00:00") and player.screen().contains("u @")
   screen = player.press("u\x1b[B")
   expect screen.contains("Showtime in 1:59:51") and screen.contains("@u")
 }
 
 test "a refusal is explained until the next action" {
-  var player = Player.new(1)
+  var player = Player.take_over(Game.new(1))
   expect player.press("c").contains("There's no door within reach.")
   expect not player.press(".").contains("There's no door")
 }
 
 test "a terminal that's too small says so, and takes no moves" {
-  var player = Player.new(1)
+  var player = Player.take_over(Game.new(1))
   player.session.resize((60, 20))
   expect player.screen().contains("Make the terminal at least 79 columns")
   _ = player.press("...")
   expect player.app.game.time_left == 2h
 }
 
+test "a wider terminal shows the same screen, in the middle" (seed: u8, choices: List<u8>) {
+  var player = Player.take_over(Game.new(seed))
+  for choice in choices {
+    events = player.session.active_events()
+    player.session.send_event(events[choice % events.size])
+    screen = player.screen()
+    if player.session.has_quit() { return }
+    for (columns, margin) in [(80, 0), (99, 10)] {
+      var wide = copy player
+      wide.session.resize((columns, 24))
+      expect wide.screen()
+          .lines()
+          .map(line => Text(line.trim_prefix(" ".repeat(margin))))
+          .join("\n")
+        == screen.lines().join("\n")
+    }
+  }
+}
+
 test "the roster hides the grudges until they're learned" {
-  var player = Player.new(1)
+  var player = Player.take_over(Game.new(1))
   screen = player.screen().replace("? help", "")
   expect screen.count("?") == 20 and not screen.contains("×") and not screen.contains("no coffee")
   while not player.screen().contains("Quarrel") { _ = player.press(".") }
@@ -82,7 +79,7 @@ test "a quarrel says whether it was for want of a go-between, or because of a se
 }
 
 test "a quarrel stays on the screen, with the clock stopped, until Enter" {
-  var player = Player.new(1)
+  var player = Player.take_over(Game.new(1))
   while not player.screen().contains("Quarrel") { _ = player.press(".") }
   screen = player.screen()
   expect screen.contains("nobody here whom they both trust") and screen.contains("! ! !")
@@ -91,7 +88,7 @@ test "a quarrel stays on the screen, with the clock stopped, until Enter" {
 }
 
 test "the stand-in's keys win the game" {
-  var player = Player.new(1), peaces = 0
+  var player = Player.take_over(Game.new(1)), peaces = 0
   for action in rehearsal.play(player.app.game).actions {
     (key, _) = action_keys.first_where(((_, bound)) => bound == action) else panic("it has a key")
     player.session.send_event(:key(key, :plain))
@@ -105,7 +102,7 @@ test "the stand-in's keys win the game" {
 
 test "at showtime, a manager who did nothing is shown what would have worked, and can try again" {
   seed = each(1, 2, 3)
-  var player = Player.new(seed)
+  var player = Player.take_over(Game.new(seed), seed)
   while player.app.page is not :showtime {
     player.app.act(:wait)
     player.app.close_page()
@@ -122,14 +119,14 @@ test "at showtime, a manager who did nothing is shown what would have worked, an
 }
 
 test "the help fits on the smallest screen, and takes no time to read" {
-  var player = Player.new(1)
+  var player = Player.take_over(Game.new(1))
   screen = player.press("?")
   expect screen.contains("didn't invite.") and not screen.contains("…")
   expect player.press("..\r").contains("Catering") and player.app.game.time_left == 2h
 }
 
 test "the notebook has only what's been learned" {
-  var player = Player.new(1)
+  var player = Player.take_over(Game.new(1))
   screen = player.press("n")
   expect screen.count("You haven't talked yet.") == 5 and screen.contains("6 feuds still to find")
 
@@ -139,23 +136,15 @@ test "the notebook has only what's been learned" {
 }
 
 test "quitting has to be confirmed" {
-  var player = Player.new(1)
+  var player = Player.take_over(Game.new(1))
   expect player.press("q").contains("--seed 1") and player.press("n").contains("Catering")
   expect not player.session.has_quit()
   _ = player.press("qy")
   expect player.session.has_quit()
 }
 
-// Lets real time pass, with no keys.
-fn Player.sit(edit self, time: Duration) {
-  for _ in 0..time / watching_tick {
-    @session.advance(watching_tick)
-    _ = @screen()
-  }
-}
-
 test "the clock runs only after Space, and until Space or a move" {
-  var player = Player.new(1)
+  var player = Player.take_over(Game.new(1))
   player.sit(1s)
   _ = player.press(" ")
   player.sit(1s)
@@ -168,7 +157,7 @@ test "the clock runs only after Space, and until Space or a move" {
 }
 
 test "the clock stops by itself when something happens" {
-  var player = Player.new(1)
+  var player = Player.take_over(Game.new(1))
   _ = player.press(" ")
   player.sit(20s)
   expect not player.app.is_watching and player.screen().contains("is on the move.")
@@ -196,7 +185,7 @@ test "any keys can be pressed, on a screen of any size" (
   columns: u8,
   rows: u8,
 ) {
-  var player = Player.new(seed)
+  var player = Player.take_over(Game.new(seed))
   for choice in choices {
     events = player.session.active_events()
     player.session.send_event(events[choice % events.size])
@@ -228,7 +217,7 @@ test "each key does what the help says" {
   // The stand-in gets to places where every action is allowed.
   var game = Game.new(1), allowed = 0
   for next in rehearsal.play(game).actions {
-    var player = Player.of(game), expected = copy game
+    var player = Player.take_over(game), expected = copy game
     _ = game.act(next)
     _ = expected.act(action) catch _ { continue }
     _ = player.press(keys)
@@ -248,7 +237,7 @@ test "a door is drawn as it's closed, propped or swinging" {
     spot = game.backstage.arena.doors[game.backstage.door_in_reach() else continue].spot
     if (game.backstage.arena.tile(spot.next(:left)) is :floor(_)) != is_in_side_wall { continue }
 
-    var player = Player.of(game)
+    var player = Player.take_over(game)
     column = if is_in_side_wall { spot.x * 2 } else { spot.x * 2 - 1 }
     for (key, glyph) in [("c", '#'), ("p", '/'), ("p", '▒')] {
       expect player.press(key).lines()[spot.y + 1].char_list()[column] == glyph
@@ -264,7 +253,7 @@ test "the roster marks each bond that's known" {
   var game = Game.new(1)
   for action in rehearsal.play(game).actions {
     if game.act(action).last() is not some(:peace(_)) { continue }
-    var player = Player.of(game)
+    var player = Player.take_over(game)
     for member, line in player.screen().lines()[1 + arena_height..][..5] {
       for other in 0..5 {
         if other == member { continue }
@@ -292,7 +281,7 @@ fn floor_text(screen: Str, room: Room) -> Text {
 }
 
 test "the hearts of a peace don't hide those who made it" {
-  var player = Player.new(1)
+  var player = Player.take_over(Game.new(1))
   for action in rehearsal.play(player.app.game).actions {
     player.app.act(action)
     :meeting(scene) = copy player.app.page else continue
@@ -313,7 +302,7 @@ test "a musician who shares a tile with three others is still drawn" {
     _ = game.act(action)
     here = game.musicians.filter(each => each.spot == game.backstage.manager)
     if here.size < 3 { continue }
-    var player = Player.of(game)
+    var player = Player.take_over(game)
     floor = floor_text(player.screen(), game.backstage.arena.rooms[here[0].room])
     expect here.all(each => floor.contains(game.cast.initial(each.member)))
     crowds += 1
@@ -348,7 +337,7 @@ fn Player.check_everyone_is_drawn(edit self) {
 
 // The stand-in gathers crowds and makes peace, and a manager who waits sees quarrels.
 test "everyone is on the map all evening, and so is the urn" (seed: u32, is_idle: Bool) {
-  var player = Player.new(seed)
+  var player = Player.take_over(Game.new(seed))
   actions = if is_idle {
     List.filled(600, Action.wait)
   } else {
@@ -368,23 +357,6 @@ test "the player is offered only fair evenings, at the start and for another ban
   expect app.game == rehearsal.fair_game(app.seed)
   app.next_band()
   expect app.game == rehearsal.fair_game(app.seed)
-}
-
-// A player who has started the program with this seed, on the smallest screen.
-fn Player.start(seed: Int) -> Player {
-  var player = Player { app: App.new(seed), session: ui.Session.new((79, 24)) }
-  _ = player.screen()
-  player
-}
-
-// Presses Space this many times, and lets the clock stop by itself after each.
-fn Player.watch(edit self, times: Int = 1) -> Text {
-  for _ in 0..times {
-    _ = @press(" ")
-    while @app.is_watching { @sit(watching_tick) }
-  }
-
-  @screen()
 }
 
 // The lines between the roster and the keys.
@@ -476,7 +448,7 @@ test "whatever happens during a chat, its words can be read until there's more n
   set_time_limit(120s)
   var crowded = 0, cut_short = 0, at_showtime = 0
   for seed in 0..60 {
-    var player = Player.new(seed), rng = random.new(seed), action = Action.wait
+    var player = Player.take_over(Game.new(seed)), rng = random.new(seed), action = Action.wait
     while player.app.page is not :showtime {
       var ahead = copy player.app.game
       events: List<Event> = ahead.act(:talk) catch _ { [] }
@@ -503,7 +475,7 @@ test "whatever happens during a chat, its words can be read until there's more n
 }
 
 test "words that were said before the last action aren't repeated at showtime" {
-  var player = Player.new(8)
+  var player = Player.take_over(Game.new(8))
   while not player.app.game.is_over() {
     player.app.act(if player.app.game.time_left > 30s { :talk } else { :wait })
     if not player.app.warning.is_empty() { player.app.act(:wait) }
@@ -526,13 +498,6 @@ test "the urn tempts a musician again four minutes after their coffee break, and
 test "everyone starts with a star" {
   var player = Player.start(13)
   expect player.screen().lines()[1 + arena_height..][..5].all(row => row.count("★") == 1)
-}
-
-// A player who has read the help, and typed these keys.
-fn Player.after(seed: Int, keys: Str) -> Player {
-  var player = Player.start(seed)
-  _ = player.press(keys)
-  player
 }
 
 fn Player.row(edit self, name: Str) -> Text { roster_row(@screen(), name) }
@@ -562,7 +527,8 @@ test "asking needs a chat first, and the list ignores other keys and takes no ti
 }
 
 test "the list stops the clock if Space was running, and so does a refusal" {
-  var player = Player.after(13, each("kkkk ", "kkkkt "))
+  var player = Player.start(13, each("kkkk", "kkkkt"))
+  _ = player.press(" ")
   player.sit(watching_tick * 2)
   stopped_at = player.clock()
   expect player.app.is_watching and player.press("a").contains(" favour")
@@ -573,7 +539,7 @@ test "the list stops the clock if Space was running, and so does a refusal" {
 }
 
 test "a promise spends the favour and teaches nothing, and letting them go doesn't bring it back" {
-  var player = Player.after(13, "kkkkta3")
+  var player = Player.start(13, "kkkkta3")
   expect player.clock() == "1:58:48"
   expect player.log().last() == "Finn: \"Press? All right, I'll wait there.\""
   expect not player.starred().has("Finn") and player.row("Finn").contains("?M ?K ?D ?W")
@@ -588,7 +554,7 @@ test "a promise spends the favour and teaches nothing, and letting them go doesn
 }
 
 test "someone who has promised waits behind a closed door until a roadie comes" {
-  var player = Player.after(13, "kkkktca3")
+  var player = Player.start(13, "kkkktca3")
   _ = player.watch()
   expect player.row("Finn").contains("Can't get to Press; will wait")
   _ = player.watch()
@@ -601,7 +567,7 @@ test "someone who has promised waits behind a closed door until a roadie comes" 
 
 // Asks Lola, Sid and Cleo to the Dock, and sees them make peace.
 fn after_peace_in_the_dock() -> Player {
-  var player = Player.after(31, "jjjjjjta4" + "kkllllllklllkta4" + "jjjjta4")
+  var player = Player.start(31, "jjjjjjta4" + "kkllllllklllkta4" + "jjjjta4")
   expect player.clock() == "1:55:51"
   expect player.watch().contains("Peace: Dock") and player.clock() == "1:54:42"
   _ = player.press("\r")
@@ -647,7 +613,7 @@ test "a second favour sends someone with a promise elsewhere" {
 }
 
 test "someone who can see an enemy in the room that they promised gives up on it" {
-  var player = Player.after(31, "jjjjjjta6" + "kklllllljp" + "llljta6")
+  var player = Player.start(31, "jjjjjjta6" + "kklllllljp" + "llljta6")
   _ = player.watch()
   expect player.clock() == "1:56:42"
   expect player.log().last() == "Cleo sees Lola, and won't go that way."
@@ -658,7 +624,7 @@ test "someone who can see an enemy in the room that they promised gives up on it
 }
 
 test "someone who promises to wait beside the urn ends their break, and isn't said to arrive" {
-  var player = Player.after(41, "u")
+  var player = Player.start(41, "u")
   _ = player.watch(3)
   expect player.press("t").contains("Following the urn")
   _ = player.press("a4")
@@ -675,7 +641,7 @@ test "someone who promises to wait beside the urn ends their break, and isn't sa
 }
 
 test "the list has the seven rooms in the order that their names are read on the map" (seed: u32) {
-  var player = Player.new(seed)
+  var player = Player.take_over(Game.new(seed))
   map = player.screen().lines()[1..][..arena_height].join("\n")
   places = player.app.game.backstage.arena.haunts().filter_map(haunt => map.find_bytes(haunt.title))
   expect Set.of(places).size == 7 and places.is_sorted()
@@ -691,7 +657,7 @@ test "the key line and the help tell of asking, and fit on the smallest screen" 
 }
 
 test "a promise's words stay on the smallest screen, however much news follows in its chat" {
-  var player = Player.after(4, "jhhhjjjhhhhjhhhhhj" + "t".repeat(20))
+  var player = Player.start(4, "jhhhjjjhhhhjhhhhhj" + "t".repeat(20))
   told = player.app.log.lines.size
   _ = player.press("a1")
   expect player.app.log.lines.size - told > 4
@@ -711,7 +677,7 @@ test "a promise that's made as the evening ends is shown under the stage" {
 }
 
 test "the longest row of the roster fits on the smallest screen, star and all" {
-  game = Player.after(13, "kkkkt").app.game
+  game = Player.start(13, "kkkkt").app.game
   finn = game.cast.names.find("Finn") else panic("he's in the band")
   habits = [
     Habit { want: :own_room, stay: 6s },
@@ -759,7 +725,7 @@ test "z takes back one step, and no more" {
   expect player.take_back() == taken_back and player.clock() == "1:59:57"
 
   backstage = copy player.app.game.backstage
-  expect backstage == Player.after(13, "k").app.game.backstage
+  expect backstage == Player.start(13, "k").app.game.backstage
   expect player.room_name(backstage.manager) == "Crossover"
   expect backstage.manager.y
     == backstage.arena.rooms[backstage.manager_room()].top + room_height - 1
@@ -767,7 +733,7 @@ test "z takes back one step, and no more" {
 }
 
 test "a favour that's taken back can be spent on another room" {
-  var player = Player.after(13, "kkkkta3z")
+  var player = Player.start(13, "kkkkta3z")
   expect player.clock() == "1:59:18" and player.starred().has("Finn")
   expect player.row("Finn").contains("Resting for 16m, then Dock")
   expect player.log() == ["Finn: \"My room, then Dock, then coffee.\""]
@@ -777,7 +743,7 @@ test "a favour that's taken back can be spent on another room" {
 }
 
 test "what a chat taught is forgotten when it's taken back, and can be learned again" {
-  var player = Player.after(13, "kkkktt")
+  var player = Player.start(13, "kkkktt")
   expect player.row("Finn").contains("♥M")
   _ = player.press("z")
   expect player.row("Finn").contains("?M") and player.clock() == "1:59:18"
@@ -792,7 +758,7 @@ fn Player.door(self) -> DoorState {
 }
 
 test "z looks past a refusal, a cancelled list and another page" {
-  var player = Player.after(13, "kkkktc")
+  var player = Player.start(13, "kkkktc")
   expect player.clock() == "1:59:15" and player.door() is :closed
   expect player.press("u").contains("The urn isn't within reach.")
   list = player.press("a")
@@ -803,7 +769,7 @@ test "z looks past a refusal, a cancelled list and another page" {
 }
 
 test "z takes back a whole run of Space, which then runs the same way again" {
-  var player = Player.after(13, "kkkktca3")
+  var player = Player.start(13, "kkkktca3")
   _ = player.watch(2)
   expect player.clock() == "1:50:48" and player.door() is :swinging
   _ = player.press("z")
@@ -816,7 +782,7 @@ test "z takes back a whole run of Space, which then runs the same way again" {
 }
 
 test "a quarrel can be taken back once Enter has closed it, and then isn't counted" {
-  var player = Player.after(41, "u")
+  var player = Player.start(41, "u")
   _ = player.watch(3)
   _ = player.press("ta4")
   quarrel = player.watch(2)
@@ -834,7 +800,8 @@ test "a quarrel can be taken back once Enter has closed it, and then isn't count
 }
 
 test "z takes back a run of Space that's still going, or that something else stopped" {
-  var player = Player.after(13, "k ")
+  var player = Player.start(13, "k")
+  _ = player.press(" ")
   player.sit(2s)
   expect player.app.is_watching and player.clock() < "1:59:00"
   _ = player.press(each("", " ", "n\r", "t", "a", "   "))
@@ -845,7 +812,9 @@ test "z takes back a run of Space that's still going, or that something else sto
 
 test "a Space that's stopped before the clock moves isn't an action, even if z stops it" {
   keys = each(" ", "  ")
-  var player = Player.after(13, "kk" + keys), idle = Player.after(13, keys)
+  var player = Player.start(13, "kk"), idle = Player.start(13)
+  _ = player.press(keys)
+  _ = idle.press(keys)
   expect player.take_back() == taken_back and idle.take_back() == nothing_to_take_back
   player.sit(1s)
   idle.sit(1s)
@@ -862,7 +831,7 @@ test "z never undoes a peace, but does take back the action after one" {
 
 test "\"Taken back.\" stays for just as long as a refusal" {
   keys = each("n\r", "?\r", "qn", "a\x1b", "  ", ".", "u")
-  var player = Player.after(13, "kkkkt.z"), refused = Player.after(13, "kkkktu")
+  var player = Player.start(13, "kkkkt.z"), refused = Player.start(13, "kkkktu")
   warning = refused.bottom_line()
   player.sit(1s)
   expect player.bottom_line() == taken_back
@@ -873,7 +842,7 @@ test "\"Taken back.\" stays for just as long as a refusal" {
 }
 
 test "z does nothing on another page" {
-  var player = Player.after(13, "kk")
+  var player = Player.start(13, "kk")
   page = player.press(each("n", "?", "q"))
   expect player.press("z") == page
   _ = player.press("\x1b")
@@ -881,7 +850,7 @@ test "z does nothing on another page" {
 }
 
 test "z does nothing at the show, and can't reach back from another try or another band" {
-  var player = Player.new(1)
+  var player = Player.take_over(Game.new(1))
   while player.app.page is not :showtime {
     player.app.act(:wait)
     player.app.close_page()
@@ -894,7 +863,7 @@ test "z does nothing at the show, and can't reach back from another try or anoth
 }
 
 test "z brings back a chat's words that later news had pushed off the screen" {
-  var player = Player.after(4, "jhhhjjjhhhhjhhhhhj" + "t".repeat(21))
+  var player = Player.start(4, "jhhhjjjhhhhjhhhhhj" + "t".repeat(21))
   log = player.log()
   _ = player.watch()
   expect not player.press("\r").contains(log[0])
@@ -921,7 +890,9 @@ test "an evening with z plays just as one in which those actions were never take
   moves = ["h", "j", "k", "l", "p", "c", "u", "t", "t", "a1", "a4", "a0", ".", "n\r", " ", " "]
   var undone = 0, quarrels = 0, favours = 0, peaces = 0
   for seed in 0..5 {
-    var player = Player.new(seed), twin = Player.new(seed), rng = random.new(seed)
+    var player = Player.take_over(Game.new(seed))
+    var twin = Player.take_over(Game.new(seed))
+    var rng = random.new(seed)
     var pending: (Text, Int)? = none
     while player.app.page is not :showtime {
       before = copy player.app.game
@@ -954,7 +925,7 @@ test "an evening with z plays just as one in which those actions were never take
 }
 
 test "z is refused after each of the peaces that win an evening" {
-  var player = Player.new(each(1, 2, 3)), peaces = 0
+  var player = Player.take_over(Game.new(each(1, 2, 3))), peaces = 0
   for action in rehearsal.play(player.app.game).actions {
     player.app.act(action)
     :meeting(scene) = copy player.app.page else continue
@@ -987,22 +958,11 @@ test "the key line and the help tell of z, and leave out no other key" {
   expect help.contains("didn't invite.") and not help.contains("…")
 }
 
-// Spells out keys in which "k×4" is k four times, ⏎ is Enter, and the spaces aren't keys.
-fn spelled(keys: Str) -> Text {
-  keys.replace("⏎", "\r")
-    .split(' ')
-    .map(word => match word.cut_text("×") {
-      (key, some(times)) => key.repeat(times.to_int() else panic("it's a count"))
-      (plain, none) => Text(plain)
-    })
-    .join("")
-}
-
 test "someone whom enemies keep turning back gives up in the eightieth turn" {
-  var player = Player.after(1869, spelled("hhkkkhkk h×6 p .×213 ⏎ .×184 ⏎ .×168 t a 4"))
+  var player = Player.start(1869, "hhkkkhkk h×6 p .×213 ⏎ .×184 ⏎ .×168 t a 4")
   expect player.clock() == "1:20:00" and player.row("Finn").contains("Off to Press, as promised")
   told = player.app.log.lines.size
-  _ = player.press(spelled(".×127"))
+  _ = player.follow(".×127")
   expect not player.app.log.lines[told..].any(line => line.contains("gives up"))
   _ = player.press(".")
   expect player.clock() == "1:13:36"
@@ -1011,8 +971,7 @@ test "someone whom enemies keep turning back gives up in the eightieth turn" {
 }
 
 test "of two musicians on one tile, t takes them in turn, and a goes to the last one talked to" {
-  var player =
-    Player.after(2940, spelled("kkkhkc.jj h×16 k h×6 klta2hj l×4 kta2jj l×9 k l×6 kkt jjj h×5"))
+  var player = Player.start(2940, "kkkhkc.jj h×16 k h×6 klta2hj l×4 kta2jj l×9 k l×6 kkt jjj h×5")
   expect player.clock() == "1:54:03" and player.screen().contains("WV@")
   expect player.press("a").contains("Let Wren go")
   _ = player.press("\x1b")
@@ -1030,10 +989,10 @@ test "of two musicians on one tile, t takes them in turn, and a goes to the last
 
 // Cleo and Gil make peace, with both Dex and Kit there to be the go-between.
 fn after_peace_with_two_go_betweens() -> Player {
-  Player.after(
+  Player.start(
     1863,
-    spelled("hullkk l×4 p l×6 plklp.p.llp.p .×5 jllp l×8 pljp.p .×11 ⏎ .k h×21 k... ⏎")
-      + spelled("p .×79 p... ⏎ uta5jljjjlta5hkhhkhhta5 .×14 ⏎ .l ⏎"),
+    "hullkk l×4 p l×6 plklp.p.llp.p .×5 jllp l×8 pljp.p .×11 ⏎ .k h×21 k... ⏎ "
+      + "p .×79 p... ⏎ uta5jljjjlta5hkhhkhhta5 .×14 ⏎ .l ⏎",
   )
 }
 
@@ -1056,14 +1015,14 @@ test "a stranger whose next habit is in the same room is said to stay put" {
 }
 
 test "someone whose habits are known is said to stay put too" {
-  var player = Player.after(123, spelled(".×176 ⏎ kklklllklta7a0 .×135"))
+  var player = Player.start(123, ".×176 ⏎ kklklllklta7a0 .×135")
   expect player.clock() == "1:37:30"
   expect player.row("Effie").contains("At Catering for 10m, then their room")
   expect player.log().last() == "Effie is staying put."
 }
 
 test "someone whom the urn tempts as their stay ends isn't said to set off for anything else" {
-  var player = Player.after(36, spelled("hh k×4 t a 6"))
+  var player = Player.start(36, "hh k×4 t a 6")
   _ = player.watch(8)
   expect player.clock() == "1:43:00"
   expect player.log().last_items(2)
@@ -1071,7 +1030,7 @@ test "someone whom the urn tempts as their stay ends isn't said to set off for a
 }
 
 fn after_two_feuds_are_revealed() -> Player {
-  Player.after(226, spelled("hu .×44 jj l×4 jj h×18 jjjp h×8 k .×30 kk l×21 j l×5 .k h×23 kht"))
+  Player.start(226, "hu .×44 jj l×4 jj h×18 jjjp h×8 k .×30 kk l×21 j l×5 .k h×23 kht")
 }
 
 test "the lines that reveal a feud stay in the log, though newer ones don't fit" {
@@ -1174,7 +1133,7 @@ fn Player.panel(edit self, title: Str) -> Text {
 }
 
 test "a musician's trail is drawn from their first turn after a request, all the way to the room" {
-  var player = Player.after(13, "kkkkta3.")
+  var player = Player.start(13, "kkkkta3.")
   expect not player.screen().contains("·")
   screen = player.press(".")
   expect player.clock() == "1:58:42"
@@ -1202,7 +1161,7 @@ test "the notebook gives habits, who's off coffee, and each known feud's go-betw
 }
 
 test "a peace tells what the feud was really about" {
-  var player = Player.after(31, spelled("j×6 ta4 kk l×6 klllkta4 j×4 ta4"))
+  var player = Player.start(31, "j×6 ta4 kk l×6 klllkta4 j×4 ta4")
   _ = player.watch()
   expect player.clock() == "1:54:42"
   expect player.panel("Peace: Dock")
@@ -1238,10 +1197,10 @@ test "a show that's lost names who plays, and the meetings that would have worke
 }
 
 test "a show that's won gives the time to spare, and the quarrels" {
-  var player = Player.after(
+  var player = Player.start(
     43,
-    spelled("hu l×5 kk l×4 plklpp.jjlllp.p...klplj l×5 pp .×7 ⏎ .k h×18 p h×8 phjhh .×7 ⏎ .k ⏎")
-      + spelled("llljlp.p... ⏎ p .×79 p.k l×14 klp.p. ⏎ jh ⏎ h×15 ⏎"),
+    "hu l×5 kk l×4 plklpp.jjlllp.p...klplj l×5 pp .×7 ⏎ .k h×18 p h×8 phjhh .×7 ⏎ .k ⏎ "
+      + "llljlp.p... ⏎ p .×79 p.k l×14 klp.p. ⏎ jh ⏎ h×15 ⏎",
   )
   expect player.clock() == "1:38:54"
   show = player.panel("Showtime: reunited")
@@ -1250,7 +1209,7 @@ test "a show that's won gives the time to spare, and the quarrels" {
 }
 
 test "the evening outlasts a terminal that's too small, on which q quits without asking" {
-  var player = Player.after(13, "kk")
+  var player = Player.start(13, "kk")
   player.session.resize((70, 24))
   expect player.screen().trim()
     == "Make the terminal at least 79 columns by 24 rows, or press q to quit."
