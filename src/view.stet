@@ -20,7 +20,7 @@ const min_rows = 24
 // The real time that a tick takes while the clock runs by itself.
 pub const watching_tick = 50ms
 
-const action_keys: List<(Key, Action)> = [
+pub const action_keys: List<(Key, Action)> = [
   (:up, :walk(:up)),
   (:down, :walk(:down)),
   (:left, :walk(:left)),

@@ -5,7 +5,10 @@ import ./backstage { DoorState }
 import ./band { Group }
 import ./game { Event, Quarrel }
 import ./habits { Habit }
-import ./player { Player }
+import ./player {
+  Player, RandomPlay, after_peace_in_the_dock, after_peace_with_two_go_betweens,
+  after_two_feuds_are_revealed, before_a_busy_chat,
+}
 import ./rehearsal
 
 test "the map names every room" (seed: u32) {
@@ -19,9 +22,8 @@ test "the map names every room" (seed: u32) {
 
 test "the manager carries the urn, and the clock runs down" {
   var player = Player.take_over(Game.new(1))
-  expect player.screen().contains("Showtime in 2:00:00") and player.screen().contains("u @")
-  screen = player.press("u\x1b[B")
-  expect screen.contains("Showtime in 1:59:51") and screen.contains("@u")
+  expect player.screen().contains("u @") and player.clock() == "2:00:00"
+  expect player.press("u\x1b[B").contains("@u") and player.clock() == "1:59:51"
 }
 
 test "a refusal is explained until the next action" {
@@ -61,7 +63,7 @@ test "the roster hides the grudges until they're learned" {
   var player = Player.take_over(Game.new(1))
   screen = player.screen().replace("? help", "")
   expect screen.count("?") == 20 and not screen.contains("×") and not screen.contains("no coffee")
-  while not player.screen().contains("Quarrel") { _ = player.press(".") }
+  player.wait_for_quarrel()
   expect player.press("\r").count("×") >= 2
 }
 
@@ -80,7 +82,7 @@ test "a quarrel says whether it was for want of a go-between, or because of a se
 
 test "a quarrel stays on the screen, with the clock stopped, until Enter" {
   var player = Player.take_over(Game.new(1))
-  while not player.screen().contains("Quarrel") { _ = player.press(".") }
+  player.wait_for_quarrel()
   screen = player.screen()
   expect screen.contains("nobody here whom they both trust") and screen.contains("! ! !")
   expect player.press("..hh") == screen
@@ -103,25 +105,22 @@ test "the stand-in's keys win the game" {
 test "at showtime, a manager who did nothing is shown what would have worked, and can try again" {
   seed = each(1, 2, 3)
   var player = Player.take_over(Game.new(seed), seed)
-  while player.app.page is not :showtime {
-    player.app.act(:wait)
-    player.app.close_page()
-  }
-
-  expect player.screen().contains("Showtime in 0:00:00")
+  player.wait_for_show()
+  expect player.clock() == "0:00:00"
   expect player.screen().count(", with ") == player.app.game.band.feuds().size
 
   expect player.screen().count("/|\\") == player.app.game.band.largest_lineup().size
 
   var other = copy player
-  expect player.press("r").contains("Showtime in 2:00:00") and player.app.game == Game.new(seed)
-  expect other.press("b").contains("Showtime in 2:00:00") and other.app.seed != seed
+  _ = player.press("r")
+  expect player.clock() == "2:00:00" and player.app.game == Game.new(seed)
+  _ = other.press("b")
+  expect other.clock() == "2:00:00" and other.app.seed != seed
 }
 
 test "the help fits on the smallest screen, and takes no time to read" {
   var player = Player.take_over(Game.new(1))
-  screen = player.press("?")
-  expect screen.contains("didn't invite.") and not screen.contains("…")
+  _ = player.read_help()
   expect player.press("..\r").contains("Catering") and player.app.game.time_left == 2h
 }
 
@@ -131,7 +130,7 @@ test "the notebook has only what's been learned" {
   expect screen.count("You haven't talked yet.") == 5 and screen.contains("6 feuds still to find")
 
   _ = player.press("\r")
-  while not player.screen().contains("Quarrel") { _ = player.press(".") }
+  player.wait_for_quarrel()
   expect player.press("\rn").contains("You know of no go-between yet.")
 }
 
@@ -254,7 +253,7 @@ test "the roster marks each bond that's known" {
   for action in rehearsal.play(game).actions {
     if game.act(action).last() is not some(:peace(_)) { continue }
     var player = Player.take_over(game)
-    for member, line in player.screen().lines()[1 + arena_height..][..5] {
+    for member, line in player.roster() {
       for other in 0..5 {
         if other == member { continue }
         mark = if game.notebook.bond(game.band, member, other) is :unknown {
@@ -271,21 +270,12 @@ test "the roster marks each bond that's known" {
   }
 }
 
-// What's drawn on the floor of a room.
-fn floor_text(screen: Str, room: Room) -> Text {
-  rows = screen.lines()[1 + room.top..][..room_height]
-  rows
-    .flat_map(row => copy row.char_list()[room.left * 2 - 1..][..room.width * 2 + 1])
-    .map(each => "{each}")
-    .join("")
-}
-
 test "the hearts of a peace don't hide those who made it" {
   var player = Player.take_over(Game.new(1))
   for action in rehearsal.play(player.app.game).actions {
     player.app.act(action)
     :meeting(scene) = copy player.app.page else continue
-    floor = floor_text(player.screen(), player.app.game.backstage.arena.rooms[scene.room])
+    floor = player.floor(player.app.game.backstage.arena.rooms[scene.room])
     for each in player.app.game.musicians {
       if each.room == scene.room {
         expect floor.contains(player.app.game.cast.initial(each.member))
@@ -303,7 +293,7 @@ test "a musician who shares a tile with three others is still drawn" {
     here = game.musicians.filter(each => each.spot == game.backstage.manager)
     if here.size < 3 { continue }
     var player = Player.take_over(game)
-    floor = floor_text(player.screen(), game.backstage.arena.rooms[here[0].room])
+    floor = player.floor(game.backstage.arena.rooms[here[0].room])
     expect here.all(each => floor.contains(game.cast.initial(each.member)))
     crowds += 1
   }
@@ -359,55 +349,38 @@ test "the player is offered only fair evenings, at the start and for another ban
   expect app.game == rehearsal.fair_game(app.seed)
 }
 
-// The lines between the roster and the keys.
-fn log_on(screen: Str) -> List<Text> {
-  lines = screen.lines()
-  lines[1 + arena_height + 5..lines.size - 1]
-    .map(line => Text(line.trim()))
-    .filter(line => not line.is_empty())
-}
-
-fn roster_row(screen: Str, name: Str) -> Text {
-  screen.lines()[1 + arena_height..][..5].first_where(line => line.starts_with(name))
-    else panic("they're in the band")
-}
-
 test "someone who can't get to the urn for an enemy is seen to avoid them, once" {
-  var player = Player.start(57)
-  _ = player.press("hhp")
-  screen = player.watch(5)
-  expect screen.contains("1:50:48")
-  expect log_on(screen).last_items(2)
+  var player = Player.start(57, "hhp ␣×5")
+  expect player.clock() == "1:50:48"
+  expect player.log().last_items(2)
     == ["Vic spots the urn, and has to have a coffee.", "Vic sees Pearl, and won't go that way."]
-  expect roster_row(screen, "Vic").contains("×P") and roster_row(screen, "Pearl").contains("×V")
+  expect player.row("Vic").contains("×P") and player.row("Pearl").contains("×V")
 
   // Pearl can see Vic too, but he isn't in her way.
   told = copy player.app.log.lines
-  expect player.watch().contains("1:47:06")
+  _ = player.watch()
+  expect player.clock() == "1:47:06"
   expect player.app.log.lines == told + ["Pearl is on the move."]
 }
 
 test "someone who sets off the long way round an enemy is seen to avoid them, once" {
-  var player = Player.start(32)
-  _ = player.press("uhhkkhu")
-  screen = player.watch(4)
-  expect screen.contains("1:47:12")
-  expect log_on(screen).last_items(2)
+  var player = Player.start(32, "uhhkkhu ␣×4")
+  expect player.clock() == "1:47:12"
+  expect player.log().last_items(2)
     == ["Kit is on the move.", "Kit sees Pearl, and won't go that way."]
 
   // He has taken the first of his 15 steps.
-  kit = player.app.game.cast.names.find("Kit") else panic("he's in the band")
-  expect player.app.game.musicians[kit].route.map(steps => Int(steps.size)) == 14
+  expect player.musician("Kit").route.map(steps => Int(steps.size)) == 14
 
-  later = player.watch()
-  expect later.contains("1:46:00") and log_on(later).last() == "Effie is on the move."
+  _ = player.watch()
+  expect player.clock() == "1:46:00" and player.log().last() == "Effie is on the move."
 }
 
 test "a chat's words stay on the smallest screen, with the newest of the news that followed" {
-  var player = Player.start(4)
-  screen = player.press("jhhhjjjhhhhjhhhhhj" + "t".repeat(21))
-  expect screen.contains("1:48:36")
-  expect log_on(screen) == [
+  var player = before_a_busy_chat()
+  _ = player.press("t")
+  expect player.clock() == "1:48:36"
+  expect player.log() == [
     "Kit: \"Did I ever tell you about the first tour? Well, I'll tell you again.\"",
     "Effie is on the move.",
     "Zed sees Effie, and won't go that way.",
@@ -432,13 +405,14 @@ fn Player.check_chat(edit self, words: Text, room: Size) -> Bool {
   is_crowded = log.size - said_at > room
   expected = if is_crowded { [words] + log.last_items(room - 1) } else { log.last_items(room) }
   while @app.log.lines == log and @app.page is :arena {
-    expect log_on(@press("n\r")) == expected
+    _ = @press("n\r")
+    expect @log() == expected
     if not is_crowded { return false }
     _ = @press(".")
   }
 
   @app.close_page()
-  if @app.page is :arena { expect log_on(@screen()) == @app.log.lines.last_items(room) }
+  if @app.page is :arena { expect @log() == @app.log.lines.last_items(room) }
   is_crowded
 }
 
@@ -448,7 +422,7 @@ test "whatever happens during a chat, its words can be read until there's more n
   set_time_limit(120s)
   var crowded = 0, cut_short = 0, at_showtime = 0
   for seed in 0..60 {
-    var player = Player.take_over(Game.new(seed)), rng = random.new(seed), action = Action.wait
+    var player = Player.take_over(Game.new(seed)), play = RandomPlay(seed)
     while player.app.page is not :showtime {
       var ahead = copy player.app.game
       events: List<Event> = ahead.act(:talk) catch _ { [] }
@@ -462,11 +436,7 @@ test "whatever happens during a chat, its words can be read until there's more n
         if is_cut_short { cut_short += 1 } else if ahead.is_over() { at_showtime += 1 }
       }
 
-      if action is not :walk(_) or rng.below(5) == 0 {
-        action = action_keys[rng.below(action_keys.size)].1
-      }
-
-      player.app.act(action)
+      player.app.act(play.next_action())
       player.app.close_page()
     }
   }
@@ -476,12 +446,8 @@ test "whatever happens during a chat, its words can be read until there's more n
 
 test "words that were said before the last action aren't repeated at showtime" {
   var player = Player.take_over(Game.new(8))
-  while not player.app.game.is_over() {
-    player.app.act(if player.app.game.time_left > 30s { :talk } else { :wait })
-    if not player.app.warning.is_empty() { player.app.act(:wait) }
-    player.app.close_page()
-  }
-
+  player.chat_until_nearly_showtime()
+  player.wait_for_show()
   words = copy player.app.log.lines.last() else panic("there was a chat")
   expect words.contains("first tour") and not player.screen().contains(words)
 }
@@ -489,25 +455,16 @@ test "words that were said before the last action aren't repeated at showtime" {
 test "the urn tempts a musician again four minutes after their coffee break, and no sooner" {
   var player = Player.start(35)
   for time in ["1:54:00", "1:53:00", "1:50:00", "1:48:30", "1:48:00", "1:44:30"] {
-    expect player.watch().lines()[0].ends_with(time)
+    _ = player.watch()
+    expect player.clock() == time
   }
 
-  expect log_on(player.screen()).last() == "Finn spots the urn, and has to have a coffee."
+  expect player.log().last() == "Finn spots the urn, and has to have a coffee."
 }
 
 test "everyone starts with a star" {
   var player = Player.start(13)
-  expect player.screen().lines()[1 + arena_height..][..5].all(row => row.count("★") == 1)
-}
-
-fn Player.row(edit self, name: Str) -> Text { roster_row(@screen(), name) }
-
-fn Player.log(edit self) -> List<Text> { log_on(@screen()) }
-
-fn Player.clock(edit self) -> Text { @screen().lines()[0].last_bytes(7) }
-
-fn Player.starred(edit self) -> Set<Text> {
-  Set.of((copy @app.game.cast.names).filter(name => @row(name).contains("★")))
+  expect player.roster().all(row => row.count("★") == 1)
 }
 
 const rooms_of_13 = "1 Lounge  2 Dock  3 Press  4 Workshop  5 Catering  6 Wardrobe  7 Stage"
@@ -554,8 +511,7 @@ test "a promise spends the favour and teaches nothing, and letting them go doesn
 }
 
 test "someone who has promised waits behind a closed door until a roadie comes" {
-  var player = Player.start(13, "kkkktca3")
-  _ = player.watch()
+  var player = Player.start(13, "kkkktca3 ␣")
   expect player.row("Finn").contains("Can't get to Press; will wait")
   _ = player.watch()
   expect player.clock() == "1:50:48"
@@ -563,15 +519,6 @@ test "someone who has promised waits behind a closed door until a roadie comes" 
   _ = player.watch(2)
   expect player.clock() == "1:49:48" and player.log().last() == "Finn gets to Press, as promised."
   expect player.row("Finn").contains("At Press for 15m, as promised")
-}
-
-// Asks Lola, Sid and Cleo to the Dock, and sees them make peace.
-fn after_peace_in_the_dock() -> Player {
-  var player = Player.start(31, "jjjjjjta4" + "kkllllllklllkta4" + "jjjjta4")
-  expect player.clock() == "1:55:51"
-  expect player.watch().contains("Peace: Dock") and player.clock() == "1:54:42"
-  _ = player.press("\r")
-  player
 }
 
 test "three favours make a peace, which ends no promise and earns one favour back" {
@@ -588,9 +535,7 @@ test "a quarrel ends the promises of just those whom it sends home" {
   expect player.watch(2).contains("Quarrel: Dock") and player.clock() == "1:46:12"
   _ = player.press("\r")
   for name in ["Cleo", "Wren", "Sid"] {
-    who = player.app.game.musicians[
-      player.app.game.cast.names.find(name) else panic("they're in it")
-    ]
+    who = player.musician(name)
     expect player.app.game.backstage.arena.rooms[who.room].purpose == :dressing(who.member)
     expect who.promise is none
   }
@@ -613,8 +558,7 @@ test "a second favour sends someone with a promise elsewhere" {
 }
 
 test "someone who can see an enemy in the room that they promised gives up on it" {
-  var player = Player.start(31, "jjjjjjta6" + "kklllllljp" + "llljta6")
-  _ = player.watch()
+  var player = Player.start(31, "j×6 ta6 kk l×6 jp llljta6 ␣")
   expect player.clock() == "1:56:42"
   expect player.log().last() == "Cleo sees Lola, and won't go that way."
   _ = player.watch(4)
@@ -624,8 +568,7 @@ test "someone who can see an enemy in the room that they promised gives up on it
 }
 
 test "someone who promises to wait beside the urn ends their break, and isn't said to arrive" {
-  var player = Player.start(41, "u")
-  _ = player.watch(3)
+  var player = Player.start(41, "u ␣×3")
   expect player.press("t").contains("Following the urn")
   _ = player.press("a4")
   expect player.clock() == "1:46:00"
@@ -649,15 +592,14 @@ test "the list has the seven rooms in the order that their names are read on the
 
 test "the key line and the help tell of asking, and fit on the smallest screen" {
   var player = Player.start(13)
-  keys = copy player.screen().lines()[23]
-  expect keys.contains(" a ask ") and keys.trim().ends_with("q quit")
-  help = player.press("?")
+  keys = player.bottom_line()
+  expect keys.contains(" a ask ") and keys.ends_with("q quit")
+  help = player.read_help()
   expect help.contains("Ask one who owes a favour") and help.contains("They stay 15 minutes.")
-  expect help.contains("didn't invite.") and not help.contains("…")
 }
 
 test "a promise's words stay on the smallest screen, however much news follows in its chat" {
-  var player = Player.start(4, "jhhhjjjhhhhjhhhhhj" + "t".repeat(20))
+  var player = before_a_busy_chat()
   told = player.app.log.lines.size
   _ = player.press("a1")
   expect player.app.log.lines.size - told > 4
@@ -667,18 +609,13 @@ test "a promise's words stay on the smallest screen, however much news follows i
 
 test "a promise that's made as the evening ends is shown under the stage" {
   var player = Player.start(8)
-  while player.app.game.time_left > 30s {
-    player.app.act(:talk)
-    if not player.app.warning.is_empty() { player.app.act(:wait) }
-    player.app.close_page()
-  }
-
+  player.chat_until_nearly_showtime()
   expect player.press("a1").contains("All right, I'll wait there.") and player.app.page is :showtime
 }
 
 test "the longest row of the roster fits on the smallest screen, star and all" {
-  game = Player.start(13, "kkkkt").app.game
-  finn = game.cast.names.find("Finn") else panic("he's in the band")
+  player = Player.start(13, "kkkkt")
+  (game, finn) = (player.app.game, player.musician("Finn").member)
   habits = [
     Habit { want: :own_room, stay: 6s },
     Habit { want: :haunt(:stage), stay: 6s },
@@ -704,19 +641,6 @@ test "the longest row of the roster fits on the smallest screen, star and all" {
 
 const taken_back = "Taken back."
 const nothing_to_take_back = "There's nothing you can take back."
-
-fn Player.bottom_line(edit self) -> Text { @screen().lines()[23].trim() }
-
-// Presses z, and returns what the bottom line then says.
-fn Player.take_back(edit self) -> Text {
-  _ = @press("z")
-  @bottom_line()
-}
-
-fn Player.room_name(self, spot: Spot) -> Text {
-  plan = @app.game.backstage.arena
-  @app.game.cast.room_name(plan.rooms[plan.room_at(spot)].purpose)
-}
 
 test "z takes back one step, and no more" {
   var player = Player.start(13)
@@ -769,8 +693,7 @@ test "z looks past a refusal, a cancelled list and another page" {
 }
 
 test "z takes back a whole run of Space, which then runs the same way again" {
-  var player = Player.start(13, "kkkktca3")
-  _ = player.watch(2)
+  var player = Player.start(13, "kkkktca3 ␣×2")
   expect player.clock() == "1:50:48" and player.door() is :swinging
   _ = player.press("z")
   expect player.clock() == "1:52:00" and player.door() is :closed
@@ -782,8 +705,7 @@ test "z takes back a whole run of Space, which then runs the same way again" {
 }
 
 test "a quarrel can be taken back once Enter has closed it, and then isn't counted" {
-  var player = Player.start(41, "u")
-  _ = player.watch(3)
+  var player = Player.start(41, "u ␣×3")
   _ = player.press("ta4")
   quarrel = player.watch(2)
   expect quarrel.contains("Quarrel") and player.clock() == "1:39:30"
@@ -792,9 +714,8 @@ test "a quarrel can be taken back once Enter has closed it, and then isn't count
   expect player.log().last() == "Kit and Finn quarrelled." and player.app.game.quarrels == 1
 
   _ = player.press("z")
-  kit = player.app.game.cast.names.find("Kit") else panic("he's in the band")
   expect player.clock() == "1:45:00" and player.app.game.quarrels == 0
-  expect player.room_name(player.app.game.musicians[kit].spot) == "Gallery"
+  expect player.room_name(player.musician("Kit").spot) == "Gallery"
   expect player.row("Kit").contains("?F") and player.log().last() == "Finn is on the move."
   expect player.watch() == quarrel
 }
@@ -851,11 +772,7 @@ test "z does nothing on another page" {
 
 test "z does nothing at the show, and can't reach back from another try or another band" {
   var player = Player.take_over(Game.new(1))
-  while player.app.page is not :showtime {
-    player.app.act(:wait)
-    player.app.close_page()
-  }
-
+  player.wait_for_show()
   show = player.screen()
   expect player.press("z") == show
   _ = player.press(each("r", "b"))
@@ -863,7 +780,8 @@ test "z does nothing at the show, and can't reach back from another try or anoth
 }
 
 test "z brings back a chat's words that later news had pushed off the screen" {
-  var player = Player.start(4, "jhhhjjjhhhhjhhhhhj" + "t".repeat(21))
+  var player = before_a_busy_chat()
+  _ = player.press("t")
   log = player.log()
   _ = player.watch()
   expect not player.press("\r").contains(log[0])
@@ -952,10 +870,9 @@ test "the key line and the help tell of z, and leave out no other key" {
   _ = player.press(" ")
   expect player.bottom_line().ends_with("z take it back")
 
-  help = player.press("?")
+  help = player.read_help()
   for key in ["arrows", "t", "a", "u", "p", "c", "z", "n"] { expect help.contains("│ {key} ") }
   expect help.contains("Take back your last action, unless it made a peace.")
-  expect help.contains("didn't invite.") and not help.contains("…")
 }
 
 test "someone whom enemies keep turning back gives up in the eightieth turn" {
@@ -987,15 +904,6 @@ test "of two musicians on one tile, t takes them in turn, and a goes to the last
   }
 }
 
-// Cleo and Gil make peace, with both Dex and Kit there to be the go-between.
-fn after_peace_with_two_go_betweens() -> Player {
-  Player.start(
-    1863,
-    "hullkk l×4 p l×6 plklp.p.llp.p .×5 jllp l×8 pljp.p .×11 ⏎ .k h×21 k... ⏎ "
-      + "p .×79 p... ⏎ uta5jljjjlta5hkhhkhhta5 .×14 ⏎ .l ⏎",
-  )
-}
-
 test "if the one who's thanked for a peace owes a favour already, another go-between owes it" {
   var player = after_peace_with_two_go_betweens()
   expect player.clock() == "1:39:00"
@@ -1008,8 +916,7 @@ test "if the one who's thanked for a peace owes a favour already, another go-bet
 }
 
 test "a stranger whose next habit is in the same room is said to stay put" {
-  var player = Player.start(35)
-  _ = player.watch(4)
+  var player = Player.start(35, "␣×4")
   expect player.clock() == "1:48:30"
   expect player.log().last_items(2) == ["Effie is on the move.", "Finn is staying put."]
 }
@@ -1022,15 +929,10 @@ test "someone whose habits are known is said to stay put too" {
 }
 
 test "someone whom the urn tempts as their stay ends isn't said to set off for anything else" {
-  var player = Player.start(36, "hh k×4 t a 6")
-  _ = player.watch(8)
+  var player = Player.start(36, "hh k×4 t a 6 ␣×8")
   expect player.clock() == "1:43:00"
   expect player.log().last_items(2)
     == ["Gil sees Baz, and won't go that way.", "Ada spots the urn, and has to have a coffee."]
-}
-
-fn after_two_feuds_are_revealed() -> Player {
-  Player.start(226, "hu .×44 jj l×4 jj h×18 jjjp h×8 k .×30 kk l×21 j l×5 .k h×23 kht")
 }
 
 test "the lines that reveal a feud stay in the log, though newer ones don't fit" {
@@ -1078,12 +980,9 @@ fn lines_to_show(before: App, events: [Event], now: Game, rows: Size) -> List<Te
 test "whatever an action brings, the log keeps a chat's words, then new feuds, then the newest" {
   var rescues = 0
   for seed in 0..60 {
-    var app = App.of(seed, Game.new(seed)), rng = random.new(seed), action = Action.wait
+    var app = App.of(seed, Game.new(seed)), play = RandomPlay(seed)
     while app.game.time_left > 1h {
-      if action is not :walk(_) or rng.below(5) == 0 {
-        action = action_keys[rng.below(action_keys.size)].1
-      }
-
+      action = play.next_action()
       for tried in [Action.talk, action] {
         var after = copy app, ahead = copy app.game
         events = ahead.act(tried) catch _ { continue }
@@ -1123,22 +1022,13 @@ test "z brings back the lines that revealed a feud, after later news has pushed 
   expect player.log() == log
 }
 
-// What's written in the panel with this title, with each run of spaces and line breaks as one
-// space.
-fn Player.panel(edit self, title: Str) -> Text {
-  lines = @screen().lines().map(line => Text(line))
-  top = lines.find_where(line => line.contains(" {title} ─")) else panic("it has no {title}")
-  height = lines[top + 1..].find_where(line => not line.starts_with("│")) else panic("it ends")
-  lines[top + 1..][..height].join(" ").replace("│", "").words().list().join(" ")
-}
-
 test "a musician's trail is drawn from their first turn after a request, all the way to the room" {
   var player = Player.start(13, "kkkkta3.")
   expect not player.screen().contains("·")
-  screen = player.press(".")
+  _ = player.press(".")
   expect player.clock() == "1:58:42"
-  game = player.app.game
-  crossed = game.backstage.arena.rooms.filter(room => floor_text(screen, room).contains("·"))
+  game = copy player.app.game
+  crossed = game.backstage.arena.rooms.filter(room => player.floor(room).contains("·"))
   expect Set.of(crossed.map(room => game.cast.room_name(room.purpose)))
     == Set.of<Text>(["Crossover", "Gallery", "Press"])
 }
@@ -1161,8 +1051,7 @@ test "the notebook gives habits, who's off coffee, and each known feud's go-betw
 }
 
 test "a peace tells what the feud was really about" {
-  var player = Player.start(31, "j×6 ta4 kk l×6 klllkta4 j×4 ta4")
-  _ = player.watch()
+  var player = Player.start(31, "j×6 ta4 kk l×6 klllkta4 j×4 ta4 ␣")
   expect player.clock() == "1:54:42"
   expect player.panel("Peace: Dock")
     == "Cleo and Lola freeze. Sid, whom they both trust, asks what really happened with the van. "
@@ -1171,8 +1060,7 @@ test "a peace tells what the feud was really about" {
 }
 
 test "a quarrel tells the grudge, and what it costs" {
-  var player = Player.start(13)
-  _ = player.watch(5)
+  var player = Player.start(13, "␣×5")
   expect player.clock() == "1:40:30"
   expect player.panel("Quarrel: Catering")
     == `"Dex called me 'adequate' in print!" shouts Mick. Dex says that it was the other way round. `
@@ -1182,11 +1070,7 @@ test "a quarrel tells the grudge, and what it costs" {
 
 test "a show that's lost names who plays, and the meetings that would have worked, in order" {
   var player = Player.start(13)
-  while player.app.page is not :showtime {
-    player.app.act(:wait)
-    player.app.close_page()
-  }
-
+  player.wait_for_show()
   expect player.panel("Showtime")
     == "On stage: Finn and Mick. "
       + "It's billed at the last moment as an intimate acoustic evening. "
@@ -1223,14 +1107,10 @@ test "the evening outlasts a terminal that's too small, on which q quits without
 }
 
 test "a wait that begins on giving up lasts a full 8 minutes after that turn" {
-  var player = Player.start(992)
-  _ = player.watch(5)
-  _ = player.press("\r")
-  _ = player.watch(5)
+  var player = Player.start(992, "␣×5 ⏎ ␣×5")
   gives_up = "Mick is tired of waiting, and gives up."
   expect player.clock() == "1:27:42" and player.log().has(gives_up)
-  mick = player.app.game.cast.names.find("Mick") else panic("he's in the band")
-  expect player.app.game.musicians[mick].route is none
+  expect player.musician("Mick").route is none
 
   told = player.app.log.lines.size
   _ = player.watch(4)
