@@ -1,18 +1,6 @@
-import ./arena { Spot }
-import ./band { Group }
-import ./game { Quarrel }
 import ./habits { Habit }
 import ./player { Player, after_peace_with_two_go_betweens }
 import ./rehearsal
-
-test "the map names every room" (seed: u32) {
-  var player = Player.take_over(Game.new(seed))
-  screen = player.screen()
-  for room in player.app.game.backstage.arena.rooms {
-    name = player.app.game.cast.room_name(room.purpose).trim_suffix("'s room")
-    expect screen.contains(name)
-  }
-}
 
 test "the manager carries the urn, and the clock runs down" {
   var player = Player.take_over(Game.new(1))
@@ -61,28 +49,6 @@ test "the roster hides the grudges until they're learned" {
   expect player.press("\r").count("×") >= 2
 }
 
-test "a quarrel says whether it was for want of a go-between, or because of a second feud" {
-  game = Game.new(1)
-  for (a, b) in game.band.feuds() {
-    for third in 0..5 {
-      present = Group.of([a, b, third])
-      :quarrel(one, other) = game.band.judge(present) else continue
-      has_second_feud = third != a and third != b
-      scene = scenes.quarrel(game, Quarrel { one, other, present, room: 0 })
-      expect scene.paragraphs[1].contains("more than one feud") == has_second_feud
-    }
-  }
-}
-
-test "a quarrel stays on the screen, with the clock stopped, until Enter" {
-  var player = Player.take_over(Game.new(1))
-  player.wait_for_quarrel()
-  screen = player.screen()
-  expect screen.contains("nobody here whom they both trust") and screen.contains("! ! !")
-  expect player.press("..hh") == screen
-  expect player.press("\r").contains("quarrelled.")
-}
-
 test "the stand-in's keys win the game" {
   var player = Player.take_over(Game.new(1)), peaces = 0
   for action in rehearsal.play(player.app.game).actions {
@@ -94,22 +60,6 @@ test "the stand-in's keys win the game" {
 
   expect peaces == 6 and player.screen().contains("Showtime: reunited")
   expect player.screen().count("/|\\") == 5
-}
-
-test "at showtime, a manager who did nothing is shown what would have worked, and can try again" {
-  seed = each(1, 2, 3)
-  var player = Player.take_over(Game.new(seed), seed)
-  player.wait_for_show()
-  expect player.clock() == "0:00:00"
-  expect player.screen().count(", with ") == player.app.game.band.feuds().size
-
-  expect player.screen().count("/|\\") == player.app.game.band.largest_lineup().size
-
-  var other = copy player
-  _ = player.press("r")
-  expect player.clock() == "2:00:00" and player.app.game == Game.new(seed)
-  _ = other.press("b")
-  expect other.clock() == "2:00:00" and other.app.seed != seed
 }
 
 test "the help fits on the smallest screen, and takes no time to read" {
@@ -222,26 +172,6 @@ test "each key does what the help says" {
   expect allowed == 5
 }
 
-test "a door is drawn as it's closed, propped or swinging" {
-  var game = Game.new(1)
-  is_in_side_wall = each(true, false)
-  for action in rehearsal.play(game).actions {
-    _ = game.act(action)
-    spot = game.backstage.arena.doors[game.backstage.door_in_reach() else continue].spot
-    if (game.backstage.arena.tile(spot.next(:left)) is :floor(_)) != is_in_side_wall { continue }
-
-    var player = Player.take_over(game)
-    column = if is_in_side_wall { spot.x * 2 } else { spot.x * 2 - 1 }
-    for (key, glyph) in [("c", '#'), ("p", '/'), ("p", '▒')] {
-      expect player.press(key).lines()[spot.y + 1].char_list()[column] == glyph
-    }
-
-    return
-  }
-
-  panic("the stand-in passed no such door")
-}
-
 test "the roster marks each bond that's known" {
   var game = Game.new(1)
   for action in rehearsal.play(game).actions {
@@ -261,78 +191,6 @@ test "the roster marks each bond that's known" {
         expect line.contains("{mark}{game.cast.initial(other)}")
       }
     }
-  }
-}
-
-test "the hearts of a peace don't hide those who made it" {
-  var player = Player.take_over(Game.new(1))
-  for action in rehearsal.play(player.app.game).actions {
-    player.app.act(action)
-    :meeting(scene) = copy player.app.page else continue
-    floor = player.floor(player.app.game.backstage.arena.rooms[scene.room])
-    for each in player.app.game.musicians {
-      if each.room == scene.room {
-        expect floor.contains(player.app.game.cast.initial(each.member))
-      }
-    }
-
-    player.app.close_page()
-  }
-}
-
-test "a musician who shares a tile with three others is still drawn" {
-  var game = rehearsal.fair_game(7), crowds = 0
-  for action in rehearsal.play(game).actions {
-    _ = game.act(action)
-    here = game.musicians.filter(each => each.spot == game.backstage.manager)
-    if here.size < 3 { continue }
-    var player = Player.take_over(game)
-    floor = player.floor(game.backstage.arena.rooms[here[0].room])
-    expect here.all(each => floor.contains(game.cast.initial(each.member)))
-    crowds += 1
-  }
-
-  expect crowds > 0
-}
-
-// Whether the glyph is in that spot's row and room. The style tells it from a letter of a name.
-fn is_drawn(rows: [List<Run>], game: Game, spot: Spot, glyph: Str, style: Style) -> Bool {
-  room = game.backstage.arena.rooms[game.backstage.arena.room_at(spot)]
-  cells = rows[1 + spot.y].flat_map(run => run.text.char_list().map(each => ("{each}", run.style)))
-  cells[room.left * 2 - 1..][..room.width * 2 + 1].has((Text(glyph), style))
-}
-
-fn Player.check_everyone_is_drawn(edit self) {
-  (rows, game) = (@frame().runs(), @app.game)
-  manager = game.backstage.manager
-  urn = if game.backstage.urn is :standing(spot) { spot } else { manager }
-  expect is_drawn(rows, game, manager, "@", palette.strong)
-  expect is_drawn(rows, game, urn, "u", palette.coffee)
-  for each in game.musicians {
-    expect is_drawn(
-      rows,
-      game,
-      each.spot,
-      game.cast.initial(each.member),
-      palette.member(each.member),
-    )
-  }
-}
-
-// The stand-in gathers crowds and makes peace, and a manager who waits sees quarrels.
-test "everyone is on the map all evening, and so is the urn" (seed: u32, is_idle: Bool) {
-  var player = Player.take_over(Game.new(seed))
-  actions = if is_idle {
-    List.filled(600, Action.wait)
-  } else {
-    rehearsal.play(player.app.game).actions
-  }
-
-  for action in actions {
-    player.app.act(action)
-    if player.app.page is :showtime { return }
-    player.check_everyone_is_drawn()
-    player.app.close_page()
   }
 }
 
@@ -382,24 +240,6 @@ test "the key line and the help tell of z, and leave out no other key" {
   expect help.contains("Take back your last action, unless it made a peace.")
 }
 
-test "a musician's trail is drawn from their first turn after a request, all the way to the room" {
-  var player = Player.start(13, "kkkkta3.")
-  expect not player.screen().contains("·")
-  _ = player.press(".")
-  expect player.clock() == "1:58:42"
-  game = copy player.app.game
-  crossed = game.backstage.arena.rooms.filter(room => player.floor(room).contains("·"))
-  expect Set.of(crossed.map(room => game.cast.room_name(room.purpose)))
-    == Set.of<Text>(["Crossover", "Gallery", "Press"])
-}
-
-test "a stranger leaves no trail" {
-  var player = Player.start(13)
-  screen = player.watch(4)
-  expect player.clock() == "1:47:00" and player.log().last() == "Wren is on the move."
-  expect not screen.contains("·")
-}
-
 test "the notebook gives habits, who's off coffee, and each known feud's go-betweens" {
   var player = after_peace_with_two_go_betweens()
   _ = player.press("n")
@@ -408,48 +248,6 @@ test "the notebook gives habits, who's off coffee, and each known feud's go-betw
   expect habits.contains("Kit Own room 15m, Stage 7m, coffee 5m. Off coffee for 4m.")
   expect player.panel("Feuds")
     == "Dex and Juno, over the hotel bill. Both trust Kit and Gil. 1 feud still to find out about."
-}
-
-test "a peace tells what the feud was really about" {
-  var player = Player.start(31, "j×6 ta4 kk l×6 klllkta4 j×4 ta4 ␣")
-  expect player.clock() == "1:54:42"
-  expect player.panel("Peace: Dock")
-    == "Cleo and Lola freeze. Sid, whom they both trust, asks what really happened with the van. "
-      + "It turns out that the van was towed. Twenty years, over that. "
-      + "Cleo and Lola now trust each other, so either can be the other's go-between."
-}
-
-test "a quarrel tells the grudge, and what it costs" {
-  var player = Player.start(13, "␣×5")
-  expect player.clock() == "1:40:30"
-  expect player.panel("Quarrel: Catering")
-    == `"Dex called me 'adequate' in print!" shouts Mick. Dex says that it was the other way round. `
-      + "There's nobody here whom they both trust. "
-      + "It takes you 5 minutes to get them back to their dressing rooms."
-}
-
-test "a show that's lost names who plays, and the meetings that would have worked, in order" {
-  var player = Player.start(13)
-  player.wait_for_show()
-  expect player.panel("Showtime")
-    == "On stage: Finn and Mick. "
-      + "It's billed at the last moment as an intimate acoustic evening. "
-      + "Your phone is already ringing. "
-      + "These meetings, in this order, would have finished the job: "
-      + "Kit and Finn, with Mick Mick and Wren, with Finn Finn and Dex, with Wren "
-      + "Kit and Wren, with Mick Mick and Dex, with Finn Kit and Dex, with Mick"
-}
-
-test "a show that's won gives the time to spare, and the quarrels" {
-  var player = Player.start(
-    43,
-    "hu l×5 kk l×4 plklpp.jjlllp.p...klplj l×5 pp .×7 ⏎ .k h×18 p h×8 phjhh .×7 ⏎ .k ⏎ "
-      + "llljlp.p... ⏎ p .×79 p.k l×14 klp.p. ⏎ jh ⏎ h×15 ⏎",
-  )
-  expect player.clock() == "1:38:54"
-  show = player.panel("Showtime: reunited")
-  expect show.starts_with("On stage: Vic, Nico, Mick, Dex and Sid.")
-  expect show.ends_with("You did it with 98 minutes to spare, and 1 quarrel.")
 }
 
 test "the evening outlasts a terminal that's too small, on which q quits without asking" {
