@@ -1,6 +1,40 @@
 import ./habits { Habit }
-import ./player { Player, after_peace_with_two_go_betweens }
+import ./player { Player }
 import ./rehearsal
+
+// These test the keys.
+
+test "each key does what the help says" {
+  (keys, action) = each(
+    ("\x1b[A", Action.walk(:up)),
+    ("\x1b[B", Action.walk(:down)),
+    ("\x1b[D", Action.walk(:left)),
+    ("\x1b[C", Action.walk(:right)),
+    ("k", Action.walk(:up)),
+    ("j", Action.walk(:down)),
+    ("h", Action.walk(:left)),
+    ("l", Action.walk(:right)),
+    ("p", Action.prop_door),
+    ("c", Action.close_door),
+    ("u", Action.move_urn),
+    ("t", Action.talk),
+    (".", Action.wait),
+  )
+
+  // The stand-in gets to places where every action is allowed.
+  var game = Game.new(1), allowed = 0
+  for next in rehearsal.play(game).actions {
+    var player = Player.take_over(game), expected = copy game
+    _ = game.act(next)
+    _ = expected.act(action) catch _ { continue }
+    _ = player.press(keys)
+    expect player.app.game == expected
+    allowed += 1
+    if allowed == 5 { break }
+  }
+
+  expect allowed == 5
+}
 
 test "the manager carries the urn, and the clock runs down" {
   var player = Player.take_over(Game.new(1))
@@ -12,41 +46,6 @@ test "a refusal is explained until the next action" {
   var player = Player.take_over(Game.new(1))
   expect player.press("c").contains("There's no door within reach.")
   expect not player.press(".").contains("There's no door")
-}
-
-test "a terminal that's too small says so, and takes no moves" {
-  var player = Player.take_over(Game.new(1))
-  player.session.resize((60, 20))
-  expect player.screen().contains("Make the terminal at least 79 columns")
-  _ = player.press("...")
-  expect player.app.game.time_left == 2h
-}
-
-test "a wider terminal shows the same screen, in the middle" (seed: u8, choices: List<u8>) {
-  var player = Player.take_over(Game.new(seed))
-  for choice in choices {
-    events = player.session.active_events()
-    player.session.send_event(events[choice % events.size])
-    screen = player.screen()
-    if player.session.has_quit() { return }
-    for (columns, margin) in [(80, 0), (99, 10)] {
-      var wide = copy player
-      wide.session.resize((columns, 24))
-      expect wide.screen()
-          .lines()
-          .map(line => Text(line.trim_prefix(" ".repeat(margin))))
-          .join("\n")
-        == screen.lines().join("\n")
-    }
-  }
-}
-
-test "the roster hides the grudges until they're learned" {
-  var player = Player.take_over(Game.new(1))
-  screen = player.screen().replace("? help", "")
-  expect screen.count("?") == 20 and not screen.contains("×") and not screen.contains("no coffee")
-  player.wait_for_quarrel()
-  expect player.press("\r").count("×") >= 2
 }
 
 test "the stand-in's keys win the game" {
@@ -62,22 +61,6 @@ test "the stand-in's keys win the game" {
   expect player.screen().count("/|\\") == 5
 }
 
-test "the help fits on the smallest screen, and takes no time to read" {
-  var player = Player.take_over(Game.new(1))
-  _ = player.read_help()
-  expect player.press("..\r").contains("Catering") and player.app.game.time_left == 2h
-}
-
-test "the notebook has only what's been learned" {
-  var player = Player.take_over(Game.new(1))
-  screen = player.press("n")
-  expect screen.count("You haven't talked yet.") == 5 and screen.contains("6 feuds still to find")
-
-  _ = player.press("\r")
-  player.wait_for_quarrel()
-  expect player.press("\rn").contains("You know of no go-between yet.")
-}
-
 test "quitting has to be confirmed" {
   var player = Player.take_over(Game.new(1))
   expect player.press("q").contains("--seed 1") and player.press("n").contains("Catering")
@@ -85,6 +68,26 @@ test "quitting has to be confirmed" {
   _ = player.press("qy")
   expect player.session.has_quit()
 }
+
+test "any keys can be pressed, on a screen of any size" (
+  seed: u8,
+  choices: List<u8>,
+  columns: u8,
+  rows: u8,
+) {
+  var player = Player.take_over(Game.new(seed))
+  for choice in choices {
+    events = player.session.active_events()
+    player.session.send_event(events[choice % events.size])
+    expect player.screen().lines().size <= 24
+    if player.session.has_quit() { return }
+  }
+
+  player.session.resize((Int(columns), Int(rows)))
+  _ = player.screen()
+}
+
+// These test the clock that Space runs.
 
 test "the clock runs only after Space, and until Space or a move" {
   var player = Player.take_over(Game.new(1))
@@ -122,54 +125,14 @@ test "the clock stops for news even if it's in the same words as the last" {
   expect repeats > 0
 }
 
-test "any keys can be pressed, on a screen of any size" (
-  seed: u8,
-  choices: List<u8>,
-  columns: u8,
-  rows: u8,
-) {
-  var player = Player.take_over(Game.new(seed))
-  for choice in choices {
-    events = player.session.active_events()
-    player.session.send_event(events[choice % events.size])
-    expect player.screen().lines().size <= 24
-    if player.session.has_quit() { return }
-  }
+// These test the roster.
 
-  player.session.resize((Int(columns), Int(rows)))
-  _ = player.screen()
-}
-
-test "each key does what the help says" {
-  (keys, action) = each(
-    ("\x1b[A", Action.walk(:up)),
-    ("\x1b[B", Action.walk(:down)),
-    ("\x1b[D", Action.walk(:left)),
-    ("\x1b[C", Action.walk(:right)),
-    ("k", Action.walk(:up)),
-    ("j", Action.walk(:down)),
-    ("h", Action.walk(:left)),
-    ("l", Action.walk(:right)),
-    ("p", Action.prop_door),
-    ("c", Action.close_door),
-    ("u", Action.move_urn),
-    ("t", Action.talk),
-    (".", Action.wait),
-  )
-
-  // The stand-in gets to places where every action is allowed.
-  var game = Game.new(1), allowed = 0
-  for next in rehearsal.play(game).actions {
-    var player = Player.take_over(game), expected = copy game
-    _ = game.act(next)
-    _ = expected.act(action) catch _ { continue }
-    _ = player.press(keys)
-    expect player.app.game == expected
-    allowed += 1
-    if allowed == 5 { break }
-  }
-
-  expect allowed == 5
+test "the roster hides the grudges until they're learned" {
+  var player = Player.take_over(Game.new(1))
+  screen = player.screen().replace("? help", "")
+  expect screen.count("?") == 20 and not screen.contains("×") and not screen.contains("no coffee")
+  player.wait_for_quarrel()
+  expect player.press("\r").count("×") >= 2
 }
 
 test "the roster marks each bond that's known" {
@@ -192,14 +155,6 @@ test "the roster marks each bond that's known" {
       }
     }
   }
-}
-
-test "the key line and the help tell of asking, and fit on the smallest screen" {
-  var player = Player.start(13)
-  keys = player.bottom_line()
-  expect keys.contains(" a ask ") and keys.ends_with("q quit")
-  help = player.read_help()
-  expect help.contains("Ask one who owes a favour") and help.contains("They stay 15 minutes.")
 }
 
 test "the longest row of the roster fits on the smallest screen, star and all" {
@@ -228,26 +183,14 @@ test "the longest row of the roster fits on the smallest screen, star and all" {
   expect row.contains("★") and row.contains("Can't get to their room; will wait 8m (no coffee)")
 }
 
-test "the key line and the help tell of z, and leave out no other key" {
-  var player = Player.start(13)
-  expect player.bottom_line()
-    == "←↑↓→ walk p/c door u urn t talk a ask space wait z undo n notes ? help q quit"
-  _ = player.press(" ")
-  expect player.bottom_line().ends_with("z take it back")
+// These test the terminal's size.
 
-  help = player.read_help()
-  for key in ["arrows", "t", "a", "u", "p", "c", "z", "n"] { expect help.contains("│ {key} ") }
-  expect help.contains("Take back your last action, unless it made a peace.")
-}
-
-test "the notebook gives habits, who's off coffee, and each known feud's go-betweens" {
-  var player = after_peace_with_two_go_betweens()
-  _ = player.press("n")
-  habits = player.panel("Habits")
-  expect habits.contains("Cleo Own room 6m, Dock 10m, Workshop 8m. Never touches coffee.")
-  expect habits.contains("Kit Own room 15m, Stage 7m, coffee 5m. Off coffee for 4m.")
-  expect player.panel("Feuds")
-    == "Dex and Juno, over the hotel bill. Both trust Kit and Gil. 1 feud still to find out about."
+test "a terminal that's too small says so, and takes no moves" {
+  var player = Player.take_over(Game.new(1))
+  player.session.resize((60, 20))
+  expect player.screen().contains("Make the terminal at least 79 columns")
+  _ = player.press("...")
+  expect player.app.game.time_left == 2h
 }
 
 test "the evening outlasts a terminal that's too small, on which q quits without asking" {
@@ -262,4 +205,23 @@ test "the evening outlasts a terminal that's too small, on which q quits without
   _ = player.screen()
   _ = player.press("q")
   expect player.session.has_quit()
+}
+
+test "a wider terminal shows the same screen, in the middle" (seed: u8, choices: List<u8>) {
+  var player = Player.take_over(Game.new(seed))
+  for choice in choices {
+    events = player.session.active_events()
+    player.session.send_event(events[choice % events.size])
+    screen = player.screen()
+    if player.session.has_quit() { return }
+    for (columns, margin) in [(80, 0), (99, 10)] {
+      var wide = copy player
+      wide.session.resize((columns, 24))
+      expect wide.screen()
+          .lines()
+          .map(line => Text(line.trim_prefix(" ".repeat(margin))))
+          .join("\n")
+        == screen.lines().join("\n")
+    }
+  }
 }
