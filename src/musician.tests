@@ -28,6 +28,13 @@ fn Solo.run(edit self, time: Duration) {
   for _ in 0..time / pace { @deeds.append(@musician.act(@backstage, @enemies)) }
 }
 
+// Opens the doors that these deeds call a roadie for, as the game would, and returns them.
+fn Solo.send_roadie(edit self, deeds: [Deed]) -> List<DoorId>? {
+  some(:calls_roadie(doors)) = deeds.first_where(deed => deed is :calls_roadie(_)) else return none
+  @backstage.unlock(doors)
+  doors
+}
+
 // The steps through doors that are left on the musician's route.
 fn Solo.crossings(self) -> List<Step> {
   (@musician.route else []).filter(step => step.door is not none)
@@ -299,8 +306,9 @@ fn knowledge(solo: Solo, room: RoomId, believed: Set<DoorId>) -> (Set<DoorId>, L
   (closed, solo.enemies.map(enemy => enemy.room).filter(each => in_sight.has(each)))
 }
 
-// Works a door or moves the enemies, near the musician as often as not.
-fn Solo.meddle(edit self, edit rng: random.Rng) {
+// Mostly works a door, near the musician as often as not. Otherwise it puts one enemy in up to
+// three rooms at once, so as to leave few ways round.
+fn Solo.work_door_or_scatter_enemy(edit self, edit rng: random.Rng) {
   plan = copy @backstage.arena
   near = @backstage.doors_of(@musician.room)
   door = if rng.below(2) == 0 { near[rng.below(near.size)] } else { rng.below(plan.doors.size) }
@@ -310,6 +318,41 @@ fn Solo.meddle(edit self, edit rng: random.Rng) {
 
   rooms = [plan.doors[door].one, plan.doors[door].other, rng.below(plan.rooms.size)]
   @enemies = rooms.filter(room => room != @musician.room).map(room => Enemy { member: 3, room })
+}
+
+// Works a door, or moves the urn or one of three enemies, mostly close to the musician.
+fn Solo.change_one_thing_nearby(edit self, edit rng: random.Rng) {
+  plan = copy @backstage.arena
+  near = @backstage.doors_of(@musician.room)
+  id = if rng.below(4) > 0 { near[rng.below(near.size)] } else { rng.below(plan.doors.size) }
+  room = plan.doors[id].beyond(@musician.room) else plan.doors[id].one
+  match rng.below(6) {
+    0 => @backstage.set_door(id, :closed)
+    1 => @backstage.set_door(id, if rng.below(4) > 0 { :propped } else { :swinging })
+    2 => if plan.rooms[room].purpose is not :dressing(_) { @carry_urn_to(room) }
+    else => {
+      member: Member = 1 + rng.below(3)
+      @enemies.retain(enemy => enemy.member != member)
+      @enemies.push(Enemy { member, room })
+      @enemies.sort_by(enemy => enemy.member)
+    }
+  }
+}
+
+// Puts an enemy somewhere on the musician's way, or none anywhere.
+fn Solo.put_enemy_on_route(edit self, edit rng: random.Rng) {
+  ahead = @crossings().map(step => step.room).filter(room => room != @musician.room)
+  @enemies = rng.sample(ahead, min(ahead.size, rng.below(2))).map(room => Enemy { member: 3, room })
+}
+
+// Puts an enemy in the next room on the musician's way, in plain sight, or takes them away if the
+// musician is waiting.
+fn Solo.show_enemy_in_next_room(edit self) {
+  @enemies.clear()
+  step = copy @crossings().first() else return
+  door = step.door else panic("it's a crossing")
+  if @backstage.doors[door] is :swinging { @backstage.set_door(door, :propped) }
+  @enemies.push(Enemy { member: 3, room: step.room })
 }
 
 // The whole of the route that a musician has just followed, with the step that they took.
@@ -333,7 +376,7 @@ test "whatever the doors and enemies do, a route is kept, or is the shortest the
     plan = copy solo.backstage.arena
     for turn in 0..600 {
       // Quiet spells let their patience run out.
-      if turn % 200 < 100 and rng.below(2) == 0 { solo.meddle(edit rng) }
+      if turn % 200 < 100 and rng.below(2) == 0 { solo.work_door_or_scatter_enemy(edit rng) }
       was = copy solo.musician
       (closed, rooms) = knowledge(solo, was.room, believed)
       known = Obstacles { doors: closed.keys(), rooms }
@@ -369,7 +412,7 @@ test "whatever the doors and enemies do, a route is kept, or is the shortest the
             and route.shortest(plan, was.spot, goal, Obstacles { rooms }) is some(way) {
           opened = way.filter_map(step => step.door).filter(door => closed.has(door))
           expect last == :calls_roadie(opened) and taken == way
-          solo.backstage.unlock(opened)
+          _ = solo.send_roadie(deeds)
           believed.retain(door => not opened.has(door))
           roadies += 1
         } else {
@@ -404,28 +447,19 @@ test "nobody goes a longer way than one that was clear when they last saw it" (s
   plan = copy solo.backstage.arena
   for door in 0..plan.doors.size { solo.backstage.set_door(door, :propped) }
   for _ in 0..600 {
-    if rng.below(4) == 0 { solo.meddle(edit rng) }
-    if rng.below(4) == 0 { solo.move_enemies(edit rng) }
+    if rng.below(4) == 0 { solo.work_door_or_scatter_enemy(edit rng) }
+    if rng.below(4) == 0 { solo.put_enemy_on_route(edit rng) }
     was = copy solo.musician
     (closed, rooms) = knowledge(solo, was.room, believed)
     doubtful = doubtful.filter(room => not solo.rooms_in_sight(was.room).has(room)) + rooms
     believed = closed
-    for deed in solo.musician.act(solo.backstage, solo.enemies) {
-      :calls_roadie(doors) = deed else continue
-      solo.backstage.unlock(doors)
-      believed.retain(door => not doors.has(door))
-    }
+    deeds = solo.musician.act(solo.backstage, solo.enemies)
+    if solo.send_roadie(deeds) is some(opened) { believed.retain(door => not opened.has(door)) }
 
     known = Obstacles { doors: believed.keys(), rooms: doubtful }
     clear = route.shortest(plan, was.spot, solo.musician.goal, known) else continue
     expect length(solo.route_from(was.spot)) is some(steps) and steps <= clear.size
   }
-}
-
-// Puts an enemy somewhere on the musician's way, or none anywhere.
-fn Solo.move_enemies(edit self, edit rng: random.Rng) {
-  ahead = @crossings().map(step => step.room).filter(room => room != @musician.room)
-  @enemies = rng.sample(ahead, min(ahead.size, rng.below(2))).map(room => Enemy { member: 3, room })
 }
 
 test "a closed door is blamed on the door, and doesn't give away who is behind it" {
@@ -460,25 +494,6 @@ test "a door on the way to something that they no longer want doesn't put them o
   solo.musician.begin(0)
   solo.run(pace)
   expect not solo.musician.obstacles.doors.is_empty() and not solo.deeds.has(:finds_door_closed)
-}
-
-// Works a door, or moves the urn or one of three enemies, mostly close to the musician.
-fn Solo.stir(edit self, edit rng: random.Rng) {
-  plan = copy @backstage.arena
-  near = @backstage.doors_of(@musician.room)
-  id = if rng.below(4) > 0 { near[rng.below(near.size)] } else { rng.below(plan.doors.size) }
-  room = plan.doors[id].beyond(@musician.room) else plan.doors[id].one
-  match rng.below(6) {
-    0 => @backstage.set_door(id, :closed)
-    1 => @backstage.set_door(id, if rng.below(4) > 0 { :propped } else { :swinging })
-    2 => if plan.rooms[room].purpose is not :dressing(_) { @carry_urn_to(room) }
-    else => {
-      member: Member = 1 + rng.below(3)
-      @enemies.retain(enemy => enemy.member != member)
-      @enemies.push(Enemy { member, room })
-      @enemies.sort_by(enemy => enemy.member)
-    }
-  }
 }
 
 // The route that a musician chose, and the one that they'd have chosen with no enemy in sight.
@@ -523,7 +538,7 @@ test "an enemy is named if they cost a musician steps or block their route, and 
     var named = List<Member>(), last_blamed: Member? = none
     for turn in 0..1200 {
       // Quiet spells let their patience run out.
-      while turn % 200 < 100 and rng.below(3) == 0 { solo.stir(edit rng) }
+      while turn % 200 < 100 and rng.below(3) == 0 { solo.change_one_thing_nearby(edit rng) }
       solo.enemies.retain(enemy => enemy.room != solo.musician.room)
       was = copy solo.musician
       in_sight = solo.enemies.filter(enemy => solo.rooms_in_sight(was.room).has(enemy.room))
@@ -563,9 +578,7 @@ test "an enemy is named if they cost a musician steps or block their route, and 
         (named, last_blamed) = ([], none)
       }
 
-      for deed in deeds {
-        if deed is :calls_roadie(doors) { solo.backstage.unlock(doors) }
-      }
+      _ = solo.send_roadie(deeds)
     }
   }
 
@@ -672,7 +685,7 @@ test "however a coffee break ends, the urn tempts from the fortieth turn after i
     // How long ago the last break ended, in their own turns, and how.
     var since = 1h, ending = ""
     for turn in 0..1200 {
-      while turn % 200 < 100 and rng.below(3) == 0 { solo.stir(edit rng) }
+      while turn % 200 < 100 and rng.below(3) == 0 { solo.change_one_thing_nearby(edit rng) }
       if rng.below(200) == 0 {
         if solo.musician.want() is :coffee { (since, ending) = (0s, "quarrel") }
         solo.musician.storm_off(solo.backstage)
@@ -824,16 +837,6 @@ test "a promise or its end drops the old route or wait at once, unless the goal 
   expect solo.musician.promise is none and solo.musician.want() == :haunt(:dock)
 }
 
-// Puts an enemy in the next room on the musician's way, in plain sight, or takes them away if the
-// musician is waiting.
-fn Solo.head_off(edit self) {
-  @enemies.clear()
-  step = copy @crossings().first() else return
-  door = step.door else panic("it's a crossing")
-  if @backstage.doors[door] is :swinging { @backstage.set_door(door, :propped) }
-  @enemies.push(Enemy { member: 3, room: step.room })
-}
-
 // Whether an enemy in sight is the first thing to block their route to this room.
 fn Solo.is_turned_back(self, was: Musician, room: RoomId) -> Bool {
   (closed, rooms) = knowledge(self, was.room, Set.of(was.obstacles.doors))
@@ -876,8 +879,8 @@ test "whoever is turned back 80 or more turns into one errand gives up, and nobo
     for turn in 0..1500 {
       // Quiet spells let them arrive, or have a roadie called.
       if turn % 300 < 200 {
-        if rng.below(20) == 0 { solo.stir(edit rng) }
-        if rng.below(4) > 0 { solo.head_off() }
+        if rng.below(20) == 0 { solo.change_one_thing_nearby(edit rng) }
+        if rng.below(4) > 0 { solo.show_enemy_in_next_room() }
       }
 
       if solo.interrupt(edit rng) is some(how) {
@@ -907,11 +910,7 @@ test "whoever is turned back 80 or more turns into one errand gives up, and nobo
         expect was.route is none and was.patience_left == 6s
       }
 
-      for deed in deeds {
-        :calls_roadie(doors) = deed else continue
-        solo.backstage.unlock(doors)
-        if turns > 0 { tally.increment("called a roadie") }
-      }
+      if solo.send_roadie(deeds) is not none and turns > 0 { tally.increment("called a roadie") }
 
       has_arrived = solo.musician.room == solo.musician.wanted_room(solo.backstage)
       if has_arrived and turns > 0 { tally.increment("arrived") }
