@@ -368,76 +368,146 @@ fn Solo.route_from(self, start: Spot) -> List<Step>? {
 
 fn length(steps: List<Step>?) -> Int? { steps.map(each => Int(each.size)) }
 
+type Blocker = door | enemy
+
+// The first thing that the musician knows to block their route, unless it led to some other goal.
+fn Solo.blocker(self, was: Musician, goal: Spot) -> Blocker? {
+  if was.goal != goal { return none }
+  (closed, rooms) = knowledge(self, was.room, Set.of(was.obstacles.doors))
+  known = Obstacles { doors: closed.keys(), rooms }
+  step = try (was.route else []).first_where(each => not known.allow(each))
+  if rooms.has(step.room) { :enemy } else { :door }
+}
+
+// A plain count of a musician's turns on one errand, from the one in which they were first turned
+// back. It's 0 if they haven't been.
+type Hindrance { turns: Int = 0 }
+
+// Counts a turn, and returns whether they have to give up in it.
+fn Hindrance.count(edit self, blocker: Blocker?) -> Bool {
+  if @turns > 0 or blocker == :enemy { @turns += 1 }
+  blocker == :enemy and @turns >= 80
+}
+
+// A turn that the musician has just taken, with what they should have known in it.
+data Turn {
+  was: Musician,
+  deeds: List<Deed>,
+  known: Obstacles,
+  // Where they were bound, before any giving up.
+  goal: Spot,
+  // Their route, with the step that they took.
+  taken: List<Step>?,
+}
+
+fn Solo.take_turn(edit self, believed: Set<DoorId>) -> Turn {
+  was = copy @musician
+  (closed, rooms) = knowledge(self, was.room, believed)
+  deeds = @musician.act(@backstage, @enemies)
+  goal = if deeds.any(deed => deed is :gives_up(_)) { was.goal } else { @musician.goal }
+  known = Obstacles { doors: closed.keys(), rooms }
+  Turn { taken: @route_from(was.spot), was, deeds, known, goal }
+}
+
+// Their last deed, apart from naming an enemy.
+fn Turn.decision(self) -> Deed? { @deeds.last_where(deed => deed is not :avoids(_)) }
+
+// A plain model of when a musician keeps a route, chooses another, or runs out of patience.
+type RouteModel {
+  believed: Set<DoorId> = Set(),
+  shunned: List<RoomId> = [],
+  waited: Duration = 0s,
+  hindrance: Hindrance = Hindrance {},
+}
+
+// What the model had the musician do in a turn.
+type Course = kept | chose_as_long | chose_other_length | called_roadie | gave_up
+
+// Takes in what they see in this turn, and returns whether they should keep their route.
+fn RouteModel.look(edit self, solo: Solo, turn: Turn) -> Bool {
+  (was, known, closed) = (turn.was, turn.known, Set.of(turn.known.doors))
+  has_left =
+    @shunned.any(room => solo.rooms_in_sight(was.room).has(room) and not known.rooms.has(room))
+  has_news = turn.goal != was.goal or closed != @believed or has_left
+  is_kept = not has_news and was.route is some(steps) and steps.all(step => known.allow(step))
+  @believed = closed
+  if not is_kept { @shunned = known.rooms }
+  is_kept
+}
+
+fn RouteModel.check_giving_up(edit self, solo: Solo, turn: Turn) -> Course {
+  (plan, now) = (solo.backstage.arena, solo.musician)
+  next = plan.rooms[now.wanted_room(solo.backstage)].seat(0)
+  expect turn.decision() is some(:gives_up(_)) and now.habit_index == turn.was.next_habit_index()
+  expect length(turn.taken) == length(route.shortest(plan, turn.was.spot, next, turn.known))
+  (@waited, @hindrance) = (0s, Hindrance {})
+  :gave_up
+}
+
+// They call a roadie if that would leave a way, and otherwise give up.
+fn RouteModel.check_end_of_wait(edit self, edit solo: Solo, turn: Turn) -> Course {
+  enemies_only = Obstacles { rooms: turn.known.rooms }
+  way = route.shortest(solo.backstage.arena, turn.was.spot, turn.goal, enemies_only)
+    else return @check_giving_up(solo, turn)
+  opened = way.filter_map(step => step.door).filter(door => @believed.has(door))
+  expect turn.decision() == :calls_roadie(opened) and turn.taken == way
+  _ = solo.send_roadie(turn.deeds)
+  @believed.retain(door => not opened.has(door))
+  @waited = 0s
+  :called_roadie
+}
+
+fn Turn.check_new_route(self, best: List<Step>?) -> Course {
+  expect length(@taken) == length(best) and (@taken else []).all(step => @known.allow(step))
+  expect not @deeds.any(deed => deed is :calls_roadie(_) | :gives_up(_))
+  if length(@taken) == length(@was.route) { :chose_as_long } else { :chose_other_length }
+}
+
+// Has the musician take a turn, and holds it to the model.
+fn RouteModel.check_turn(edit self, edit solo: Solo) -> Course {
+  turn = solo.take_turn(@believed)
+  blocker = solo.blocker(turn.was, turn.goal)
+  expect turn.deeds.has(:finds_door_closed) == (blocker == :door)
+  if blocker == :enemy { expect turn.deeds.has(:avoids(3)) }
+
+  is_kept = @look(solo, turn)
+  best = route.shortest(solo.backstage.arena, turn.was.spot, turn.goal, turn.known)
+  if turn.deeds.any(deed => deed is :sets_off(_) | :stays_put) { @waited = 0s }
+  @waited = if best is none { @waited + pace } else { 0s }
+  is_worn_out = @hindrance.count(blocker)
+  course = if is_worn_out {
+    @check_giving_up(solo, turn)
+  } else if @waited == 8m {
+    @check_end_of_wait(edit solo, turn)
+  } else if is_kept {
+    expect turn.taken == turn.was.route
+    Course.kept
+  } else {
+    turn.check_new_route(best)
+  }
+
+  now = solo.musician
+  if now.room == now.wanted_room(solo.backstage) { @hindrance = Hindrance {} }
+  expect Set.of(now.obstacles.doors) == @believed
+  ahead = if is_worn_out { turn.taken } else { best }
+  if ahead is some([_, ..]) { expect now.spot != turn.was.spot }
+  course
+}
+
 test "whatever the doors and enemies do, a route is kept, or is the shortest they know" {
-  var roadies = 0, give_ups = 0, changes = 0
+  var courses = List<Course>()
   for seed in 0..16 {
-    var solo = Solo.new(seed), rng = random.new(seed), believed = Set<DoorId>(), waited = 0s
-    var shunned = List<RoomId>(), hindered_turns = 0
-    plan = copy solo.backstage.arena
+    var solo = Solo.new(seed), rng = random.new(seed), model = RouteModel {}
     for turn in 0..600 {
       // Quiet spells let their patience run out.
       if turn % 200 < 100 and rng.below(2) == 0 { solo.work_door_or_scatter_enemy(edit rng) }
-      was = copy solo.musician
-      (closed, rooms) = knowledge(solo, was.room, believed)
-      known = Obstacles { doors: closed.keys(), rooms }
-      deeds = solo.musician.act(solo.backstage, solo.enemies)
-      last = deeds.last_where(deed => deed is not :avoids(_))
-      goal = if last is some(:gives_up(_)) { was.goal } else { solo.musician.goal }
-      taken = solo.route_from(was.spot)
-      best = route.shortest(plan, was.spot, goal, known)
-      has_left =
-        shunned.any(room => solo.rooms_in_sight(was.room).has(room) and not rooms.has(room))
-      has_news = goal != was.goal or closed != believed or has_left
-      believed = copy closed
-
-      // They find a door closed only if that's what first blocks the way to the same goal.
-      blocked = (was.route else []).first_where(step => not known.allow(step))
-      is_blocked = blocked is not none
-      is_put_out = is_blocked and goal == was.goal
-      is_by_enemy = blocked is some(step) and rooms.has(step.room)
-      expect deeds.has(:finds_door_closed) == (is_put_out and not is_by_enemy)
-      if is_put_out and is_by_enemy { expect deeds.has(:avoids(3)) }
-
-      is_kept = not has_news and not is_blocked and was.route is not none
-      if not is_kept { shunned = copy rooms }
-
-      if deeds.any(deed => deed is :sets_off(_) | :stays_put) { waited = 0s }
-      waited = if best is none { waited + pace } else { 0s }
-      is_turned_back = is_put_out and is_by_enemy
-      if is_turned_back or hindered_turns > 0 { hindered_turns += 1 }
-      must_give_up = is_turned_back and hindered_turns >= 80
-      if waited == 8m or must_give_up {
-        waited = 0s
-        if not must_give_up
-            and route.shortest(plan, was.spot, goal, Obstacles { rooms }) is some(way) {
-          opened = way.filter_map(step => step.door).filter(door => closed.has(door))
-          expect last == :calls_roadie(opened) and taken == way
-          _ = solo.send_roadie(deeds)
-          believed.retain(door => not opened.has(door))
-          roadies += 1
-        } else {
-          next = plan.rooms[solo.musician.wanted_room(solo.backstage)].seat(0)
-          expect last is some(:gives_up(_)) and solo.musician.habit_index == was.next_habit_index()
-          expect length(taken) == length(route.shortest(plan, was.spot, next, known))
-          give_ups += 1
-          hindered_turns = 0
-        }
-      } else if is_kept {
-        expect taken == was.route
-      } else {
-        expect length(taken) == length(best) and (taken else []).all(step => known.allow(step))
-        expect not deeds.any(deed => deed is :calls_roadie(_) | :gives_up(_))
-        if length(taken) != length(was.route) { changes += 1 }
-      }
-
-      if solo.musician.room == solo.musician.wanted_room(solo.backstage) { hindered_turns = 0 }
-      expect Set.of(solo.musician.obstacles.doors) == believed
-      ahead = if must_give_up { taken } else { best }
-      if waited == 0s and ahead is some([_, ..]) { expect solo.musician.spot != was.spot }
+      courses.push(model.check_turn(edit solo))
     }
   }
 
-  expect roadies > 5 and give_ups > 5 and changes > 100
+  expect courses.count(each => each is :called_roadie) > 5
+  expect courses.count(each => each is :gave_up) > 5
+  expect courses.count(each => each is :chose_other_length) > 100
 }
 
 // This says nothing of when a route is chosen, so it holds whatever the reasons for keeping one.
@@ -837,16 +907,6 @@ test "a promise or its end drops the old route or wait at once, unless the goal 
   expect solo.musician.promise is none and solo.musician.want() == :haunt(:dock)
 }
 
-// Whether an enemy in sight is the first thing to block their route to this room.
-fn Solo.is_turned_back(self, was: Musician, room: RoomId) -> Bool {
-  (closed, rooms) = knowledge(self, was.room, Set.of(was.obstacles.doors))
-  known = Obstacles { doors: closed.keys(), rooms }
-  blocked = (was.route else []).first_where(step => not known.allow(step))
-  was.goal == @backstage.arena.rooms[room].seat(0)
-    and blocked is some(step)
-    and rooms.has(step.room)
-}
-
 // Now and then the manager asks something of the musician, or a quarrel sends them home. Returns
 // which, if any.
 fn Solo.interrupt(edit self, edit rng: random.Rng) -> Text? {
@@ -873,9 +933,7 @@ test "whoever is turned back 80 or more turns into one errand gives up, and nobo
   for seed in 0..40 {
     var solo = Solo.new(seed), rng = random.new(seed)
     solo.musician.routine[2].want = if seed % 2 == 0 { :coffee } else { :haunt(:dock) }
-
-    // Their turns from the one in which they were first turned back, or 0 if they haven't been.
-    var turns = 0
+    var hindrance = Hindrance {}
     for turn in 0..1500 {
       // Quiet spells let them arrive, or have a roadie called.
       if turn % 300 < 200 {
@@ -884,8 +942,8 @@ test "whoever is turned back 80 or more turns into one errand gives up, and nobo
       }
 
       if solo.interrupt(edit rng) is some(how) {
-        if turns > 0 { tally.increment(how) }
-        turns = 0
+        if hindrance.turns > 0 { tally.increment(how) }
+        hindrance.turns = 0
       }
 
       solo.enemies.retain(enemy => enemy.room != solo.musician.room)
@@ -893,28 +951,28 @@ test "whoever is turned back 80 or more turns into one errand gives up, and nobo
       deeds = solo.musician.act(solo.backstage, solo.enemies)
       is_tempted = deeds.has(:spots_urn)
       if is_tempted {
-        if turns > 0 { tally.increment("tempted") }
-        turns = 0
+        if hindrance.turns > 0 { tally.increment("tempted") }
+        hindrance.turns = 0
       }
 
       room = if is_tempted { solo.backstage.urn_room() } else { was.wanted_room(solo.backstage) }
-      is_turned_back = solo.is_turned_back(was, room)
-      if turns > 0 or is_turned_back { turns += 1 }
-
+      blocker = solo.blocker(was, solo.backstage.arena.rooms[room].seat(0))
       has_given_up = deeds.any(deed => deed is :gives_up(_))
-      if is_turned_back and turns >= 80 {
+      if hindrance.count(blocker) {
         expect deeds.has(:gives_up(was.want())) and not deeds.any(deed => deed is :calls_roadie(_))
         expect solo.musician.habit_index == was.next_habit_index() and solo.musician.promise is none
-        tally.increment(if turns == 80 { "gave up in turn 80" } else { "gave up later" })
+        tally.increment(if hindrance.turns == 80 { "gave up in turn 80" } else { "gave up later" })
       } else if has_given_up {
         expect was.route is none and was.patience_left == 6s
       }
 
-      if solo.send_roadie(deeds) is not none and turns > 0 { tally.increment("called a roadie") }
+      if solo.send_roadie(deeds) is not none and hindrance.turns > 0 {
+        tally.increment("called a roadie")
+      }
 
       has_arrived = solo.musician.room == solo.musician.wanted_room(solo.backstage)
-      if has_arrived and turns > 0 { tally.increment("arrived") }
-      if has_arrived or has_given_up { turns = 0 }
+      if has_arrived and hindrance.turns > 0 { tally.increment("arrived") }
+      if has_arrived or has_given_up { hindrance.turns = 0 }
     }
   }
 
