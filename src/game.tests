@@ -179,8 +179,15 @@ fn Tick.check(self) {
   @check_waits_are_explained()
 }
 
-// The others take several steps during a chat, so this plays it again a tick at a time.
-fn check_chat(before: Game, after: Game, action: Action, member: Member, events: [Event]) {
+// The others take several steps during a chat, so this plays it again a tick at a time, and checks
+// that it comes to the same.
+fn replay_chat(
+  before: Game,
+  after: Game,
+  action: Action,
+  member: Member,
+  events: [Event],
+) -> List<Tick> {
   var game = copy before
   topic = if action is :ask(request) {
     game.grant(member, request)
@@ -198,33 +205,39 @@ fn check_chat(before: Game, after: Game, action: Action, member: Member, events:
     game.notebook == before.notebook and held.spot == before.musicians[member].spot
   }
 
-  var replayed: List<Event> = [:chat(member, topic)]
+  var replayed: List<Event> = [:chat(member, topic)], ticks = List<Tick>()
   while before.time_left - game.time_left < 30s and not game.is_over() {
     was = copy game
     news = game.pass(tick, held: member)
-    Tick { before: was, after: game, events: news }.check()
+    ticks.push(Tick { before: was, after: game, events: news })
     replayed.extend(news)
     if news.any(event => event.is_meeting()) { break }
     expect game.musicians[member] == held
   }
 
   expect game == after and replayed == events
+  ticks
 }
 
+// How an action went. One that was refused has no events and no ticks.
+data Played { refusal: Refusal? = none, events: List<Event> = [], ticks: List<Tick> = [] }
+
 // Acts, and checks every rule on what happened.
-fn Game.act_and_check(edit self, action: Action) {
+fn Game.act_and_check(edit self, action: Action) -> Played {
   before = copy self
-  events = @act(action) catch _ {
+  events = @act(action) catch refusal {
     expect self == before
-    return
+    return Played { refusal }
   }
 
   expect 0s <= @time_left < before.time_left
-  if events.first() is some(:chat(member, _)) {
-    check_chat(before, self, action, member, events)
+  ticks: List<Tick> = if events.first() is some(:chat(member, _)) {
+    replay_chat(before, self, action, member, events)
   } else {
-    Tick { before, after: self, events }.check()
+    [Tick { before, after: self, events }]
   }
+
+  for each in ticks { each.check() }
 
   quarrels = events.count(event => event is :quarrel(_))
   expect @quarrels == before.quarrels + quarrels
@@ -239,25 +252,28 @@ fn Game.act_and_check(edit self, action: Action) {
   }
 
   expect took <= full and (took == full or @is_over() or events.any(event => event.is_meeting()))
+  Played { events, ticks }
 }
 
 test "the rules hold all evening, whatever the manager does" (seed: u32) {
   var game = Game.new(seed), rng = random.new(seed), heading = Direction.left
-  while not game.is_over() { game.act_and_check(random_action(edit rng, edit heading)) }
+  while not game.is_over() {
+    _ = game.act_and_check(random_action(edit rng, edit heading))
+  }
 }
 
 test "the rules hold all evening for a manager who chats whenever anyone is there" (seed: u32) {
   var game = Game.new(seed), rng = random.new(seed), heading = Direction.left
   while not game.is_over() {
     has_company = game.musicians.any(each => each.room == game.backstage.manager_room())
-    game.act_and_check(if has_company { :talk } else { random_action(edit rng, edit heading) })
+    _ = game.act_and_check(if has_company { :talk } else { random_action(edit rng, edit heading) })
   }
 }
 
 // Random play seldom makes a peace.
 test "the rules hold all evening for a manager who wins" {
   var game = Game.new(each(0..4))
-  for action in rehearsal.play(game).actions { game.act_and_check(action) }
+  for action in rehearsal.play(game).actions { _ = game.act_and_check(action) }
   expect game.is_won()
 }
 
@@ -542,33 +558,19 @@ fn Ledger.listener(self, game: Game, action: Action) -> Member? {
 
 // Acts, and holds the game to the books a tick at a time.
 fn Ledger.act(edit self, edit game: Game, action: Action) {
-  var (replay, trial) = (copy game, copy game)
   listener = @listener(game, action)
-  var refused: Refusal? = none
-  _ = trial.act(action) catch refusal { refused = refusal }
-  game.act_and_check(action)
-  if action is :ask(request) { expect refused == @refusal(listener, request) }
-  if refused is not none { return }
+  played = game.act_and_check(action)
+  if action is :ask(request) { expect played.refusal == @refusal(listener, request) }
+  if played.refusal is not none { return }
 
-  if action.is_chat() and listener is some(member) {
-    topic = if action is :ask(request) {
-      replay.grant(member, request)
-    } else {
-      replay.notebook.chat_with(replay.band, member)
-    }
-
-    @hear(replay, member, topic)
-    while replay.time_left > game.time_left {
-      before = copy replay
-      events = replay.pass(tick, held: member)
-      @follow(Tick { before, after: replay, events }, member)
-    }
-  } else {
-    before = copy replay
-    events = replay.act(action)
-    @follow(Tick { before, after: replay, events }, none)
+  held = if action.is_chat() { listener } else { none }
+  if held is some(member) {
+    some(:chat(speaker, topic)) = played.events.first() else panic("there was no chat")
+    expect speaker == member
+    @hear(played.ticks[0].before, member, topic)
   }
 
+  for step in played.ticks { @follow(step, held) }
   for each in game.musicians {
     expect game.owes_favour[each.member] == @owed.has(each.member)
     expect each.promise == @promises[each.member]?.haunt
