@@ -397,7 +397,7 @@ test "a chat is with the nearest musician, and never with one in the next room" 
   expect crowds > 0
 }
 
-test "a peace leaves its go-between owing a favour, and nobody else" {
+test "if nobody owes a favour, a peace leaves its go-between owing one, and nobody else" {
   var game = Game.new(each(0..4)), peaces = 0
   expect game.owes_favour == [true; 5]
   for action in rehearsal.play(game).actions {
@@ -544,16 +544,22 @@ fn Ledger.follow(edit self, step: Tick, held: Member?) {
   }
 }
 
+// A plain model of which of those on one tile a chat goes to. `chats` has whom each earlier one was
+// with, oldest first.
+fn whose_turn(action: Action, crowd: [Member], chats: [Member]) -> Member? {
+  if action is :ask(_) and chats.last_where(each => crowd.has(each)) is some(member) {
+    return member
+  }
+
+  crowd.min_by(member => (chats.find_last_where(each => each == member) else -1, member))
+}
+
 // Whom this chat would be with, or be refused for.
 fn Ledger.listener(self, game: Game, action: Action) -> Member? {
   here = game.musicians.filter(each => each.room == game.backstage.manager_room())
   nearest = try here.min_by(each => each.spot.distance(game.backstage.manager))
   crowd = here.filter(each => each.spot == nearest.spot).map(each => each.member)
-  if action is :ask(_) and @chats.last_where(each => crowd.has(each)) is some(member) {
-    return member
-  }
-
-  crowd.min_by(member => (@chats.find_last_where(each => each == member) else -1, member))
+  whose_turn(action, crowd, @chats)
 }
 
 // Acts, and holds the game to the books a tick at a time.
@@ -678,18 +684,13 @@ test "from a musician's tile, the manager can talk to them and ask them, whoever
       _ = trial.act(:ask(:wait_in(:dock))) catch refusal { refused = refusal }
       expect refused == :stranger(crowd[0])
 
-      // Everyone who has had a chat, with repeats, and the latest last.
       var chats = List<Member>()
       for _ in 0..rng.below(6) {
-        if not chats.is_empty() and rng.below(3) == 0 {
-          expect trial.chat_in_place(:ask(:wait_in(:dock))) == chats.last()
-        } else {
-          due = crowd.min_by(
-            member => (chats.find_last_where(each => each == member) else -1, member)
-          )
-          chats.push(trial.chat_in_place(:talk))
-          expect chats.last() == due
-        }
+        is_request = not chats.is_empty() and rng.below(3) == 0
+        chat: Action = if is_request { :ask(:wait_in(:dock)) } else { :talk }
+        member = trial.chat_in_place(chat)
+        expect member == whose_turn(chat, crowd, chats)
+        chats.push(member)
       }
 
       // The harm: whatever came before, nobody is passed over.
