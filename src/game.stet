@@ -320,12 +320,8 @@ fn Game.move(edit self, member: Member, edit events: List<Event>) -> Event? {
   room = @musicians[member].room
   if room == from { return none }
 
-  // They came in by an open door. If they could see through it, nobody here is their enemy.
+  // Either they came in by a swinging door, or they could see that nobody here is their enemy.
   spec was_in_sight = (old @backstage).is_in_sight(from, room)
-  prove any id, door in @backstage.arena.doors {
-    door.joins(from, room) and (old @backstage).doors[id] is not :closed
-  }
-
   prove was_in_sight or any id, door in @backstage.arena.doors {
     door.joins(from, room) and @backstage.doors[id] is :swinging
   }
@@ -339,6 +335,8 @@ fn Game.move(edit self, member: Member, edit events: List<Event>) -> Event? {
 
   // A Game can't be passed on while enemies share a room, so this is given just some of its fields.
   outcome = hold_meeting(present, @backstage, edit @band, edit @musicians, edit @notebook)
+
+  // No enemies are left together.
   prove every a in 0..band_size {
     every b in 0..band_size {
       if @musicians[a].room == @musicians[b].room { @band.trusts(a, b) }
