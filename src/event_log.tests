@@ -220,7 +220,7 @@ test "whatever an action brings, the log keeps a chat's words, then new feuds, t
         events = ahead.act(tried) catch _ { continue }
         after.act(tried)
         after.close_page()
-        is_quiet = after.log.lines.size == app.log.lines.size and not tried.is_chat()
+        is_quiet = after.log.lines.size == app.log.lines.size and tried is not :talk
         for rows in 0..=5 {
           expected = if is_quiet {
             app.log.latest_lines(rows)

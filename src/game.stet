@@ -24,8 +24,6 @@ pub type Action = walk(Direction) | prop_door | close_door | move_urn | talk | a
 // What the manager can ask of a musician.
 pub type Request = wait_in(Haunt) | let_go
 
-pub fn Action.is_chat(self) -> Bool { self is :talk | :ask(_) }
-
 pub type Event = deed(Member, Deed) | chat(Member, Topic) | peace(Reconciliation) | quarrel(Quarrel)
 
 // `owed_instead_by` owes the peace's favour, if the go-between who's thanked owed one already.

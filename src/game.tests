@@ -43,6 +43,8 @@ test "left alone, the band quarrels, which costs five minutes and sends the pair
   }
 }
 
+fn Action.is_chat(self) -> Bool { self is :talk | :ask(_) }
+
 // Plays at random. It mostly keeps going the same way, so as to get round the arena.
 fn random_action(edit rng: random.Rng, edit heading: Direction) -> Action {
   if rng.below(5) == 0 { heading = Direction.all[rng.below(4)] }
