@@ -1,144 +1,130 @@
 # Five Separate Dressing Rooms
 
-A terminal game. You manage a band that hasn't spoken in twenty years, and the show starts in two
-hours. Learn who trusts whom, then use the doors, the coffee urn and a few favours to keep enemies
-apart until you can bring them together with someone they both trust.
+This is a game for the terminal. You manage a band that hasn't spoken in twenty years, and the show
+starts in two hours. You walk about backstage and learn who trusts whom. Then you use the doors, the
+coffee urn and a few favours to keep enemies apart, until you can bring them together with someone
+they both trust.
+
+## Building it
+You need Stet, and a UTF-8 terminal of at least 79 columns by 24 rows.
 
     stet build
     tmp/main             # a new band and arena
     tmp/main --seed 5    # the same ones every time
 
-It needs a UTF-8 terminal of at least 79 columns by 24 rows.
-
 ## How to play
-There are six feuds. One ends when the pair are in a room with someone they both trust, and no other
-feud is in there. Any other meeting of enemies is a quarrel, which costs five minutes. Time passes
-only as you act.
+There are six feuds, and you win by ending them all before the show. A feud ends when the pair are in
+a room with someone they both trust, who is their go-between, and no other feud is in there. Any other
+meeting of enemies is a quarrel, which costs five minutes. Time passes only as you act.
 
 | Key | What it does |
 |-|-|
-| arrows, or h j k l | Walk. You're the `@`, and each musician is their initial. |
-| t | Talk to the nearest musician in your room. You learn something, and they stand still. |
-| a | Ask them a favour, once you've talked: 1 to 7 choose a room to wait in, 0 lets them go, and Esc cancels. |
-| u | Lift or put down the urn, `u`. Four of the five will follow it once they've seen it. |
-| p | Prop the highlighted door, `/`, so that it can be seen through. Again lets it swing, `▒`. |
-| c | Close it, `#`, so that musicians go round or wait. Again lets it swing. |
-| Space, or . | Wait until something happens, or for a moment. |
-| z | Take back your last action, or a whole run of Space, unless it made a peace or ended the evening. It goes back only one. |
-| n, ?, q | Notes, help and quit. |
-
-If several musicians share the nearest tile, `t` takes them in turn: first anyone you've never talked
-to, and then whoever you chatted with longest ago. `a` goes to the one you chatted with last, and a
-request counts as a chat. So to reach any of them, press `t` until they answer, and then `a` to ask.
+| arrows, or h j k l | You walk. You're the `@`, and each musician is their initial. |
+| t | You talk to the nearest musician in your room. You learn something, and they stand still. |
+| a | You ask them a favour, once you've talked. 1 to 7 choose a room for them to wait in, 0 lets them go, and Esc cancels. |
+| u | You lift or put down the urn, `u`. Four of the five will follow it once they've seen it. |
+| p | You prop the highlighted door, `/`, so that it can be seen through. A second press lets it swing, `▒`. |
+| c | You close it, `#`, so that musicians go round or wait. A second press lets it swing. |
+| Space, or . | You wait until something happens, or for a moment. |
+| z | You take back your last action, or a whole run of Space. It goes back only one, and not if a peace was made anywhere meanwhile or the evening has ended. |
+| n, ?, q | These show your notes, show the help, and quit. |
 
 Nobody walks in on an enemy they can see. So a propped door keeps two people apart, and a swinging
-one lets you bring them together. Someone who's still being turned back by enemies after 8 minutes
-gives up, and goes on to their next habit.
+one lets you bring them together. Someone who can't get where they're going puts up with it for about
+8 minutes. Then they have a roadie open the doors, or give up and go on to their next habit.
 
-Each musician starts out owing you one favour, `★`, and the go-between of a peace owes you one again.
-If they owe one already, it falls to another go-between in the room who doesn't. Someone who promises
-to wait in a room makes their own way there, ignores the urn and stays for 15 minutes. If they give
-up on the way, or a quarrel sends them home, the favour is still spent.
+Under the map is the roster, which shows the trust, `♥`, and the feuds, `×`, that you've found out
+about. Each musician starts out owing you one favour, `★`, and a peace can earn you another. Someone
+who promises to wait in a room makes their own way there, ignores the urn and stays for 15 minutes.
 
-If one action brings more news than the log has room for, it keeps a chat's words, then the lines that
-revealed a feud, and then the newest of the rest. If even the feuds don't fit, the roster shows the
-rest, each as a `×`.
+If several musicians share a tile, press `t` until the one you want answers, and then `a` to ask them.
+
+## A first peace
+Run `tmp/main --seed 31`, and press Enter to close the help. In this band, Cleo and Lola have a feud,
+and both of them trust Sid. These keys ask all three to wait in the Dock.
+
+| Type | What happens | The clock then shows |
+|-|-|-|
+| `jjjjjj` | You walk down to Lola's dressing room. | 1:59:42 |
+| `t` | Lola says, "My room, then Stage, then coffee." | 1:59:12 |
+| `a4` | Lola says, "Dock? All right, I'll wait there." Her `★` goes. | 1:58:42 |
+| `kkllllllklllk` | You walk up to Sid's room. | 1:58:03 |
+| `ta4` | Sid promises too. | 1:57:03 |
+| `jjjj` | You walk down to Cleo's room. | 1:56:51 |
+| `ta4` | Cleo promises, while Lola and Sid get to the Dock. | 1:55:51 |
+| Space | The clock runs until Cleo walks in on them. | 1:54:42 |
+
+The Dock fills with hearts, and this appears under the map:
+
+    ╭ Peace: Dock ────────────────────────────────────────────────────────────────╮
+    │ Cleo and Lola freeze. Sid, whom they both trust, asks what really happened  │
+    │ with the van. It turns out that the van was towed. Twenty years, over that. │
+    │                                                                             │
+    │ Cleo and Lola now trust each other, so either can be the other's            │
+    │ go-between.                                                                 │
+
+Press Enter to go on. Five feuds are left, and Sid owes you a favour again.
 
 ## What's proved
-These hold for every game and every action, at `Game.act`, which the keys call.
-- A meeting is decided by exactly who is in the room and how they get on. It ends a feud when that's
-  the only one there and someone present is trusted by both, and is otherwise a quarrel. Nothing else
-  changes a relationship, and a friendship is never lost.
-- Enemies are never left in a room together, and no musician is ever in another's dressing room.
-- A musician takes one step in an action at most, or five during a chat, and none through a wall or a
-  closed door. The exception is that those with an enemy at a quarrel are put back in their rooms.
-- A door changes only when the manager works it, or a roadie opens it. That the manager's door ends
-  up as they asked is only tested.
-- A musician is never reported to avoid a friend.
+`stet prove` proves these rules for every game. The proofs don't rule out a panic, and they stop short
+of the keys and the screen.
+
+These hold after every action:
+- A meeting is decided by exactly who is in the room and how they get on.
+- A feud ends only with a go-between in the room, and a friendship is never lost.
+- Every band, after any meetings, still has an order of meetings that would end all of its feuds.
+- Enemies are never left in a room together, and no musician is in another's dressing room.
 - No meeting happens in a room whose doors are all propped or closed.
-- Everyone starts owing one favour. Asking someone to wait spends theirs, and nothing else but a
-  peace changes what's owed. Nobody takes on a promise, or more time on one, except by being asked for
-  a favour that they owe.
-- A peace earns exactly one favour if any go-between there owes none, and otherwise none. It's owed by
-  the one who's thanked, or if they owe one already, by the first go-between there who owes none.
-- A promise's 15 minutes run down by at most 6 seconds for each turn that its musician could take.
-  It ends early only if they give up, a quarrel sends them home, or the manager asks something else
-  of them. That they never give up or step outside once they're in the room is only tested.
-- The manager is never in a wall, the urn is never in a dressing room, and the clock never passes
-  zero. An action that's refused changes nothing, and any other takes time.
+- A musician takes one step at most, or five during a chat, unless a quarrel sends them home.
+- No musician steps through a wall or a closed door. Only you or a roadie can change a door.
+- Nobody makes a promise without spending a favour that they owe. Only a peace earns another.
+- A peace earns exactly one favour if any go-between there owes none, and otherwise none.
+- A promise ends early only if they give up, a quarrel sends them home, or you ask something else.
+- A chat never takes a friend for an enemy or the reverse, and the notebook's go-betweens are real.
+- Nobody is reported to avoid a friend.
+- An action that's refused changes nothing, and any other takes time.
+- `z` puts the game and the log back by one whole action, or changes neither. It never undoes a peace.
 
-These hold for each turn that a musician takes. That they get their turns is only tested.
-- They know of exactly the enemies in sight, and never walk in on one. They believe each door to be
-  closed or open as they last saw it, unless they've since had it opened.
-- Each route that they choose is a shortest one, given what they know, and they're left without one
-  only if they know of no way. They keep it until it's blocked, their goal moves, they learn that a
-  door was closed or opened, or they see that an enemy has left a room that they were avoiding.
-  This doesn't mean that they arrive. What they want, and how long they wait, is only tested.
-- On the way to one thing, their turns are counted from the first in which an enemy makes them leave a
-  route. They give up if one does so in turn 80 or later. That the count starts afresh with a promise,
-  being let go or a quarrel is only tested, and so is the turn in which the urn tempts them.
-- They're reported to set off only for what they now want, and only if it's in another room. They're
-  reported to stay put just when a stay ends, the urn doesn't tempt them, and they want the same room.
+These hold for each turn that a musician takes, which is a move of six seconds:
+- They never walk in on an enemy whom they can see.
+- Each route that they choose is a shortest one that they know of, and they keep it until they've a
+  reason not to.
+- If enemies make them wait or go a longer way, one in sight is named, then or earlier in that delay.
+- They give up if an enemy is still turning them back in the 80th turn of that, or later, on one errand.
 - A roadie opens no door that isn't on their route.
-- If enemies make them wait or choose a longer way, they're reported to avoid an enemy in sight, and
-  never one who's out of sight. An earlier report counts, until they walk into a room that they want.
-  That it names the enemy who is really in the way, and just once, is only tested.
-- The urn doesn't tempt them until four minutes of their own turns after a coffee break, however it
-  ended. That it does tempt them then is only tested.
-- A promise's stay runs down only in the room that they promised, and the promise ends when it's up.
-  The urn doesn't tempt them before then. They're reported to arrive just when they walk into that
-  room. The rules above for routes, doors and enemies hold with a promise too.
+- The urn doesn't tempt them during a promise, or within four minutes of a coffee break.
+- They're reported to set off only if they want another room, and to arrive only when they do.
 
-That a report reaches the log is only tested, and other news can push it off the screen unread.
-
-These hold for `z`, in `App`, which the keys call.
-- On the screen where you walk, `z` puts the whole game and the log back to just before your last
-  action, or your last run of Space. An action that was refused doesn't count.
-- It changes neither if that action made a peace, if you've already taken it back, or on any other
-  screen. So an action that ends the evening can't be taken back.
-- It never undoes a peace, or changes any other relationship.
-
-That each Space begins a new run is only tested. So is what `a`, its list and the other pages leave
-for `z` to take back.
-
-And apart from any evening:
-- Every band, after any meetings at all, has an order of meetings that ends all of its feuds. This is
-  about relationships, and not the arena or the clock.
-- The notebook works out a go-between exactly when both friendships are known and real.
-- A chat never makes a friend out to be an enemy, or an enemy a friend. Its words are only tested.
-
-The proofs are about calls that return, so they don't rule out a panic. They stop short of the keys
-and the screen, and rely on the check of the floor plan below. They share a few small helpers with
-the code, such as which tile is next to which and whether an obstacle bars a step. Those are tested.
-
-## What's checked at run time
-- Each new floor plan is checked: its floors are whole, rooms meet only at their doors, and there's no
-  way through a dressing room. The program would stop if one failed.
+## What's checked as it runs
+- Each floor plan is checked for whole floors, rooms that meet only at doors, and no way through a
+  dressing room. The program would stop if one failed, and the proofs rely on that.
 - Before an evening is offered, a stand-in manager wins it with 45 minutes to spare, and a manager who
-  only waits fails to. The stand-in knows everything and can look ahead. That its actions win when
-  they're typed, and that the screen offers only such evenings, is tested.
+  only waits fails to. The stand-in knows everything and can look ahead.
 
 ## What's only tested
-- Every room can be reached, and there's a way round each door between halls.
-- Which actions are allowed, how long each takes, and what the manager can reach.
-- Whom a chat or a request goes to, and that everyone on a shared tile can be reached.
-- That they promise the room that was chosen, and which habit follows.
-- Habits, the pull of the urn, patience, what the manager learns, and who plays the show.
-- The keys, the words and the screen, including which lines the log keeps when they don't all fit.
-
-Tests also check the proved rules in their own way: routes against a slow, plain search, a musician
-against a model of what they know, favours and promises against a ledger, whole evenings a tick at
-a time, and evenings with `z` against twins in which those actions were never taken.
+`stet test` tests these, and tries the proved rules again on whole evenings and against plain models.
+- Every room can be reached, and the stand-in's actions win when they're typed.
+- Each key does what the help says, takes as long as it should, and reaches the right door or musician.
+- Musicians get their turns, follow their habits and the urn, and wait as long as they should.
+- They promise the room that you chose, and don't leave it or give up once they're there.
+- The count of being turned back starts afresh with a promise, the urn, being let go or a quarrel.
+- The enemy who's named is the one who is really in the way, and isn't named again and again.
+- You learn what you should from chats and from watching, and the right musicians play the show.
+- Each Space begins a new action for `z`, and the list of favours and the other pages don't count as one.
+- The words and the screen are right, including which lines the log keeps when they don't all fit.
+- The small helpers that the proofs share with the code, such as which tile is next to which, are right.
 
 ## The code
+NOTES.md has the finer rules. Most files in src/ have their tests beside them, in a .tests file.
+
 | In src/ | What it has |
 |-|-|
 | band | Relationships, and how a meeting is decided |
-| arena, backstage, route | The floor plan; the doors, the urn and the manager; finding the way |
+| arena, floor_check, backstage, route | The floor plan and its check; the doors, the urn and the manager; finding the way |
 | habits, musician | What each musician wants, knows and does |
 | game, notebook, refusal | One evening, what the manager has learned in it, and why an action is refused |
-| floor_check | What a floor plan is checked for |
 | game_rules, musician_rules, turn_rules, proofs/ | The terms that claims use, and the lemmas behind them |
 | rehearsal | The stand-in manager |
 | cast, story, scenes, event_log | Names and words, and which lines the log keeps |
 | app, view, pages, map_view, stage_view, palette, main | The screen, the keys and taking back |
+| player.tests, favours.tests | Helpers for tests that press keys and read the screen, and such tests of favours |

@@ -113,6 +113,25 @@ test "someone who promises to wait beside the urn ends their break, and isn't sa
   expect not player.app.log.lines.any(line => line.contains("gets to"))
 }
 
+test "the README's example runs as it's shown" {
+  var player = Player.start(31)
+  steps = [
+    ("jjjjjj", "@", "1:59:42"),
+    ("t", `Lola: "My room, then Stage, then coffee."`, "1:59:12"),
+    ("a4", `Lola: "Dock? All right, I'll wait there."`, "1:58:42"),
+    ("kkllllllklllk", "@", "1:58:03"),
+    ("ta4", `Sid: "Dock? All right, I'll wait there."`, "1:57:03"),
+    ("jjjj", "@", "1:56:51"),
+    ("ta4", "Sid gets to Dock, as promised.", "1:55:51"),
+    ("␣", "Peace: Dock", "1:54:42"),
+    ("⏎", "5 feuds left", "1:54:42"),
+  ]
+
+  for (keys, shown, time) in steps {
+    expect player.follow(keys).contains(shown) and player.clock() == time
+  }
+}
+
 test "three favours make a peace, which ends no promise and earns one favour back" {
   var player = after_peace_in_the_dock()
   expect player.log().last_items(2)
