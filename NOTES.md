@@ -93,7 +93,7 @@ None.
   musician chooses a route, and the enemies in sight make it longer than it would be, or leave none
   where there would be one. Closed doors count in that, unless a roadie has been called. It names the
   enemy in the first room that they shun on the way that they'd otherwise take, and of several there,
-  the first in the roster.
+  the first in the roster. It says that a musician avoids someone at no other time.
 - Except on leaving a route, an enemy isn't named again while the musician goes on waiting for them
   or going round them, even after the urn moves or they give up on one habit for the next. That ends
   when they get to the room that they want, are sent home, or choose a route with that enemy out of

@@ -72,7 +72,7 @@ of the keys and the screen.
 These hold after every action:
 - A meeting is decided by exactly who is in the room and how they get on.
 - A feud ends only with a go-between in the room, and a friendship is never lost.
-- Every band, after any meetings, still has an order of meetings that would end all of its feuds.
+- Leaving aside the arena and the clock, some order of meetings would still end all of the feuds.
 - Enemies are never left in a room together, and no musician is in another's dressing room.
 - No meeting happens in a room whose doors are all propped or closed.
 - A musician takes one step at most, or five during a chat, unless a quarrel sends them home.
@@ -87,10 +87,10 @@ These hold after every action:
 
 These hold for each turn that a musician takes, which is a move of six seconds:
 - They never walk in on an enemy whom they can see.
-- Each route that they choose is a shortest one that they know of, and they keep it until they've a
-  reason not to.
+- Each route that they choose is a shortest one that they know of, and they keep it until it's blocked,
+  their goal moves, or they get news of a door or an enemy.
 - If enemies make them wait or go a longer way, one in sight is named, then or earlier in that delay.
-- They give up if an enemy is still turning them back in the 80th turn of that, or later, on one errand.
+- They give up an errand if they're turned back in the 80th turn or later, counting from the first time.
 - A roadie opens no door that isn't on their route.
 - The urn doesn't tempt them during a promise, or within four minutes of a coffee break.
 - They're reported to set off only if they want another room, and to arrive only when they do.
@@ -111,7 +111,8 @@ These hold for each turn that a musician takes, which is a move of six seconds:
 - The enemy who's named is the one who is really in the way, and isn't named again and again.
 - You learn what you should from chats and from watching, and the right musicians play the show.
 - Each Space begins a new action for `z`, and the list of favours and the other pages don't count as one.
-- The words and the screen are right, including which lines the log keeps when they don't all fit.
+- The words and the screen are right, reports reach the log, and it keeps the right lines when they
+  don't all fit.
 - The small helpers that the proofs share with the code, such as which tile is next to which, are right.
 
 ## The code
